@@ -1,0 +1,63 @@
+fn keys(text: Str) -> List<Text> { parse(text).records.map(record => record.key) }
+
+fn title(text: Str) -> Text { parse(text).records[0].field("title") }
+
+test "a record has its kind, key, line and fields" {
+  found = parse("\n@Article\{Ito2019,\n  TITLE = \{On \{DNA}},\n  year = 2019,\n}\n")
+  fields = Map<Text, Text>.of_pairs([("title", `On {DNA}`), ("year", "2019")])
+  expect found.records == [Record { kind: "article", key: "Ito2019", line: 2, fields }]
+  expect found.problems.is_empty()
+}
+
+test "a value can be quoted, abbreviated or joined" {
+  expect title(`@book(a, title = "G\"odel {"}and{"} 5% more")`) == `G\"odel {"}and{"} 5% more`
+  expect title(`@string{JEB = "J. Exp."} @book{a, title = jeb # { Biol. } # 12}`)
+    == "J. Exp. Biol. 12"
+}
+
+test "comments and preambles are skipped" {
+  text = [
+    "Kept by ann@lab.example",
+    `% @book{old, title = {Gone}}`,
+    `@comment{jabref-meta: grouping={x};}`,
+    `@preamble{"\newcommand{\x}{y}"}`,
+    `@book{a, % checked`,
+    `  title = {A}} @book{b}`,
+  ].join("\r\n")
+  expect keys(text) == ["a", "b"] and parse(text).problems.is_empty()
+}
+
+test "an unclosed brace costs only its own entry" {
+  text = [`@book{a}`, `@book{b,`, `  title = {B {,`, `}`, `@book{c}`].join("\n")
+  expect keys(text) == ["a", "c"]
+  expect parse(text).problems == [
+    Problem {
+      line: 2,
+      message: "This entry is left out: a brace or a quote is never closed on line 3.",
+    },
+  ]
+}
+
+test "each kind of broken entry is reported" {
+  text = each(`@book{, a = 1}`, `@book{a, b = }`, `@book{a, b = 1 c = 2}`, `@book a, b = 1}`)
+  expect keys(text).is_empty() and parse(text).problems.size == 1
+}
+
+test "fields that a spare brace has cut off are reported" {
+  found = parse([`@book{a, title = {A}},`, `  cites = {b}`, `}`].join("\n"))
+  expect found.problems.map(problem => problem.line) == [2]
+}
+
+test "of a repeated field the first is kept, but reference lists are joined" {
+  record = parse(`@book{a, year = 1, cites = {b}, year = 2, cites = {c}}`).records[0]
+  expect record.field("year") == "1" and record.field("cites") == "b,c"
+}
+
+test "a byte-order mark is skipped, and a line in Latin-1 is converted" {
+  contents = concat(["\u{feff}@book\{a, title = \{é\n", [u8(0xfc)], "}}"])
+  expect parse(contents).records[0].field("title") == "é\nü"
+}
+
+test "whatever comes before an entry, that entry is read" (before: List<u8>) {
+  expect parse(concat([before, "\n@book\{last}"])).records.last()?.key == "last"
+}

@@ -1,0 +1,13 @@
+// What the screen shows, and what each key does.
+import extra/term_ui as ui
+import ./app { App }
+
+// This runs again after every key, so the state may change only inside a handler.
+pub fn show(edit app: App) {
+  app.selected = ui.list("papers", app.records.size, app.selected, row => {
+    ui.label(app.records[row].field("title"))
+  })
+
+  if ui.is_pressed(:char('q'), help: "quit") { ui.quit() }
+  ui.key_help()
+}
