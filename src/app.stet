@@ -1,5 +1,5 @@
 // The state of the interface, and what the user can do to it. It knows nothing about the screen.
-import ./bibtex { Record }
+import ./entry { Entry }
 
 // The state is copied for each key, so what's large is shared.
-pub data App { records: Frozen<List<Record>>, selected: Size = 0 }
+pub data App { entries: Frozen<List<Entry>>, selected: Size = 0 }

@@ -36,6 +36,8 @@ pub fn Identifier.is_preprint(self) -> Bool {
   }
 }
 
+pub fn Identifier.is_published_doi(self) -> Bool { @scheme == :doi and not @is_preprint() }
+
 // bioRxiv shares its prefix with journals, whose DOIs go on with a letter, as in 10.1101/gr.1234.
 fn is_biorxiv(doi: Str) -> Bool { doi.strip_prefix("10.1101/")?.get(0) is some('0'..='9') }
 

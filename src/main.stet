@@ -8,6 +8,7 @@ import terminal
 import extra/term_ui as ui
 import ./app { App }
 import ./bibtex
+import ./entry
 import ./view
 
 // Follows the citations in a BibTeX file, and suggests what to read next.
@@ -25,12 +26,13 @@ fn load(options: Options) -> App {
     fail Failure { message: "can't read the bibliography: {e}" }
   }
 
-  records = bibtex.parse(contents).records
-  if records.is_empty() {
+  var file = bibtex.parse(contents)
+  entries = entry.read_all(file.records, edit file.problems)
+  if entries.is_empty() {
     fail Failure { message: "{options.bibliography} has no BibTeX entries" }
   }
 
-  App { records: Frozen.of(records) }
+  App { entries: Frozen.of(entries) }
 }
 
 // Takes over the terminal, runs the view until it ends, and then puts the terminal back.

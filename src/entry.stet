@@ -1,0 +1,139 @@
+// What a BibTeX record says about one version of a paper.
+import unicode
+import ./authors { Authors }
+import ./bibtex { Problem, Record }
+import ./identifier { Identifier }
+import ./tex
+
+pub data Entry {
+  key: Text,
+  line: Int = 0,
+  title: Text = "",
+  authors: Authors = Authors { named: [] },
+  year: Int? = none,
+  venue: Text = "",
+  keywords: Text = "",
+  abstract: Text = "",
+  identifiers: List<Identifier> = [],
+  is_preprint: Bool = false,
+  // Each is a key or an identifier, as it was written.
+  references: List<Text> = [],
+}
+
+const journal_fields: List<Text> = ["journal", "journaltitle", "booktitle"]
+const publisher_fields: List<Text> = ["school", "institution", "publisher", "howpublished"]
+
+// As in BibTeX, keys that differ only in case are the same key.
+pub fn normal_key(key: Str) -> Text { unicode.lower(key) }
+
+// Returns an entry for each record, apart from those whose key is already taken.
+pub fn read_all(records: [Record], edit problems: List<Problem>) -> List<Entry> {
+  var entries = List<Entry>(), lines_by_key = Map<Text, Int>()
+  for record in records {
+    if lines_by_key.get(normal_key(record.key)) is some(earlier) {
+      message = "This entry is left out: line {earlier} already has the key {record.key}."
+      problems.push(Problem { line: record.line, message })
+    } else {
+      lines_by_key[normal_key(record.key)] = record.line
+      entries.push(read(record, edit problems))
+    }
+  }
+
+  entries
+}
+
+fn read(record: Record, edit problems: List<Problem>) -> Entry {
+  identifiers = read_identifiers(record, edit problems)
+  journal = first_of(record, journal_fields)
+  venue = if journal.is_empty() { first_of(record, publisher_fields) } else { journal }
+  (year, _) = first_of(record, ["year", "date"]).cut('-')
+  references = record.field("cites").split(',').map(name => unicode.words(name).join(" "))
+  Entry {
+    key: record.key,
+    line: record.line,
+    title: tex.plain(record.field("title")),
+    authors: authors.parse(
+      record.field(if record.fields.has("author") { "author" } else { "editor" })
+    ),
+    year: year.to_int(),
+    venue,
+    keywords: tex.plain(record.field("keywords")),
+    abstract: tex.plain(record.field("abstract")),
+    identifiers,
+    is_preprint: is_preprint(record, identifiers, journal, venue),
+    references: references.filter(name => not name.is_empty()),
+  }
+}
+
+fn first_of(record: Record, names: [Text]) -> Text {
+  name = names.first_where(name => not record.field(name).is_blank()) else return ""
+  tex.plain(record.field(name))
+}
+
+fn read_identifiers(record: Record, edit problems: List<Problem>) -> List<Identifier> {
+  var found = List<Identifier>()
+  for (name, label) in [("doi", ""), ("pmid", "pmid:")] {
+    written = record.field(name).trim()
+    if identifier.parse("{label}{written}") is some(id) {
+      found.push_unique(id)
+    } else if not written.is_empty() {
+      message = "The {name} of {record.key} isn't valid, so it's ignored: {written}"
+      problems.push(Problem { line: record.line, message })
+    }
+  }
+
+  // A link may lead to the whole volume, so it doesn't overrule the paper's own DOI.
+  has_doi = found.any(id => id.is_published_doi())
+  for link in [identifier.parse(record.field("url")), read_eprint(record)] {
+    id = link else continue
+    if not (has_doi and id.is_published_doi()) { found.push_unique(id) }
+  }
+
+  // Exports write "arXiv preprint arXiv:1706.03762". A note such as "Reply to arXiv:1706.03762" is
+  // about another paper, which is why the field has to begin that way.
+  for name in ["journal", "note", "howpublished"] {
+    text = record.field(name).trim()
+    if not text.lower_ascii().starts_with("arxiv") { continue }
+    if text.words().filter_map(word => identifier.parse(word)).first() is some(id) {
+      found.push_unique(id)
+    }
+  }
+
+  found
+}
+
+fn read_eprint(record: Record) -> Identifier? {
+  eprint = record.field("eprint")
+  match first_of(record, ["eprinttype", "archiveprefix"]).lower_ascii() {
+    "pubmed" => identifier.parse("pmid:{eprint}")
+    else => identifier.parse(eprint)
+  }
+}
+
+// When in doubt an entry counts as published, since that can only keep it from being folded.
+fn is_preprint(record: Record, identifiers: [Identifier], journal: Str, venue: Str) -> Bool {
+  // A publisher's DOI always makes it a published paper, whatever its other fields say.
+  claim if identifiers.any(id => id.is_published_doi()) { not result }
+
+  if identifiers.any(id => id.is_published_doi()) { return false }
+  if not record.field("isbn").is_blank() { return false }
+  if not journal.is_empty() { return is_preprint_venue(journal) }
+  if is_published_kind(record.kind) { return false }
+
+  // PubMed numbers some preprints too, so its number decides only if there's no other.
+  if not identifiers.is_empty() { return identifiers.any(id => id.is_preprint()) }
+  record.kind == "unpublished" or is_preprint_venue(venue)
+}
+
+fn is_preprint_venue(venue: Str) -> Bool {
+  name = venue.lower_ascii()
+  name.contains("rxiv")
+    or name.contains("preprint")
+    or name is "corr" | "research square" | "ssrn" | "ssrn electronic journal"
+}
+
+table is_published_kind(kind: Str) -> Bool {
+  "inproceedings" or "conference" or "incollection" or "inbook" => true
+  "book" or "thesis" or "phdthesis" or "mastersthesis" => true
+  else => false
+}

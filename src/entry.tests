@@ -1,0 +1,68 @@
+fn read_text(text: Str) -> (List<Entry>, List<Problem>) {
+  var problems = List<Problem>()
+  entries = read_all(bibtex.parse(text).records, edit problems)
+  (entries, problems)
+}
+
+fn entry_with(fields: Str, kind: Str = "article") -> Entry {
+  read_text("@{kind}\{a, {fields}}").0[0]
+}
+
+fn identifiers_of(fields: Str) -> List<Text> { entry_with(fields).identifiers.map(id => id.text()) }
+
+test "an entry has its fields as plain text" {
+  entry = entry_with(
+    `title = {On {B}ees}, author = {Bo Li}, date = {2019-03}, journaltitle = {Mind \& Hive},`
+      + `cites = { b,, 10.5555/c , }`
+  )
+  expect (entry.title, entry.authors.short(), entry.year) == ("On Bees", "Li", 2019)
+  expect entry.venue == "Mind & Hive" and entry.references == ["b", "10.5555/c"]
+}
+
+test "arXiv's number is found where each exporter puts it" {
+  fields = each(
+    `journal = {arXiv preprint arXiv:1706.03762}`,
+    `journal = {CoRR}, eprinttype = {arXiv}, eprint = {1706.03762}`,
+    `url = {http://arxiv.org/abs/1706.03762v2}`,
+    `note = {arXiv:1706.03762 [cs]}`,
+    `doi = {10.48550/ARXIV.1706.03762}, eprint = {1706.03762}`,
+  )
+  expect identifiers_of(fields) == ["arXiv:1706.03762"] and entry_with(fields).is_preprint
+}
+
+test "another paper's identifier isn't taken for this one's" {
+  expect identifiers_of(`note = {Reply to arXiv:1706.03762}`).is_empty()
+  expect identifiers_of(`doi = {10.5555/a}, url = {https://doi.org/10.5555/volume}`)
+    == ["doi:10.5555/a"]
+  expect identifiers_of(`doi = {10.5555/a}, eprint = {https://doi.org/10.5555/volume}`)
+    == ["doi:10.5555/a"]
+}
+
+test "these are preprints" {
+  expect entry_with(`journal = {bioRxiv}, doi = {10.1101/123456}, pmid = 7`).is_preprint
+  expect entry_with(`publisher = {medRxiv}`, "misc").is_preprint
+  expect entry_with("", "unpublished").is_preprint
+}
+
+test "these are published" {
+  expect not entry_with(`journal = {arXiv}, eprint = {1706.03762}, doi = {10.5555/a}`).is_preprint
+  expect not entry_with(`journal = {Hive}, eprint = {1706.03762}`).is_preprint
+  expect not entry_with(`eprint = {1706.03762}`, "inproceedings").is_preprint
+  expect not entry_with(`eprinttype = {pubmed}, eprint = 7`, "unpublished").is_preprint
+  expect not entry_with(`isbn = {0-00-000000-0}`, "unpublished").is_preprint
+  expect not entry_with("", "misc").is_preprint
+}
+
+test "a placeholder for a DOI is reported, and identifies nothing" {
+  (entries, problems) = read_text(`@article{a, doi = {N/A}, pmid = {}}`)
+  expect entries[0].identifiers.is_empty()
+  expect problems
+    == [Problem { line: 1, message: "The doi of a isn't valid, so it's ignored: N/A" }]
+}
+
+test "the first entry keeps a key that's used twice" {
+  (entries, problems) = read_text([`@book{a, year = 1}`, `@book{A, year = 2}`].join("\n"))
+  expect entries.map(entry => entry.year) == [1]
+  expect problems
+    == [Problem { line: 2, message: "This entry is left out: line 1 already has the key A." }]
+}
