@@ -7,8 +7,7 @@ import screen_io { ScreenIo }
 import terminal
 import extra/term_ui as ui
 import ./app { App }
-import ./bibtex
-import ./entry
+import ./library
 import ./view
 
 // Follows the citations in a BibTeX file, and suggests what to read next.
@@ -26,13 +25,12 @@ fn load(options: Options) -> App {
     fail Failure { message: "can't read the bibliography: {e}" }
   }
 
-  var file = bibtex.parse(contents)
-  entries = entry.read_all(file.records, edit file.problems)
-  if entries.is_empty() {
+  found = library.read(contents)
+  if found.papers.is_empty() {
     fail Failure { message: "{options.bibliography} has no BibTeX entries" }
   }
 
-  App { entries: Frozen.of(entries) }
+  App { library: Frozen.of(found) }
 }
 
 // Takes over the terminal, runs the view until it ends, and then puts the terminal back.

@@ -4,8 +4,8 @@ import ./app { App }
 
 // This runs again after every key, so the state may change only inside a handler.
 pub fn show(edit app: App) {
-  app.selected = ui.list("papers", app.entries.size, app.selected, row => {
-    ui.label("{app.entries[row].authors.short()}: {app.entries[row].title}")
+  app.selected = ui.list("papers", app.library.papers.size, app.selected, row => {
+    ui.label("{app.library.papers[row].byline}: {app.library.papers[row].title}")
   })
 
   if ui.is_pressed(:char('q'), help: "quit") { ui.quit() }

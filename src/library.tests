@@ -1,0 +1,52 @@
+// One paper is here as a preprint, as an article and as a copy of that article.
+const lab = [
+  `@misc{pre, title = {Bees count}, author = {Li, Bo}, eprint = {1901.00001}, cites = {old}}`,
+  `@article{pub, title = {Bees Count.}, author = {Bo Li}, year = 2020, doi = {10.5555/a},`,
+  `  cites = {pre, old, 10.5555/elsewhere}}`,
+  `@article{copy, doi = {https://doi.org/10.5555/A}}`,
+  `@book{old, title = {Old}}`,
+  `@article{fan, title = {Fan}, cites = {PRE, pub, arXiv:1901.00001v2, doi:10.5555/ELSEWHERE}}`,
+].join("\n")
+
+test "the versions of a paper are one entry, under the published one's title" {
+  papers = read(lab).papers
+  expect papers.map(paper => paper.title) == ["Bees Count.", "Old", "Fan", "doi:10.5555/elsewhere"]
+  expect papers[0].versions.map(version => version.key) == ["pub", "copy", "pre"]
+  expect papers[0].byline == "Li 2020" and not papers[3].has_entry()
+}
+
+test "citing a preprint and its published version is one citation" {
+  library = read(lab)
+  expect library.citations.cites == [[1, 3], [], [0, 3], []]
+  expect library.citations.cited_by == [[2], [0], [], [0, 2]]
+  expect library.problems.is_empty()
+}
+
+test "a paper is found by any name of any version" {
+  expect read(lab).find(each("key:pre", "key:copy", "doi:10.5555/a", "arXiv:1901.00001")) == 0
+}
+
+test "papers with one title and different published identifiers stay apart" {
+  (first, second) = each(
+    (`doi = {10.5555/a}`, `doi = {10.5555/b}`),
+    (`pmid = 1`, `pmid = 2`),
+    (`isbn = 1`, `isbn = 2`),
+    (`doi = {10.5555/a}, eprint = {1901.00001}`, `doi = {10.5555/b}, journal = {arXiv}`),
+  )
+  same = `title = {Editorial}, author = {Li}`
+  library =
+    read("@misc\{a, {same}, {first}}\n@unpublished\{p, {same}}\n@misc\{b, {same}, {second}}")
+  expect library.papers.size == 3
+  expect library.problems.map(problem => problem.line) == [2]
+}
+
+test "a reference that may be a typo is reported once, and can still be shared" {
+  library = read(`@book{a, cites = {Frisch67}} @book{b, cites = {frisch67}}`)
+  expect library.citations.cited_by[2] == [0, 1]
+  expect library.problems.map(problem => problem.message)
+    == ["a cites Frisch67, which is neither a key nor an identifier."]
+}
+
+test "a key that looks like an identifier is still a key" {
+  expect read(`@book{10.5555/a} @book{b, cites = {10.5555/a}}`).citations.cites == [[], [0]]
+}
