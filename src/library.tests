@@ -50,3 +50,13 @@ test "a reference that may be a typo is reported once, and can still be shared" 
 test "a key that looks like an identifier is still a key" {
   expect read(`@book{10.5555/a} @book{b, cites = {10.5555/a}}`).citations.cites == [[], [0]]
 }
+
+pub const example: [u8] = embed "../examples/bee-lab.bib"
+
+test "the example folds two preprints, and keeps two reviews with one title" {
+  library = read(example)
+  expect library.papers.filter(paper => paper.versions.size > 1).map(paper => paper.byline)
+    == ["Fujita & Eze 2020", "Jensen et al. 2019"]
+  expect library.papers.count(paper => paper.title == "Recent advances in bee navigation") == 2
+  expect library.papers.count(paper => paper.has_entry()) == 20
+}
