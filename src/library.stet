@@ -11,7 +11,9 @@ pub data Paper { title: Text, byline: Text = "", versions: List<Entry> = [] }
 
 pub fn Paper.has_entry(self) -> Bool { not @versions.is_empty() }
 
-pub fn Paper.year(self) -> Int? { (try @versions.first()).year }
+pub fn Paper.short_name(self) -> Text {
+  if @has_entry() { @byline } else { @title }
+}
 
 // Returns the key and the identifiers of each version, in the spelling by which they're compared.
 pub fn Paper.names(self) -> List<Text> { @versions.flat_map(version => names_of(version)) }
@@ -62,6 +64,9 @@ pub fn read(contents: [u8]) -> Library {
 
 // Returns the paper that has this among its `names`.
 pub fn Library.find(self, name: Str) -> Size? { @papers_by_name.get(name) }
+
+// Returns how many of the papers have an entry.
+pub fn Library.entry_count(self) -> Size { @papers.partition_point(paper => paper.has_entry()) }
 
 pub fn Library.times_cited(self, paper: Size) -> Size { @citations.cited_by[paper].size }
 

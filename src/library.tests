@@ -51,7 +51,7 @@ test "a key that looks like an identifier is still a key" {
   expect read(`@book{10.5555/a} @book{b, cites = {10.5555/a}}`).citations.cites == [[], [0]]
 }
 
-pub const example: [u8] = embed "../examples/bee-lab.bib"
+const example: [u8] = embed "../examples/bee-lab.bib"
 
 test "the example folds two preprints, and keeps two reviews with one title" {
   library = read(example)

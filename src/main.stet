@@ -30,16 +30,18 @@ fn load(options: Options) -> App {
     fail Failure { message: "{options.bibliography} has no BibTeX entries" }
   }
 
-  App { library: Frozen.of(found) }
+  App.new(found)
 }
 
 // Takes over the terminal, runs the view until it ends, and then puts the terminal back.
 fn run(options: Options) -> ui.Ending {
   var app = load(options)
   (ending, received) = terminal.full_screen(time_to_stop, screen => with ScreenIo = screen.io() {
-    ui.run(edit app, (edit draft, edit provider) => with ui.View = edit provider {
-      view.show(edit draft)
-    })
+    ui.run(
+      edit app,
+      ui.Options { theme: view.theme },
+      (edit draft, edit provider) => with ui.View = edit provider { view.show(edit draft) },
+    )
   }) catch e {
     fail Failure { message: "can't use the terminal: {e}" }
   }

@@ -1,13 +1,90 @@
 // What the screen shows, and what each key does.
 import extra/term_ui as ui
-import ./app { App }
+import extra/tui { Style }
+import ./app { App, Row, Tab }
+import ./entry { Entry }
+import ./library { Paper }
+
+part paper_page
+
+// A list shows its selection only while it has the focus, so one thing is highlighted at a time.
+pub const theme = ui.Theme { inactive_selection: Style {} }
+
+const muted = Style { dim: true }
+const heading = Style { bold: true, color: :cyan }
 
 // This runs again after every key, so the state may change only inside a handler.
 pub fn show(edit app: App) {
-  app.selected = ui.list("papers", app.library.papers.size, app.selected, row => {
-    ui.label("{app.library.papers[row].byline}: {app.library.papers[row].title}")
-  })
+  // Each place is a component of its own, so that it starts with its own focus and scrolling.
+  ui.column(height: :fill, padding: (1, 0), () => ui.component("{app.trail.size}", () => {
+    match app.place.page {
+      :papers => papers_page(edit app)
+      :paper(paper, tab) => paper_page(edit app, paper, tab)
+    }
+  }))
 
+  if not app.trail.is_empty() and is_back_pressed() { app.go_back() }
   if ui.is_pressed(:char('q'), help: "quit") { ui.quit() }
-  ui.key_help()
+  ui.separator()
+  ui.row(padding: (1, 0), () => ui.key_help())
+}
+
+fn is_back_pressed() -> Bool {
+  ui.is_pressed(:escape, help: "back") or ui.is_pressed(:backspace)
+}
+
+fn papers_page(edit app: App) {
+  paper_table(edit app, "Cited by")
+  preview(app)
+}
+
+// The page's rows. `figure_title` is the heading of the column of numbers.
+fn paper_table(edit app: App, figure_title: Str) {
+  columns = [
+    ui.TableColumn { title: "Paper", width: :percent(28) },
+    ui.TableColumn { title: "Title" },
+    ui.TableColumn { title: figure_title, width: :fixed(8), align: :right },
+  ]
+  app.select(ui.table_list("rows", columns, app.rows.size, app.place.selected, (at, column) => {
+    row = app.rows[at]
+    paper = app.library.papers[row.paper]
+    match column {
+      0 if not paper.has_entry() => ui.label("(no entry)", style: muted)
+      0 => ui.label(paper.byline)
+      1 => ui.label(paper.title, style: Style { dim: not paper.has_entry() })
+      else => ui.label(row.figure.with_commas(), align: :right)
+    }
+  }))
+
+  row_keys(edit app)
+}
+
+fn row_keys(edit app: App) {
+  if not ui.has_focus("rows") { return }
+  paper = app.selected_paper() else return
+  if ui.is_pressed(:enter, help: "open") { app.open(paper) }
+}
+
+// A table cuts long titles short, so the selected one is repeated below it.
+fn preview(app: App) {
+  paper = app.library.papers[app.selected_paper() else return]
+  ui.separator()
+  ui.column(height: :fixed(3), () => {
+    ui.text(paper.title, style: heading)
+    if paper.versions.first() is some(main) { ui.label(source_line(main), style: muted) }
+  })
+}
+
+// Returns where and when a version appeared, and its identifiers.
+fn source_line(version: Entry) -> Text {
+  var parts = List<Text>()
+  if version.is_preprint { parts.push("Preprint") }
+  if not version.venue.is_empty() { parts.push(version.venue) }
+  if version.year is some(year) { parts.push("{year}") }
+  (parts + version.identifiers.map(id => id.text())).join(" · ")
+}
+
+// Takes the place of a list that's empty.
+fn placeholder(message: Str) {
+  ui.column(height: :fill, padding: (2, 1), () => ui.text(message, style: muted))
 }

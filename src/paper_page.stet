@@ -1,0 +1,87 @@
+// The page of one open paper: what it is, and a tab for each way to move on from it.
+part of view
+
+fn paper_page(edit app: App, number: Size, tab: Tab) {
+  shared_library = copy app.library
+  paper = shared_library.papers[number]
+  ui.label(breadcrumbs(app), style: muted)
+
+  // The title can be highlighted as a row can, and then the keys act on the open paper.
+  ui.control("title", has_focus => {
+    ui.text(paper.title, style: Style { ..heading, reverse: has_focus })
+    if ui.is_pressed(:down) { ui.focus("rows") }
+  })
+
+  // On the way back, the highlight returns to the row that was opened.
+  ui.autofocus(if app.place.was_left { "rows" } else { "title" })
+
+  summary(paper)
+  ui.label("")
+  tab_bar(edit app, number, tab)
+  ui.separator()
+  if app.rows.is_empty() { return placeholder(why_empty(paper, tab)) }
+
+  ui.intercept_keys(event => {
+    leaves_list = event is :key(:up, :plain) and app.place.selected == 0
+    if leaves_list { ui.focus("title") }
+    leaves_list
+  })
+
+  paper_table(edit app, if tab == :cited_beside { "Together" } else { "Cited by" })
+}
+
+// Returns the last few steps of the way here.
+fn breadcrumbs(app: App) -> Text {
+  steps = (app.trail + [app.place]).last_items(4).map(place => match place.page {
+    :papers => Text("Papers")
+    :paper(paper, _) => app.library.papers[paper].short_name()
+  })
+
+  "{if app.trail.size >= 4 { "… › " } else { "" }}{steps.join(" › ")}"
+}
+
+fn summary(paper: Paper) {
+  [main, ..] = paper.versions else return ui.label("Cited here, but not in the bibliography.")
+  ui.label(main.authors.full())
+  ui.label(source_line(main), style: muted)
+  if paper.versions.size > 1 {
+    others = paper.versions[1..].map(version => source_line(version))
+    ui.label("Also as: {others.join("; ")}", style: muted)
+  }
+}
+
+fn tab_bar(edit app: App, paper: Size, current: Tab) {
+  ui.row(
+    gap: 3,
+    () => for tab in Tab.all {
+      count = match tab {
+        :cites => " {app.library.citations.cites[paper].size.with_commas()}"
+        :cited_by => " {app.library.times_cited(paper).with_commas()}"
+        :cited_beside => Text()
+      }
+
+      ui.row(() => {
+        ui.label("{tab.title}{count}", style: tab_style(tab == current))
+        if ui.is_clicked() { app.show_tab(tab) }
+      })
+    },
+  )
+
+  if ui.is_pressed(:left) { app.show_tab(tab_after(current, -1)) }
+  if ui.is_pressed(:right, help: "next tab") { app.show_tab(tab_after(current, 1)) }
+}
+
+fn tab_after(tab: Tab, steps: Int) -> Tab { Tab.all[(Int(tab) + steps).floor_mod(Tab.all.size)] }
+
+fn tab_style(is_current: Bool) -> Style {
+  if is_current { Style { ..heading, underline: true } } else { muted }
+}
+
+fn why_empty(paper: Paper, tab: Tab) -> Str {
+  match tab {
+    :cites if paper.has_entry() => "The bibliography lists no references for this paper."
+    :cites => "This work has no entry, so its references aren't known."
+    :cited_by => "No paper in the bibliography cites this one."
+    :cited_beside => "No paper in the bibliography cites this one along with another."
+  }
+}

@@ -1,0 +1,88 @@
+// A Session runs the view with no terminal.
+
+const example: [u8] = embed "../examples/bee-lab.bib"
+
+const up = "\x1b[A"
+const down = "\x1b[B"
+const right = "\x1b[C"
+const left = "\x1b[D"
+const escape = "\x1b"
+
+type Desk { app: App, session: ui.Session }
+
+fn Desk.new(size: (Int, Int) = (80, 24)) -> Desk {
+  Desk { app: App.new(library.read(example)), session: ui.Session.new(size, theme) }
+}
+
+fn Desk.render(edit self) -> tui.Frame {
+  @session.render((edit provider) => with ui.View = edit provider { show(edit @app) })
+}
+
+// Returns the text on the screen after these keys.
+fn Desk.press(edit self, keys: Str) -> Text {
+  @session.send_keys(keys)
+  @render().text()
+}
+
+fn Desk.highlighted(edit self) -> Text { ui.highlighted_text(@render()) }
+
+fn Desk.listed(self) -> List<Text> {
+  @app.rows.map(row => @app.library.papers[row.paper].short_name())
+}
+
+test "the papers are listed, the most cited first" {
+  var desk = Desk()
+  expect desk.press("").contains("The Orientation of Bees")
+  expect desk.listed().size == 20 and desk.listed()[..2] == ["Aldous 1968", "Brandt & Okafor 1984"]
+}
+
+test "an open paper leads to what it cites, what cites it and what's cited beside it" {
+  var desk = Desk()
+  expect desk.press("{down}\r").contains("Papers › Brandt & Okafor 1984")
+  expect desk.listed() == ["Aldous 1968"]
+  _ = desk.press(right)
+  expect desk.listed().size == 10 and desk.listed()[0] == "Haddad & Brandt 1999"
+  expect desk.press(right).contains("Together")
+  expect desk.listed()[0] == "Aldous 1968" and desk.app.rows[0].figure == 10
+  expect desk.press("{left}{down}\r").contains("› Haddad & Brandt 1999")
+}
+
+test "the highlight moves between an open paper's title and its list" {
+  var desk = Desk()
+  _ = desk.press("{down}\r")
+  expect desk.highlighted().starts_with("A method for training")
+  _ = desk.press(down)
+  expect desk.highlighted().contains("Aldous 1968")
+  _ = desk.press(up)
+  expect desk.highlighted().starts_with("A method for training")
+}
+
+test "going back retraces each step" {
+  var desk = Desk()
+  _ = desk.press("{down}\r{right}{down}{down}")
+  before = desk.highlighted()
+  _ = desk.press("\r{escape}")
+  expect desk.highlighted() == before
+  _ = desk.press("\x7f")
+  expect desk.highlighted().contains("Brandt & Okafor 1984") and desk.app.trail.is_empty()
+}
+
+test "an empty tab says why" {
+  var desk = Desk()
+  expect desk.press("\r").contains("lists no references")
+}
+
+test "no keys or clicks, on a screen of any size, select a row that isn't there" (
+  columns: u8,
+  rows: u8,
+  choices: List<u8>,
+) {
+  var desk = Desk((Int(columns), Int(rows % 64)))
+  _ = desk.render()
+  for choice in choices.first_items(40) {
+    events = desk.session.active_events()
+    desk.session.send_event(events[choice % events.size])
+    _ = desk.render()
+    expect desk.app.rows.is_empty() or desk.app.selected_paper() is not none
+  }
+}
