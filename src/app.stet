@@ -1,5 +1,6 @@
 // The state of the interface, and what the user can do to it. It knows nothing about the screen.
 import ./library { Library }
+import ./search { Index }
 
 // The sides from which an open paper can be seen.
 pub table Tab  | title: Str {
@@ -13,20 +14,28 @@ pub type Page = papers | paper(Size, Tab)
 // A paper in a page's list. What `figure` counts depends on the page.
 pub data Row { paper: Size, figure: Int }
 
-// `was_left` means that one of its rows has been opened.
-pub data Place { page: Page, selected: Size = 0, was_left: Bool = false }
+// The parts of a page that can have the focus.
+pub type Control = rows | title | search
+
+// `focus` is where the focus starts when the user comes to this place.
+pub data Place { page: Page, selected: Size = 0, focus: Control = :rows }
 
 // The state is copied for each key, so what's large is shared.
 pub type App {
   pub readonly library: Frozen<Library>,
+  index: Frozen<Index>,
+  pub readonly query: Text = "",
   pub readonly place: Place = Place { page: :papers },
   // The places to go back to, the latest last.
   pub readonly trail: List<Place> = [],
+  // This goes up at each move from one place to another.
+  pub readonly moves: Int = 0,
   pub readonly rows: Frozen<List<Row>> = Frozen.of([]),
 }
 
 pub fn App.new(take library: Library) -> App {
-  var app = App { library: Frozen.of(library) }
+  index = Frozen.of(Index.new(library))
+  var app = App { library: Frozen.of(library), index }
   app.refresh()
   app
 }
@@ -38,9 +47,8 @@ pub fn App.selected_paper(self) -> Size? { @rows.get(@place.selected)?.paper }
 pub fn App.open(edit self, paper: Size) {
   // Nothing is known of what a missing work cites.
   tab: Tab = if @library.papers[paper].has_entry() { :cites } else { :cited_by }
-  @trail.push(Place { ..@place, was_left: true })
-  @place = Place { page: :paper(paper, tab) }
-  @refresh()
+  @trail.push(Place { ..@place, focus: :rows })
+  @move_to(Place { page: :paper(paper, tab), focus: :title })
 }
 
 pub fn App.show_tab(edit self, tab: Tab) {
@@ -50,7 +58,30 @@ pub fn App.show_tab(edit self, tab: Tab) {
 }
 
 pub fn App.go_back(edit self) {
-  @place = @trail.pop() else return
+  place = @trail.pop() else return
+  @move_to(place)
+}
+
+pub fn App.start_search(edit self) {
+  @query.clear()
+  @trail.clear()
+  @move_to(Place { page: :papers, focus: :search })
+}
+
+pub fn App.search_for(edit self, query: Str) {
+  @query = query
+  @place.selected = 0
+  @refresh()
+}
+
+pub fn App.end_search(edit self) {
+  @query.clear()
+  @move_to(Place { page: :papers })
+}
+
+fn App.move_to(edit self, place: Place) {
+  @place = place
+  @moves += 1
   @refresh()
 }
 
@@ -59,7 +90,10 @@ fn App.refresh(edit self) { @rows = Frozen.of(@rows_of(@place.page)) }
 fn App.rows_of(self, page: Page) -> List<Row> {
   citations = @library.citations
   match page {
-    :papers => @most_cited_first(List.filled_by(@library.entry_count(), paper => Size(paper)))
+    :papers => {
+      found = @index.find(@query)
+      @most_cited_first(found.by_heading) + @most_cited_first(found.by_abstract)
+    }
     :paper(paper, :cites) => @most_cited_first(citations.cites[paper])
     :paper(paper, :cited_by) => @most_cited_first(citations.cited_by[paper])
     :paper(paper, :cited_beside) => {

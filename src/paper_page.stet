@@ -12,21 +12,13 @@ fn paper_page(edit app: App, number: Size, tab: Tab) {
     if ui.is_pressed(:down) { ui.focus("rows") }
   })
 
-  // On the way back, the highlight returns to the row that was opened.
-  ui.autofocus(if app.place.was_left { "rows" } else { "title" })
-
   summary(paper)
   ui.label("")
   tab_bar(edit app, number, tab)
   ui.separator()
   if app.rows.is_empty() { return placeholder(why_empty(paper, tab)) }
 
-  ui.intercept_keys(event => {
-    leaves_list = event is :key(:up, :plain) and app.place.selected == 0
-    if leaves_list { ui.focus("title") }
-    leaves_list
-  })
-
+  step_up_from_rows(app, :title)
   paper_table(edit app, if tab == :cited_beside { "Together" } else { "Cited by" })
 }
 

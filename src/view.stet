@@ -1,7 +1,7 @@
 // What the screen shows, and what each key does.
 import extra/term_ui as ui
 import extra/tui { Style }
-import ./app { App, Row, Tab }
+import ./app { App, Control, Tab }
 import ./entry { Entry }
 import ./library { Paper }
 
@@ -16,7 +16,8 @@ const heading = Style { bold: true, color: :cyan }
 // This runs again after every key, so the state may change only inside a handler.
 pub fn show(edit app: App) {
   // Each place is a component of its own, so that it starts with its own focus and scrolling.
-  ui.column(height: :fill, padding: (1, 0), () => ui.component("{app.trail.size}", () => {
+  ui.column(height: :fill, padding: (1, 0), () => ui.component("{app.moves}", () => {
+    ui.autofocus(app.place.focus.name)
     match app.place.page {
       :papers => papers_page(edit app)
       :paper(paper, tab) => paper_page(edit app, paper, tab)
@@ -24,9 +25,14 @@ pub fn show(edit app: App) {
   }))
 
   if not app.trail.is_empty() and is_back_pressed() { app.go_back() }
-  if ui.is_pressed(:char('q'), help: "quit") { ui.quit() }
+  if not ui.has_focus("search") { letter_keys(edit app) }
   ui.separator()
   ui.row(padding: (1, 0), () => ui.key_help())
+}
+
+fn letter_keys(edit app: App) {
+  if ui.is_pressed(:char('/'), help: "search") { app.start_search() }
+  if ui.is_pressed(:char('q'), help: "quit") { ui.quit() }
 }
 
 fn is_back_pressed() -> Bool {
@@ -34,8 +40,39 @@ fn is_back_pressed() -> Bool {
 }
 
 fn papers_page(edit app: App) {
+  search_line(edit app)
+  if app.rows.is_empty() { return placeholder("No paper has all of those words.") }
+
+  step_up_from_rows(app, :search)
   paper_table(edit app, "Cited by")
   preview(app)
+}
+
+fn search_line(edit app: App) {
+  var query = copy app.query
+  ui.row(gap: 1, () => {
+    ui.label("/", style: heading)
+    hint = "title, author, year, journal or DOI"
+    if ui.text_input("search", edit query, placeholder: hint) { ui.focus("rows") }
+    ui.label(app.rows.size.with_noun("paper", "papers"), style: muted)
+  })
+
+  if query != app.query { app.search_for(query) }
+
+  is_typing = ui.has_focus("search")
+  if is_typing and ui.is_pressed(:down, help: "results") { ui.focus("rows") }
+  if (is_typing or not query.is_empty()) and ui.is_pressed(:escape, help: "all papers") {
+    app.end_search()
+  }
+}
+
+// Lets Up go on from the first row to the control above the list.
+fn step_up_from_rows(app: App, above: Control) {
+  ui.intercept_keys(event => {
+    leaves_list = event is :key(:up, :plain) and app.place.selected == 0
+    if leaves_list { ui.focus(above.name) }
+    leaves_list
+  })
 }
 
 // The page's rows. `figure_title` is the heading of the column of numbers.

@@ -67,6 +67,23 @@ test "going back retraces each step" {
   expect desk.highlighted().contains("Brandt & Okafor 1984") and desk.app.trail.is_empty()
 }
 
+test "a search narrows the list as it's typed, and its letters aren't shortcuts" {
+  var desk = Desk()
+  expect desk.press("/quist ko").contains("1 paper") and desk.listed() == ["Kowal & Quist 2012"]
+  expect desk.press("\r\r").contains("Papers › Kowal & Quist 2012")
+  expect desk.press(escape).contains("1 paper")
+  expect desk.press(escape).contains("20 papers")
+}
+
+test "a search can start from an open paper, and one that finds nothing can be mended" {
+  var desk = Desk()
+  expect desk.press("\r/odometerx\r").contains("No paper has all of those words")
+  _ = desk.press("\x7f")
+
+  // The second is cited more often, but has the word only in its abstract.
+  expect desk.listed() == ["da Silva 2025", "Jensen et al. 2019"]
+}
+
 test "an empty tab says why" {
   var desk = Desk()
   expect desk.press("\r").contains("lists no references")
