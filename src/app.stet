@@ -1,5 +1,6 @@
 // The state of the interface, and what the user can do to it. It knows nothing about the screen.
 import ./library { Library }
+import ./marks { Change, Mark, Marks }
 import ./search { Index }
 
 // The sides from which an open paper can be seen.
@@ -9,7 +10,12 @@ pub table Tab  | title: Str {
   cited_beside | "Cited beside"
 }
 
-pub type Page = papers | paper(Size, Tab)
+pub table Section | title: Str  | key: Char {
+  papers          | "Papers"    | '1'
+  bookmarks       | "Bookmarks" | '2'
+}
+
+pub type Page = section(Section) | paper(Size, Tab)
 
 // A paper in a page's list. What `figure` counts depends on the page.
 pub data Row { paper: Size, figure: Int }
@@ -20,12 +26,20 @@ pub type Control = rows | title | search
 // `focus` is where the focus starts when the user comes to this place.
 pub data Place { page: Page, selected: Size = 0, focus: Control = :rows }
 
+// What the last key did.
+pub type Notice = marked(Size, Mark, Bool) | no_entry | not_saved(Text)
+
 // The state is copied for each key, so what's large is shared.
 pub type App {
   pub readonly library: Frozen<Library>,
   index: Frozen<Index>,
+  marks_path: Path,
+  pub readonly bookmarked: Frozen<Set<Size>> = Frozen.of(Set()),
+  pub readonly read: Frozen<Set<Size>> = Frozen.of(Set()),
+  pub readonly last_toggled: (Size, Mark)? = none,
+  pub notice: Notice? = none,
   pub readonly query: Text = "",
-  pub readonly place: Place = Place { page: :papers },
+  pub readonly place: Place = Place { page: :section(:papers) },
   // The places to go back to, the latest last.
   pub readonly trail: List<Place> = [],
   // This goes up at each move from one place to another.
@@ -33,10 +47,10 @@ pub type App {
   pub readonly rows: Frozen<List<Row>> = Frozen.of([]),
 }
 
-pub fn App.new(take library: Library) -> App {
+pub fn App.new(take library: Library, saved: Marks, take marks_path: Path) -> App {
   index = Frozen.of(Index.new(library))
-  var app = App { library: Frozen.of(library), index }
-  app.refresh()
+  var app = App { library: Frozen.of(library), index, marks_path }
+  app.adopt(saved)
   app
 }
 
@@ -62,10 +76,15 @@ pub fn App.go_back(edit self) {
   @move_to(place)
 }
 
+pub fn App.show_section(edit self, section: Section) {
+  @trail.clear()
+  @move_to(Place { page: :section(section) })
+}
+
 pub fn App.start_search(edit self) {
   @query.clear()
   @trail.clear()
-  @move_to(Place { page: :papers, focus: :search })
+  @move_to(Place { page: :section(:papers), focus: :search })
 }
 
 pub fn App.search_for(edit self, query: Str) {
@@ -76,7 +95,53 @@ pub fn App.search_for(edit self, query: Str) {
 
 pub fn App.end_search(edit self) {
   @query.clear()
-  @move_to(Place { page: :papers })
+  @move_to(Place { page: :section(:papers) })
+}
+
+pub fn App.has_mark(self, paper: Size, mark: Mark) -> Bool {
+  match mark {
+    :bookmarked => @bookmarked.has(paper)
+    :read => @read.has(paper)
+  }
+}
+
+// The mark changes on the screen only once it's saved.
+pub fn App.toggle(edit self, paper: Size, mark: Mark) {
+  if not @library.papers[paper].has_entry() {
+    @notice = :no_entry
+    return
+  }
+
+  change = Change {
+    mark,
+    names: @library.papers[paper].names(),
+    is_set: not @has_mark(paper, mark),
+  }
+
+  saved = marks.save_change(@marks_path, change) catch e {
+    @notice = :not_saved("{e}")
+    return
+  }
+
+  @adopt(saved)
+  @last_toggled = (paper, mark)
+  @notice = :marked(paper, mark, change.is_set)
+}
+
+// A marked paper may vanish from its list, so this is the way to mend a slip of the finger.
+pub fn App.undo(edit self) {
+  (paper, mark) = @last_toggled else return
+  @toggle(paper, mark)
+}
+
+fn App.adopt(edit self, saved: Marks) {
+  @bookmarked = Frozen.of(@papers_named(saved.bookmarked))
+  @read = Frozen.of(@papers_named(saved.read))
+  @refresh()
+}
+
+fn App.papers_named(self, names: Set<Text>) -> Set<Size> {
+  Set.of(names.filter_map(name => @library.find(name)))
 }
 
 fn App.move_to(edit self, place: Place) {
@@ -90,7 +155,8 @@ fn App.refresh(edit self) { @rows = Frozen.of(@rows_of(@place.page)) }
 fn App.rows_of(self, page: Page) -> List<Row> {
   citations = @library.citations
   match page {
-    :papers => {
+    :section(:bookmarks) => @most_cited_first(@bookmarked.keys().sorted())
+    :section(:papers) => {
       found = @index.find(@query)
       @most_cited_first(found.by_heading) + @most_cited_first(found.by_abstract)
     }

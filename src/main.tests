@@ -9,7 +9,13 @@ const lab = """
   """
 
 fn with_lab(scene: fn()) {
-  scenarios.run(main, autostart: false, files: [("lab.bib", lab), ("notes.txt", "milk")], scene)
+  scenarios.run(
+    main,
+    autostart: false,
+    settings: ["HOME=/home/ann"],
+    files: [("lab.bib", lab), ("notes.txt", "milk")],
+    scene,
+  )
 }
 
 fn screen(program: HostProcess) -> Text {
@@ -40,6 +46,19 @@ test "the papers are listed until q or Ctrl-C" with scenarios {
   })
 }
 
+test "two copies keep each other's marks, through a power cut" with scenarios {
+  with_lab(() => {
+    (first, second) = (start("lab.bib"), start("lab.bib"))
+    first.type_text("/alpha\rb")
+    press(second, "/beta\rb", "is bookmarked")
+    press(first, "", "is bookmarked")
+    scenarios.power_loss()
+    expect screen(start("lab.bib")).contains("Bookmarks (2)")
+    expect scenarios.read_file("/home/ann/.local/state/papers/lab.bib.json") is not none
+    expect screen(start("lab.bib --marks other.json")).contains("Bookmarks (0)")
+  })
+}
+
 test "it says why it can't start" with scenarios {
   with_lab(() => {
     expect run_command("gone.bib") == CommandResult {
@@ -50,6 +69,8 @@ test "it says why it can't start" with scenarios {
     expect run_command("notes.txt")
       == CommandResult { exit_code: 1, stderr: "papers: notes.txt has no BibTeX entries\n" }
     expect run_command("lab.bib").stderr.starts_with("papers: can't use the terminal")
+    expect run_command("lab.bib --marks notes.txt").stderr
+      .starts_with("papers: can't read your marks in notes.txt")
     expect run_command("").exit_code == 2
   })
 }

@@ -4,11 +4,16 @@ part of view
 fn paper_page(edit app: App, number: Size, tab: Tab) {
   shared_library = copy app.library
   paper = shared_library.papers[number]
-  ui.label(breadcrumbs(app), style: muted)
+  ui.row(gap: 2, () => {
+    ui.label(breadcrumbs(app), style: muted, width: :fill)
+    if app.has_mark(number, :bookmarked) { ui.label("★ bookmarked", style: starred) }
+    if app.has_mark(number, :read) { ui.label("✓ read", style: ticked) }
+  })
 
   // The title can be highlighted as a row can, and then the keys act on the open paper.
   ui.control("title", has_focus => {
     ui.text(paper.title, style: Style { ..heading, reverse: has_focus })
+    mark_keys(edit app, number)
     if ui.is_pressed(:down) { ui.focus("rows") }
   })
 
@@ -25,7 +30,7 @@ fn paper_page(edit app: App, number: Size, tab: Tab) {
 // Returns the last few steps of the way here.
 fn breadcrumbs(app: App) -> Text {
   steps = (app.trail + [app.place]).last_items(4).map(place => match place.page {
-    :papers => Text("Papers")
+    :section(section) => Text(section.title)
     :paper(paper, _) => app.library.papers[paper].short_name()
   })
 
@@ -60,7 +65,7 @@ fn tab_bar(edit app: App, paper: Size, current: Tab) {
   )
 
   if ui.is_pressed(:left) { app.show_tab(tab_after(current, -1)) }
-  if ui.is_pressed(:right, help: "next tab") { app.show_tab(tab_after(current, 1)) }
+  if ui.is_pressed(:right, help: "tab") { app.show_tab(tab_after(current, 1)) }
 }
 
 fn tab_after(tab: Tab, steps: Int) -> Tab { Tab.all[(Int(tab) + steps).floor_mod(Tab.all.size)] }

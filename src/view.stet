@@ -1,9 +1,10 @@
 // What the screen shows, and what each key does.
 import extra/term_ui as ui
 import extra/tui { Style }
-import ./app { App, Control, Tab }
+import ./app { App, Control, Notice, Section, Tab }
 import ./entry { Entry }
 import ./library { Paper }
+import ./marks { Mark }
 
 part paper_page
 
@@ -12,14 +13,27 @@ pub const theme = ui.Theme { inactive_selection: Style {} }
 
 const muted = Style { dim: true }
 const heading = Style { bold: true, color: :cyan }
+const starred = Style { color: :yellow }
+const ticked = Style { color: :green }
+const alarming = Style { bold: true, color: :red }
 
 // This runs again after every key, so the state may change only inside a handler.
 pub fn show(edit app: App) {
+  // A notice lasts until the next key.
+  ui.intercept_keys(_ => {
+    app.notice = none
+    false
+  })
+
+  section_bar(edit app)
+  ui.separator()
+
   // Each place is a component of its own, so that it starts with its own focus and scrolling.
   ui.column(height: :fill, padding: (1, 0), () => ui.component("{app.moves}", () => {
     ui.autofocus(app.place.focus.name)
     match app.place.page {
-      :papers => papers_page(edit app)
+      :section(:papers) => papers_page(edit app)
+      :section(:bookmarks) => bookmarks_page(edit app)
       :paper(paper, tab) => paper_page(edit app, paper, tab)
     }
   }))
@@ -27,11 +41,54 @@ pub fn show(edit app: App) {
   if not app.trail.is_empty() and is_back_pressed() { app.go_back() }
   if not ui.has_focus("search") { letter_keys(edit app) }
   ui.separator()
-  ui.row(padding: (1, 0), () => ui.key_help())
+  ui.row(padding: (1, 0), () => {
+    if app.notice is some(notice) { notice_line(app, notice) } else { ui.key_help() }
+  })
+}
+
+fn section_bar(edit app: App) {
+  current = (app.trail.first() else app.place).page
+  ui.row(
+    gap: 3,
+    padding: (1, 0),
+    () => for section in Section.all {
+      count = match section {
+        :papers => app.library.entry_count()
+        :bookmarks => app.bookmarked.size
+      }
+
+      ui.row(gap: 1, () => {
+        ui.label("{section.key}", style: Style { bold: true })
+        ui.label(
+          "{section.title} ({count.with_commas()})",
+          style: tab_style(current == :section(section)),
+        )
+        if ui.is_clicked() or ui.is_pressed(:char(section.key)) { app.show_section(section) }
+      })
+    },
+  )
+}
+
+fn notice_line(app: App, notice: Notice) {
+  match notice {
+    :marked(paper, mark, is_set) => {
+      ui.label("{app.library.papers[paper].byline} {new_state(mark, is_set)}. Press u to undo.")
+    }
+    :no_entry => ui.label("Only a paper that has an entry can be marked.", style: alarming)
+    :not_saved(reason) => ui.text("That couldn't be saved: {reason}", style: alarming, width: :fill)
+  }
+}
+
+table new_state(mark: Mark, is_set: Bool) -> Str {
+  :bookmarked | true  => "is bookmarked"
+  :bookmarked | false => "is no longer bookmarked"
+  :read       | true  => "is marked as read"
+  :read       | false => "is marked as unread"
 }
 
 fn letter_keys(edit app: App) {
   if ui.is_pressed(:char('/'), help: "search") { app.start_search() }
+  if ui.is_pressed(:char('u')) { app.undo() }
   if ui.is_pressed(:char('q'), help: "quit") { ui.quit() }
 }
 
@@ -44,6 +101,13 @@ fn papers_page(edit app: App) {
   if app.rows.is_empty() { return placeholder("No paper has all of those words.") }
 
   step_up_from_rows(app, :search)
+  paper_table(edit app, "Cited by")
+  preview(app)
+}
+
+fn bookmarks_page(edit app: App) {
+  if app.rows.is_empty() { return placeholder("Press b on a paper to bookmark it.") }
+
   paper_table(edit app, "Cited by")
   preview(app)
 }
@@ -78,6 +142,7 @@ fn step_up_from_rows(app: App, above: Control) {
 // The page's rows. `figure_title` is the heading of the column of numbers.
 fn paper_table(edit app: App, figure_title: Str) {
   columns = [
+    ui.TableColumn { title: "", width: :fixed(2) },
     ui.TableColumn { title: "Paper", width: :percent(28) },
     ui.TableColumn { title: "Title" },
     ui.TableColumn { title: figure_title, width: :fixed(8), align: :right },
@@ -86,9 +151,10 @@ fn paper_table(edit app: App, figure_title: Str) {
     row = app.rows[at]
     paper = app.library.papers[row.paper]
     match column {
-      0 if not paper.has_entry() => ui.label("(no entry)", style: muted)
-      0 => ui.label(paper.byline)
-      1 => ui.label(paper.title, style: Style { dim: not paper.has_entry() })
+      0 => mark_signs(app, row.paper)
+      1 if not paper.has_entry() => ui.label("(no entry)", style: muted)
+      1 => ui.label(paper.byline)
+      2 => ui.label(paper.title, style: Style { dim: not paper.has_entry() })
       else => ui.label(row.figure.with_commas(), align: :right)
     }
   }))
@@ -100,6 +166,19 @@ fn row_keys(edit app: App) {
   if not ui.has_focus("rows") { return }
   paper = app.selected_paper() else return
   if ui.is_pressed(:enter, help: "open") { app.open(paper) }
+  mark_keys(edit app, paper)
+}
+
+fn mark_keys(edit app: App, paper: Size) {
+  if ui.is_pressed(:char('b'), help: "bookmark") { app.toggle(paper, :bookmarked) }
+  if ui.is_pressed(:char('r'), help: "read") { app.toggle(paper, :read) }
+}
+
+fn mark_signs(app: App, paper: Size) {
+  ui.row(() => {
+    ui.label(if app.has_mark(paper, :bookmarked) { "★" } else { " " }, style: starred)
+    ui.label(if app.has_mark(paper, :read) { "✓" } else { " " }, style: ticked)
+  })
 }
 
 // A table cuts long titles short, so the selected one is repeated below it.

@@ -1,4 +1,8 @@
 // A Session runs the view with no terminal.
+import system { FakeDisk }
+import ./marks
+
+with Fs, Disk, FileInfo, FileControl = FakeDisk.new()
 
 const example: [u8] = embed "../examples/bee-lab.bib"
 
@@ -10,8 +14,9 @@ const escape = "\x1b"
 
 type Desk { app: App, session: ui.Session }
 
-fn Desk.new(size: (Int, Int) = (80, 24)) -> Desk {
-  Desk { app: App.new(library.read(example)), session: ui.Session.new(size, theme) }
+fn Desk.new(size: (Int, Int) = (80, 24), bibliography: [u8] = example) -> Desk {
+  app = App.new(library.read(bibliography), marks.load("marks.json"), "marks.json")
+  Desk { app, session: ui.Session.new(size, theme) }
 }
 
 fn Desk.render(edit self) -> tui.Frame {
@@ -82,6 +87,47 @@ test "a search can start from an open paper, and one that finds nothing can be m
 
   // The second is cited more often, but has the word only in its abstract.
   expect desk.listed() == ["da Silva 2025", "Jensen et al. 2019"]
+}
+
+test "b and r mark whatever is highlighted, and the marks are there the next time" {
+  var desk = Desk()
+  expect desk.press("{down}\rb").contains("★ bookmarked")
+  expect desk.press("{down}r").contains("Aldous 1968 is marked as read")
+  var later = Desk()
+  expect later.press("").contains(" ✓ Aldous 1968") and later.press("").contains("★  Brandt")
+  expect later.press("2").contains("Bookmarks (1)") and later.listed() == ["Brandt & Okafor 1984"]
+}
+
+test "u brings back a bookmark that was removed" {
+  var desk = Desk()
+  expect desk.press("b2b").contains("Press b on a paper")
+  expect desk.press("u").contains("★  Aldous 1968")
+}
+
+test "a bookmarked preprint stays bookmarked when its published version replaces it" {
+  var desk = Desk(bibliography: `@misc{pre, title = {Early}, eprint = {1901.00001}}`)
+  _ = desk.press("b")
+
+  // Marks that are made in between don't erase it.
+  var between = Desk(bibliography: `@book{other}`)
+  _ = between.press("b")
+  var later = Desk(bibliography: `@article{pub, doi = {10.5555/a}, eprint = {1901.00001}}`)
+  expect later.press("").contains("Bookmarks (1)")
+  expect later.press("b").contains("Bookmarks (0)")
+}
+
+test "a mark that can't be saved isn't shown" {
+  var desk = Desk()
+  Fs.free_bytes = 0
+  screen = desk.press("b")
+  expect screen.contains("couldn't be saved") and not screen.contains("★")
+  expect not desk.press(down).contains("couldn't be saved")
+}
+
+test "a work that has no entry can be opened but not marked" {
+  var desk = Desk(bibliography: `@book{a, cites = {10.5555/x}}`)
+  expect desk.press("\r{down}b").contains("Only a paper that has an entry")
+  expect desk.press("\r").contains("not in the bibliography") and desk.listed() == ["Anon."]
 }
 
 test "an empty tab says why" {

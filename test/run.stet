@@ -23,6 +23,7 @@ fn main() {
     output: :terminal,
     rows: 24,
     columns: 80,
+    settings: [exec.EnvVar { name: "XDG_STATE_HOME", value: "state" }],
     input_permit: exec.any_input(),
   }
 
@@ -31,6 +32,8 @@ fn main() {
   terminal = Exec.stream(child, :input) else panic("it has no terminal")
   var screen = tui.Pane.new(80, 24, 0)
   wait_for(terminal, edit screen, "Alpha")
+  terminal.add("b".bytes)
+  wait_for(terminal, edit screen, "is bookmarked")
   terminal.add("q".bytes)
 
   // Read to the end, since it can't end while the terminal's buffer is full.
