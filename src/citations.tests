@@ -1,5 +1,5 @@
 // Builds the citations of papers that each have one version, from their reference lists.
-pub fn from_lists(lists: [List<Size>]) -> Citations {
+fn from_lists(lists: [List<Size>]) -> Citations {
   var references = List<Reference>()
   for citing, papers in lists {
     for cited in papers { references.push(Reference { citing, cited }) }
