@@ -1,6 +1,7 @@
 // The state of the interface, and what the user can do to it. It knows nothing about the screen.
 import ./library { Library }
 import ./marks { Change, Mark, Marks }
+import ./ranking { Link, Suggestion, Tie }
 import ./search { Index }
 
 // The sides from which an open paper can be seen.
@@ -8,17 +9,20 @@ pub table Tab  | title: Str {
   cites        | "Cites"
   cited_by     | "Cited by"
   cited_beside | "Cited beside"
+  why          | "Why suggested"
 }
 
-pub table Section | title: Str  | key: Char {
-  papers          | "Papers"    | '1'
-  bookmarks       | "Bookmarks" | '2'
+pub table Section | title: Str     | key: Char {
+  papers          | "Papers"       | '1'
+  bookmarks       | "Bookmarks"    | '2'
+  reading_list    | "Reading list" | '3'
 }
 
 pub type Page = section(Section) | paper(Size, Tab)
 
-// A paper in a page's list. What `figure` counts depends on the page.
-pub data Row { paper: Size, figure: Int }
+// A paper in a page's list. What `figure` counts depends on the page. A row that
+// explains a suggestion has a `tie`.
+pub data Row { paper: Size, figure: Int, tie: Tie? = none }
 
 // The parts of a page that can have the focus.
 pub type Control = rows | title | search
@@ -36,7 +40,8 @@ pub type App {
   marks_path: Path,
   pub readonly bookmarked: Frozen<Set<Size>> = Frozen.of(Set()),
   pub readonly read: Frozen<Set<Size>> = Frozen.of(Set()),
-  pub readonly last_toggled: (Size, Mark)? = none,
+  pub readonly suggestions: Frozen<List<Suggestion>> = Frozen.of([]),
+  last_toggled: (Size, Mark)? = none,
   pub notice: Notice? = none,
   pub readonly query: Text = "",
   pub readonly place: Place = Place { page: :section(:papers) },
@@ -59,8 +64,14 @@ pub fn App.select(edit self, row: Size) { @place.selected = row }
 pub fn App.selected_paper(self) -> Size? { @rows.get(@place.selected)?.paper }
 
 pub fn App.open(edit self, paper: Size) {
-  // Nothing is known of what a missing work cites.
-  tab: Tab = if @library.papers[paper].has_entry() { :cites } else { :cited_by }
+  tab: Tab = if @place.page == :section(:reading_list) {
+    :why
+  } else if @library.papers[paper].has_entry() {
+    :cites
+  } else {
+    :cited_by  // That's all that is known of a work that has no entry.
+  }
+
   @trail.push(Place { ..@place, focus: :rows })
   @move_to(Place { page: :paper(paper, tab), focus: :title })
 }
@@ -73,7 +84,14 @@ pub fn App.show_tab(edit self, tab: Tab) {
 
 pub fn App.go_back(edit self) {
   place = @trail.pop() else return
+  left = @place.page
   @move_to(place)
+
+  // New marks may have reordered the list.
+  :paper(paper, _) = left else return
+  if @selected_paper() != paper and @rows.find_where(row => row.paper == paper) is some(row) {
+    @select(row)
+  }
 }
 
 pub fn App.show_section(edit self, section: Section) {
@@ -137,6 +155,8 @@ pub fn App.undo(edit self) {
 fn App.adopt(edit self, saved: Marks) {
   @bookmarked = Frozen.of(@papers_named(saved.bookmarked))
   @read = Frozen.of(@papers_named(saved.read))
+  @suggestions =
+    Frozen.of(ranking.suggest(@library.citations, @library.entry_count(), @bookmarked, @read))
   @refresh()
 }
 
@@ -160,12 +180,26 @@ fn App.rows_of(self, page: Page) -> List<Row> {
       found = @index.find(@query)
       @most_cited_first(found.by_heading) + @most_cited_first(found.by_abstract)
     }
+    :section(:reading_list) =>
+      @suggestions.map(each => Row { paper: each.paper, figure: each.score })
+    :paper(paper, :why) => @explanation(paper)
     :paper(paper, :cites) => @most_cited_first(citations.cites[paper])
     :paper(paper, :cited_by) => @most_cited_first(citations.cited_by[paper])
     :paper(paper, :cited_beside) => {
       citations.cited_beside(paper).map(each => Row { paper: each.paper, figure: each.times })
     }
   }
+}
+
+// Returns a row for each link that has put this paper on the reading list.
+pub fn App.explanation(self, paper: Size) -> List<Row> {
+  suggestion = @suggestions.first_where(each => each.paper == paper) else return []
+  links = suggestion.links(@library.citations)
+  links.map(link => Row { paper: link.paper, figure: link.points, tie: link.tie })
+}
+
+pub fn App.bookmarks_citing(self, work: Size) -> List<Size> {
+  @library.citations.cited_by[work].filter(paper => @bookmarked.has(paper))
 }
 
 fn App.most_cited_first(self, papers: [Size]) -> List<Row> {

@@ -21,10 +21,14 @@ fn paper_page(edit app: App, number: Size, tab: Tab) {
   ui.label("")
   tab_bar(edit app, number, tab)
   ui.separator()
-  if app.rows.is_empty() { return placeholder(why_empty(paper, tab)) }
+  if app.rows.is_empty() { return placeholder(why_empty(app, number, tab)) }
 
   step_up_from_rows(app, :title)
-  paper_table(edit app, if tab == :cited_beside { "Together" } else { "Cited by" })
+  match tab {
+    :cites | :cited_by => paper_table(edit app, "Cited by")
+    :cited_beside => paper_table(edit app, "Together")
+    :why => link_list(edit app)
+  }
 }
 
 // Returns the last few steps of the way here.
@@ -54,7 +58,7 @@ fn tab_bar(edit app: App, paper: Size, current: Tab) {
       count = match tab {
         :cites => " {app.library.citations.cites[paper].size.with_commas()}"
         :cited_by => " {app.library.times_cited(paper).with_commas()}"
-        :cited_beside => Text()
+        :cited_beside | :why => Text()
       }
 
       ui.row(() => {
@@ -74,11 +78,17 @@ fn tab_style(is_current: Bool) -> Style {
   if is_current { Style { ..heading, underline: true } } else { muted }
 }
 
-fn why_empty(paper: Paper, tab: Tab) -> Str {
+fn why_empty(app: App, paper: Size, tab: Tab) -> Text {
+  has_entry = app.library.papers[paper].has_entry()
   match tab {
-    :cites if paper.has_entry() => "The bibliography lists no references for this paper."
+    :cites if has_entry => "The bibliography lists no references for this paper."
     :cites => "This work has no entry, so its references aren't known."
     :cited_by => "No paper in the bibliography cites this one."
     :cited_beside => "No paper in the bibliography cites this one along with another."
+    :why if not has_entry => "This work isn't suggested, since it has no entry."
+    :why if app.has_mark(paper, :bookmarked) =>
+      "This paper isn't suggested, since you've bookmarked it."
+    :why if app.has_mark(paper, :read) => "This paper isn't suggested, since you've read it."
+    :why => "This paper isn't suggested, since nothing ties it to a bookmark."
   }
 }

@@ -119,3 +119,24 @@ fn links_of(
     cited_by: citations.cited_by[paper].filter(other => bookmarks.has(other)),
   }
 }
+
+// How a link ties a suggestion to the bookmarks. `paper` is the shared reference, or the bookmark.
+pub type Tie = shared | cites | cited_by
+pub data Link { tie: Tie, paper: Size, points: Int }
+
+// Returns all of the suggestion's links, the weightiest first.
+pub fn Suggestion.links(self, citations: Citations) -> List<Link> {
+  claim result.size == @shared.size + @cites.size + @cited_by.size
+  claim result.sum(link => link.points)
+    == @shared.sum(work => points(citations.cited_by[work].size))
+
+  var links = @shared.map(paper => Link {
+    tie: :shared,
+    paper,
+    points: points(citations.cited_by[paper].size),
+  })
+    + @cites.map(paper => Link { tie: :cites, paper, points: 0 })
+    + @cited_by.map(paper => Link { tie: :cited_by, paper, points: 0 })
+  links.sort_by(link => -link.points)
+  links
+}

@@ -1,12 +1,12 @@
 // What the screen shows, and what each key does.
 import extra/term_ui as ui
 import extra/tui { Style }
-import ./app { App, Control, Notice, Section, Tab }
+import ./app { App, Control, Notice, Row, Section, Tab }
 import ./entry { Entry }
 import ./library { Paper }
 import ./marks { Mark }
 
-part paper_page
+part paper_page, reading_list
 
 // A list shows its selection only while it has the focus, so one thing is highlighted at a time.
 pub const theme = ui.Theme { inactive_selection: Style {} }
@@ -34,6 +34,7 @@ pub fn show(edit app: App) {
     match app.place.page {
       :section(:papers) => papers_page(edit app)
       :section(:bookmarks) => bookmarks_page(edit app)
+      :section(:reading_list) => reading_list_page(edit app)
       :paper(paper, tab) => paper_page(edit app, paper, tab)
     }
   }))
@@ -55,6 +56,7 @@ fn section_bar(edit app: App) {
       count = match section {
         :papers => app.library.entry_count()
         :bookmarks => app.bookmarked.size
+        :reading_list => app.suggestions.size
       }
 
       ui.row(gap: 1, () => {
@@ -195,7 +197,8 @@ fn preview(app: App) {
 fn source_line(version: Entry) -> Text {
   var parts = List<Text>()
   if version.is_preprint { parts.push("Preprint") }
-  if not version.venue.is_empty() { parts.push(version.venue) }
+  repeats_identifier = version.identifiers.any(id => version.venue.contains(id.value))
+  if not version.venue.is_empty() and not repeats_identifier { parts.push(version.venue) }
   if version.year is some(year) { parts.push("{year}") }
   (parts + version.identifiers.map(id => id.text())).join(" · ")
 }

@@ -102,6 +102,7 @@ test "u brings back a bookmark that was removed" {
   var desk = Desk()
   expect desk.press("b2b").contains("Press b on a paper")
   expect desk.press("u").contains("★  Aldous 1968")
+  expect desk.press("\r").contains("Bookmarks › Aldous 1968")
 }
 
 test "a bookmarked preprint stays bookmarked when its published version replaces it" {
@@ -128,6 +129,55 @@ test "a work that has no entry can be opened but not marked" {
   var desk = Desk(bibliography: `@book{a, cites = {10.5555/x}}`)
   expect desk.press("\r{down}b").contains("Only a paper that has an entry")
   expect desk.press("\r").contains("not in the bibliography") and desk.listed() == ["Anon."]
+}
+
+test "the reading list ranks by shared references, and explains the highlighted paper" {
+  var desk = Desk()
+  expect desk.press("3").contains("Bookmark a paper")
+  screen = desk.press("/hedgerows\rb3")
+  expect desk.listed()[..3] == ["Patel & Kowal 2014", "Fujita & Eze 2020", "Osei & Ito 2024"]
+  expect desk.app.rows[..3].map(row => row.figure)
+    == [334 + 334 + 100 + 56, 334 + 100 + 56, 334 + 100 + 56]
+  expect screen.contains("+334  Cites Kowal & Quist 2012 (cited by 3), as does ★ Rossi et al. 2022")
+  expect screen.contains(" +56  Cites Aldous 1968 (cited by 18), as does ★ Rossi et al. 2022")
+  expect screen.contains("Is cited by ★ Rossi et al. 2022")
+}
+
+test "links that don't fit below the list are all there once the paper is open" {
+  var desk = Desk((80, 40))
+  _ = desk.press("/hedgerows\rb/wildfire\rb/crosswinds\rb/sixteen\rb/silva\r\r{left}")
+  links = desk.app.rows.size
+  _ = desk.press("3")
+  position = try desk.listed().find("da Silva 2025")
+  expect desk.press(down.repeat(position)).contains("Enter shows all {links} links")
+  score = desk.app.rows[position].figure
+  screen = desk.press("\r")
+  expect screen.count("Cites ") - 1 == links  // One is the tab's title.
+  expect screen.words().filter_map(word => word.strip_prefix("+")?.to_int()).sum() == score
+  expect screen.contains("Cites Ito 2010 (cited by 3), as do ★ Jensen et al. 2019, ★ Osei & Ito")
+}
+
+test "a classic that many bookmarks cite names a few, and leads to the rest" {
+  entries = List.filled_by(8, n => Text("@book\{k{n}, author = \{N{n}}, cites = \{classic}}"))
+  var desk = Desk(bibliography: entries.join("\n"))
+  expect desk.press("{"b{down}".repeat(7)}3\r").contains("★ N0, ★ N1, ★ N2, ★ N3 and 3 more")
+  expect desk.press("{down}\r").count("★") == 7
+}
+
+test "a suggestion leaves the list when it's read or bookmarked" {
+  var desk = Desk()
+  _ = desk.press("/hedgerows\rb3{each("r", "b")}")
+  expect not desk.listed().has("Patel & Kowal 2014")
+  _ = desk.press("u")
+  expect desk.listed()[0] == "Patel & Kowal 2014"
+}
+
+test "going back finds the paper that was open, though the list has changed" {
+  var desk = Desk()
+  _ = desk.press("/hedgerows\rb3{down}{down}\r{down}r{escape}")
+
+  // Patel & Kowal, its first link, has now been read.
+  expect desk.highlighted().contains("Osei & Ito 2024") and desk.app.place.selected == 1
 }
 
 test "an empty tab says why" {

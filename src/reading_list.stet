@@ -1,0 +1,80 @@
+// The reading list, and the links that explain each suggestion.
+part of view
+
+// How many lines below the reading list are for the highlighted paper's links.
+const link_lines = 6
+
+// Naming every bookmark that cites a classic could overflow the screen. Its own page has them all.
+const most_names = 4
+
+fn reading_list_page(edit app: App) {
+  if app.bookmarked.is_empty() {
+    return placeholder("Bookmark a paper with b, and the ones around it will be ranked here.")
+  }
+
+  if app.rows.is_empty() {
+    return placeholder("No unread paper is tied to your bookmarks.")
+  }
+
+  paper_table(edit app, "Score")
+  paper = app.selected_paper() else return
+  links = app.explanation(paper)
+  fits = links.size <= link_lines
+  ui.separator()
+  ui.label(app.library.papers[paper].title, style: heading)
+  ui.column(height: :fixed(link_lines), () => {
+    for link in links.first_items(if fits { link_lines } else { link_lines - 1 }) {
+      beside_points(link, () => ui.label(describe_link(app, link)))
+    }
+
+    if not fits {
+      ui.label("      … Enter shows all {links.size} links.", style: muted)
+    }
+  })
+}
+
+// Lists all of the open paper's links in full. Each can be followed.
+fn link_list(edit app: App) {
+  score = app.rows.sum(link => link.figure)
+  ui.label(
+    "Score {score.with_commas()}. The fewer papers cite a shared reference, the more it counts."
+  )
+  app.select(ui.list("rows", app.rows.size, app.place.selected, at => {
+    link = app.rows[at]
+    beside_points(link, () => {
+      ui.text(describe_link(app, link))
+      paper = app.library.papers[link.paper]
+      if paper.has_entry() { ui.label(paper.title, style: muted) }
+    })
+  }))
+
+  row_keys(edit app)
+}
+
+fn beside_points(link: Row, children: fn()) {
+  ui.row(gap: 2, () => {
+    points = if link.figure == 0 { Text() } else { "+{link.figure}" }
+    ui.label(points, style: ticked, align: :right, width: :fixed(4))
+    ui.column(width: :fill, children)
+  })
+}
+
+fn describe_link(app: App, link: Row) -> Text {
+  name = app.library.papers[link.paper].short_name()
+  match link.tie else panic("an explanation's rows have ties") {
+    :cites => "Cites ★ {name}"
+    :cited_by => "Is cited by ★ {name}"
+    :shared => {
+      times = app.library.times_cited(link.paper).with_commas()
+      bookmarks = app.bookmarks_citing(link.paper)
+      verb = if bookmarks.size == 1 { "does" } else { "do" }
+      "Cites {name} (cited by {times}), as {verb} {name_bookmarks(app, bookmarks)}"
+    }
+  }
+}
+
+fn name_bookmarks(app: App, bookmarks: [Size]) -> Text {
+  named = bookmarks.first_items(most_names).map(paper => "★ {app.library.papers[paper].byline}")
+  others = bookmarks.size - named.size
+  if others == 0 { named.join(", ") } else { "{named.join(", ")} and {others} more" }
+}
