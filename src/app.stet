@@ -9,6 +9,7 @@ pub table Tab  | title: Str {
   cites        | "Cites"
   cited_by     | "Cited by"
   cited_beside | "Cited beside"
+  details      | "Details"
   why          | "Why suggested"
 }
 
@@ -16,6 +17,7 @@ pub table Section | title: Str     | key: Char {
   papers          | "Papers"       | '1'
   bookmarks       | "Bookmarks"    | '2'
   reading_list    | "Reading list" | '3'
+  problems        | "Problems"     | '4'
 }
 
 pub type Page = section(Section) | paper(Size, Tab)
@@ -182,6 +184,7 @@ fn App.rows_of(self, page: Page) -> List<Row> {
     }
     :section(:reading_list) =>
       @suggestions.map(each => Row { paper: each.paper, figure: each.score })
+    :section(:problems) | :paper(_, :details) => []
     :paper(paper, :why) => @explanation(paper)
     :paper(paper, :cites) => @most_cited_first(citations.cites[paper])
     :paper(paper, :cited_by) => @most_cited_first(citations.cited_by[paper])

@@ -27,10 +27,17 @@ pub fn clues(entry: Entry) -> Clues {
 // Case, accents, spaces and punctuation differ from one export to the next, and so does whether
 // "van" is part of a surname.
 fn signature(entry: Entry) -> Text? {
-  title = plain_words(entry.title).join("")
+  title = plain_title(entry)
   surname = plain_words((try entry.authors.named.first()).family)
   if title.is_empty() { none } else { "{title} {try surname.last()}" }
 }
+
+pub fn titles_differ(a: Entry, b: Entry) -> Bool {
+  (first, second) = (plain_title(a), plain_title(b))
+  not first.is_empty() and not second.is_empty() and first != second
+}
+
+fn plain_title(entry: Entry) -> Text { plain_words(entry.title).join("") }
 
 fn plain_words(text: Str) -> List<Text> {
   folded = text_search.fold(text)

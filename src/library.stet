@@ -47,6 +47,10 @@ pub fn read(contents: [u8]) -> Library {
   (references, missing) = resolve_references(entries, edit problems)
   var paper_of = numbered_in_order(folded.labels)
   var papers = gather_versions(entries, paper_of)
+  for paper in papers {
+    if doubtful_fold(paper) is some(problem) { problems.push(problem) }
+  }
+
   for title in missing {
     paper_of.push(papers.size)
     papers.push(Paper { title })
@@ -99,6 +103,16 @@ fn paper_from(take versions: List<Entry>) -> Paper {
   names = main.authors.short()
   byline = if main.year is some(year) { "{names} {year}" } else { names }
   Paper { title, byline, versions }
+}
+
+// An identifier may have been pasted into the wrong entry, or a book's into each of its chapters.
+fn doubtful_fold(paper: Paper) -> Problem? {
+  [main, ..] = paper.versions else return none
+  other = try paper.versions[1..].first_where(
+    version => not version.is_preprint and folding.titles_differ(main, version)
+  )
+  message = "{other.key} is folded into {main.key} by an identifier, though their titles differ."
+  Problem { line: other.line, message }
 }
 
 // Also returns the works that are cited but have no entry. The references number those after the

@@ -40,6 +40,15 @@ test "papers with one title and different published identifiers stay apart" {
   expect library.problems.map(problem => problem.line) == [2]
 }
 
+test "published entries that share a DOI but not a title are folded, and reported" {
+  library = read(
+    `@inbook{a, title = {One}, doi = {10.5555/b}} @inbook{b, title = {Two}, doi = {10.5555/b}}`
+  )
+  expect library.papers.size == 1
+  expect library.problems.map(problem => problem.message)
+    == ["b is folded into a by an identifier, though their titles differ."]
+}
+
 test "a reference that may be a typo is reported once, and can still be shared" {
   library = read(`@book{a, cites = {Frisch67}} @book{b, cites = {frisch67}}`)
   expect library.citations.cited_by[2] == [0, 1]

@@ -14,20 +14,20 @@ fn paper_page(edit app: App, number: Size, tab: Tab) {
   ui.control("title", has_focus => {
     ui.text(paper.title, style: Style { ..heading, reverse: has_focus })
     mark_keys(edit app, number)
-    if ui.is_pressed(:down) { ui.focus("rows") }
+    if not app.rows.is_empty() and ui.is_pressed(:down) { ui.focus("rows") }
   })
 
   summary(paper)
   ui.label("")
   tab_bar(edit app, number, tab)
   ui.separator()
-  if app.rows.is_empty() { return placeholder(why_empty(app, number, tab)) }
-
-  step_up_from_rows(app, :title)
+  if not app.rows.is_empty() { step_up_from_rows(app, :title) }
   match tab {
-    :cites | :cited_by => paper_table(edit app, "Cited by")
+    :details if paper.has_entry() => details(paper)
+    _ if app.rows.is_empty() => placeholder(why_empty(app, number, tab))
     :cited_beside => paper_table(edit app, "Together")
     :why => link_list(edit app)
+    else => paper_table(edit app, "Cited by")
   }
 }
 
@@ -51,6 +51,31 @@ fn summary(paper: Paper) {
   }
 }
 
+// Shows each entry that was folded into this paper, so that a wrong fold can be seen and mended.
+fn details(paper: Paper) {
+  var runs = List<tui.Run>()
+  for version in paper.versions {
+    runs.push(tui.Run {
+      text: "Entry {version.key}, on line {version.line}",
+      style: Style { bold: true },
+    })
+
+    lines = [
+      version.title,
+      version.authors.full(),
+      source_line(version),
+      version.keywords,
+      version.abstract,
+    ]
+    runs.push(tui.Run { text: "\n{lines.filter(line => not line.is_empty()).join("\n")}\n\n" })
+  }
+
+  // The title keeps the focus here, so that b and r still have a paper to act on.
+  ui.scroll("details", takes_focus: false, () => ui.styled_text(runs))
+  if ui.is_pressed(:down) { ui.scroll_by("details", 1) }
+  if ui.is_pressed(:up) { ui.scroll_by("details", -1) }
+}
+
 fn tab_bar(edit app: App, paper: Size, current: Tab) {
   ui.row(
     gap: 3,
@@ -58,7 +83,7 @@ fn tab_bar(edit app: App, paper: Size, current: Tab) {
       count = match tab {
         :cites => " {app.library.citations.cites[paper].size.with_commas()}"
         :cited_by => " {app.library.times_cited(paper).with_commas()}"
-        :cited_beside | :why => Text()
+        :cited_beside | :details | :why => Text()
       }
 
       ui.row(() => {
@@ -85,6 +110,7 @@ fn why_empty(app: App, paper: Size, tab: Tab) -> Text {
     :cites => "This work has no entry, so its references aren't known."
     :cited_by => "No paper in the bibliography cites this one."
     :cited_beside => "No paper in the bibliography cites this one along with another."
+    :details => "This work has no entry, so nothing more is known of it."
     :why if not has_entry => "This work isn't suggested, since it has no entry."
     :why if app.has_mark(paper, :bookmarked) =>
       "This paper isn't suggested, since you've bookmarked it."

@@ -35,6 +35,7 @@ pub fn show(edit app: App) {
       :section(:papers) => papers_page(edit app)
       :section(:bookmarks) => bookmarks_page(edit app)
       :section(:reading_list) => reading_list_page(edit app)
+      :section(:problems) => problems_page(app)
       :paper(paper, tab) => paper_page(edit app, paper, tab)
     }
   }))
@@ -57,6 +58,7 @@ fn section_bar(edit app: App) {
         :papers => app.library.entry_count()
         :bookmarks => app.bookmarked.size
         :reading_list => app.suggestions.size
+        :problems => app.library.problems.size
       }
 
       ui.row(gap: 1, () => {
@@ -112,6 +114,21 @@ fn bookmarks_page(edit app: App) {
 
   paper_table(edit app, "Cited by")
   preview(app)
+}
+
+fn problems_page(app: App) {
+  problems = app.library.problems
+  if problems.is_empty() {
+    return placeholder("Nothing in the bibliography needs mending.")
+  }
+
+  ui.scroll_list("rows", problems.size, at => {
+    problem = problems[at]
+    ui.row(gap: 1, () => {
+      ui.label("Line {problem.line}", style: muted, width: :fixed(11))
+      ui.text(problem.message, width: :fill)
+    })
+  })
 }
 
 fn search_line(edit app: App) {

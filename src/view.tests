@@ -180,6 +180,24 @@ test "going back finds the paper that was open, though the list has changed" {
   expect desk.highlighted().contains("Osei & Ito 2024") and desk.app.place.selected == 1
 }
 
+test "the details show each version, and scroll" {
+  var desk = Desk()
+  screen = desk.press("/sixteen\r\r{down}{left}{left}")
+  expect screen.contains("Also as: Preprint · 2018 · arXiv:1800.00001")
+  expect screen.contains("We join a sky compass")
+    and screen.contains("Entry jensen2018pre, on line")
+  expect desk.press("b").contains("★ bookmarked")
+  desk.session.resize((80, 16))
+  expect not desk.press("").contains("A circuit model")
+  expect desk.press(down.repeat(9)).contains("A circuit model")
+}
+
+test "the problems in the file are listed" {
+  var desk = Desk(bibliography: "@book\{a}\n@book\{b, title = }")
+  screen = desk.press("4")
+  expect screen.contains("Problems (1)") and screen.contains("Line 2      This entry is left out")
+}
+
 test "an empty tab says why" {
   var desk = Desk()
   expect desk.press("\r").contains("lists no references")
