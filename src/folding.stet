@@ -13,7 +13,7 @@ import ./identifier { Identifier }
 pub data Clues { identifiers: List<Identifier>, is_preprint: Bool, signature: Text? }
 
 // Entries are known by their positions. Those with the same `label` are one paper. `undecided` has
-// the preprints that were left alone because several published papers fit them.
+// the preprints that were left alone because their titles didn't settle where they belong.
 pub data Folding { labels: List<Size>, undecided: List<Size> }
 
 pub fn clues(entry: Entry) -> Clues {
@@ -86,7 +86,8 @@ pub fn fold(entries: [Clues]) -> Folding {
   }
 
   groups = group_by_identifier(entries)
-  fits = fit_preprints(entries, groups)
+  var fits = fit_preprints(entries, groups)
+  refuse_rivals(entries, groups, edit fits)
   Folding {
     labels: groups.map(group => if fits[group] is :one(published) { published } else { group }),
     undecided: List.filled_by(entries.size, at => Size(at)).filter(at => fits[at] is :several),
@@ -212,3 +213,30 @@ fn fit_preprints(entries: [Clues], groups: [Size]) -> List<Fit> {
 
   fits
 }
+
+// Some authors post a new paper under the same title each year. So if a title would bring together
+// two numbers from one preprint server, it can't be trusted for either.
+fn refuse_rivals(entries: [Clues], groups: [Size], edit fits: List<Fit>) {
+  claim fits.size == old fits.size
+  claim every group in 0..fits.size {
+    if (old fits)[group] is :nothing { fits[group] is :nothing }
+  }
+
+  var claimants = Map<(Size, Text), Fit>()
+  for at, entry in entries {
+    home = if fits[groups[at]] is :one(published) { published } else { groups[at] }
+    for server in servers(entry) {
+      edit claimant = claimants.get_or_insert((home, server), :nothing)
+      claimant = claimant.with_also(:one(groups[at]))
+    }
+  }
+
+  for at, entry in entries {
+    :one(home) = fits[groups[at]] else continue
+    if servers(entry).any(server => claimants[(home, server)] is :several) {
+      fits[groups[at]] = :several
+    }
+  }
+}
+
+fn servers(entry: Clues) -> List<Text> { entry.identifiers.filter_map(id => id.preprint_server()) }

@@ -1,7 +1,12 @@
 import ./authors
 
+// An id that begins with x is arXiv's.
 fn version(is_preprint: Bool, title: Text?, ids: [Text]) -> Clues {
-  identifiers = ids.map(value => Identifier { scheme: :doi, value })
+  identifiers = ids.map(value => Identifier {
+    scheme: if value.starts_with("x") { :arxiv } else { :doi },
+    value,
+  })
+
   Clues { identifiers, is_preprint, signature: title }
 }
 
@@ -35,6 +40,13 @@ test "nor is a preprint whose title changed" {
   expect fold(entries) == Folding { labels: [0, 1, 2, 2], undecided: [2] }
 }
 
+test "a title doesn't bring together two numbers from one preprint server" {
+  expect fold([published("t", ["a", "x1"]), preprint("t", ["x2"])])
+    == Folding { labels: [0, 1], undecided: [1] }
+  expect fold([published("t", ["a"]), preprint("t", ["x1"]), preprint("t", ["x2"])])
+    == Folding { labels: [0, 1, 2], undecided: [1, 2] }
+}
+
 test "a signature ignores how a title and a name were typed" {
   expect signature_of("Path-Integration in Bées.", "van Dijk, A. and Li, B.")
     == signature_of("path integration in bees", "Dijk, Anna van")
@@ -47,17 +59,16 @@ test "a signature ignores how a title and a name were typed" {
 
 type Few = Int where 0 <= it <= 2
 type Several = Int where 0 <= it <= 9
-type Drawn { is_preprint: Bool, title: Few?, id: Several?, other_id: Several? }
+type Drawn { is_preprint: Bool, title: Few?, doi: Several?, arxiv: Several? }
 
 // Returns the entries that a chain of shared identifiers leads to from `start`.
 fn chained(entries: [Drawn], start: Int) -> Set<Int> {
   var reached = Set<Int>.of([start])
   for _ in entries {
     for at, entry in entries {
-      for id in [entry.id, entry.other_id] {
-        if id is not none and reached.any(i => entries[i].id == id or entries[i].other_id == id) {
-          reached.add(at)
-        }
+      if entry.doi is not none and reached.any(i => entries[i].doi == entry.doi) { reached.add(at) }
+      if entry.arxiv is not none and reached.any(i => entries[i].arxiv == entry.arxiv) {
+        reached.add(at)
       }
     }
   }
@@ -65,8 +76,8 @@ fn chained(entries: [Drawn], start: Int) -> Set<Int> {
   reached
 }
 
-// Returns the entries that identifiers chain to the paper where this one belongs.
-fn home(entries: [Drawn], chains: [Set<Int>], at: Int) -> Set<Int> {
+// Returns the chain that this entry's title leads to, or else its own.
+fn by_title(entries: [Drawn], chains: [Set<Int>], at: Int) -> Set<Int> {
   own = chains[at]
   if own.any(i => not entries[i].is_preprint) { return own }
   var fitting = List<Set<Int>>()
@@ -80,10 +91,22 @@ fn home(entries: [Drawn], chains: [Set<Int>], at: Int) -> Set<Int> {
   if fitting.size == 1 { fitting[0] } else { own }
 }
 
+fn home(entries: [Drawn], chains: [Set<Int>], at: Int) -> Set<Int> {
+  wanted = by_title(entries, chains, at)
+  for other, entry in entries {
+    is_rival = entry.arxiv is not none
+      and not chains[at].has(other)
+      and by_title(entries, chains, other) == wanted
+    if is_rival and chains[at].any(i => entries[i].arxiv is not none) { return chains[at] }
+  }
+
+  wanted
+}
+
 test "folding matches a slow model" (drawn: List<Drawn>) {
   entries = drawn.first_items(9)
   labels = fold(entries.map(entry => {
-    ids = [entry.id, entry.other_id].filter_map(id => id.map(n => Text("{n}")))
+    ids = [entry.doi.map(n => Text("{n}")), entry.arxiv.map(n => Text("x{n}"))].filter_map(id => id)
     version(entry.is_preprint, entry.title.map(n => Text("{n}")), ids)
   })).labels
 

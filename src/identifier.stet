@@ -36,6 +36,12 @@ pub fn Identifier.is_preprint(self) -> Bool {
   }
 }
 
+// Tells the preprint servers apart, by the DOI's prefix for those other than arXiv.
+pub fn Identifier.preprint_server(self) -> Text? {
+  if not @is_preprint() { return none }
+  if @scheme == :arxiv { "arXiv" } else { @value.cut('/').0 }
+}
+
 pub fn Identifier.is_published_doi(self) -> Bool { @scheme == :doi and not @is_preprint() }
 
 // bioRxiv shares its prefix with journals, whose DOIs go on with a letter, as in 10.1101/gr.1234.
@@ -67,7 +73,25 @@ fn doi(text: Str) -> Identifier? {
   (registrant, some(suffix)) = (try text.strip_prefix("10.")).cut('/') else return none
   if not registrant.split('.').all(is_number) or suffix.is_empty() { return none }
   if suffix.bytes.any(byte => byte.is_space()) { return none }
-  Identifier { scheme: :doi, value: if is_biorxiv(text) { without_version(text) } else { text } }
+  found = Identifier { scheme: :doi, value: text }
+  if found.is_preprint() { Identifier { ..found, value: without_revision(text) } } else { found }
+}
+
+// A preprint's revisions end in v2 at bioRxiv, and in /v2, .v2, -v2 or _v2 elsewhere.
+fn without_revision(doi: Str) -> Str {
+  var rest = doi
+  loop {
+    base = without_version(rest)
+    trimmed = if base.bytes.last() is some('/' | '.' | '-' | '_') {
+      base[..base.size - 1]
+    } else {
+      base
+    }
+
+    is_revision = base != rest and (trimmed != base or is_biorxiv(doi))
+    if not is_revision { return rest }
+    rest = trimmed
+  }
 }
 
 // The number is either like 1706.03762, or like hep-th/9901001 from before 2007.

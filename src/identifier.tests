@@ -26,9 +26,13 @@ expect spelling("math.GT/0309136v2") == "arXiv:math/0309136"
 expect spelling("solv-int/9901001") == "arXiv:solv-int/9901001"
 expect spelling("PMID: 0123") == "pmid:123"
 
-test "only a bioRxiv DOI loses its version" {
+test "only a preprint's DOI loses its version" {
   expect spelling("10.1101/2020.01.02.123456v2") == "doi:10.1101/2020.01.02.123456"
+  expect spelling("10.21203/rs.3.rs-12/v2") == "doi:10.21203/rs.3.rs-12"
+  expect spelling("10.31219/osf.io/abcv2") == "doi:10.31219/osf.io/abcv2"
+  expect spelling("10.5555/jb.v2") == "doi:10.5555/jb.v2"
   expect spelling("10.5555/jbv2") == "doi:10.5555/jbv2"
+  expect spelling("10.1101/1v1v2") == "doi:10.1101/1"
 }
 
 test "a key or a placeholder isn't an identifier" {

@@ -39,8 +39,8 @@ pub fn read(contents: [u8]) -> Library {
   folded = folding.fold(entries.map(each => folding.clues(each)))
   for at in folded.undecided {
     message =
-      "The preprint {entries[at].key} is left by itself, since several published papers have "
-        + "its title and first author. Give its identifier to the right one."
+      "The preprint {entries[at].key} isn't folded, since several papers have its title and "
+        + "first author. If it was published, give both entries the same eprint or doi."
     problems.push(Problem { line: entries[at].line, message })
   }
 
