@@ -1,0 +1,88 @@
+#!/usr/bin/env python3
+"""Runs the built program, $PROGRAM, on a large bibliography, and checks its reading list against
+one that's worked out here. An argument sets the number of papers."""
+import fcntl
+import os
+import pty
+import random
+import re
+import select
+import struct
+import subprocess
+import sys
+import termios
+import time
+from collections import Counter
+
+PAPERS = int(sys.argv[1]) if len(sys.argv) > 1 else 20_000
+REFERENCES = 40
+rng = random.Random(1)
+
+
+def name_for(paper):
+    """Every fifth paper also has a preprint, and can be cited by either version."""
+    names = [f"p{paper}", f"10.5555/{paper}"]
+    if paper % 5 == 0:
+        names += [f"pre{paper}", f"doi:10.1101/{paper}v2"]
+    return rng.choice(names)
+
+
+# Cubing the draw makes classics of the first few papers.
+listed = [[int(PAPERS * rng.random() ** 3) for _ in range(REFERENCES)] for _ in range(PAPERS)]
+with open("large.bib", "w") as file:
+    for paper, works in enumerate(listed):
+        common = f"title = {{Study n{paper}x of bees}}, author = {{Li{paper}, Bo}}, year = 2000"
+        common += f", abstract = {{{'Bees fly a long way home. ' * 30}}}"
+        names = ", ".join(name_for(work) for work in works)
+        file.write(f"@article{{p{paper}, {common}, doi = {{10.5555/{paper}}}, cites = {{{names}}}}}\n")
+        if paper % 5 == 0:
+            file.write(f"@misc{{pre{paper}, {common}, doi = {{10.1101/{paper}}}}}\n")
+
+cites = [set(works) - {paper} for paper, works in enumerate(listed)]
+times_cited = Counter(work for works in cites for work in works)
+bookmarks = {7, PAPERS // 2, PAPERS - 1}
+wanted = set().union(*(cites[paper] for paper in bookmarks))
+scores = {
+    paper: sum(-(-1000 // times_cited[work]) for work in works & wanted)
+    for paper, works in enumerate(cites)
+    if paper not in bookmarks and (paper in wanted or works & (wanted | bookmarks))
+}
+
+keyboard, terminal = pty.openpty()
+fcntl.ioctl(terminal, termios.TIOCSWINSZ, struct.pack("4H", 24, 100, 0, 0))
+command = [os.environ["PROGRAM"], "large.bib", "--marks", "marks.json"]
+program = subprocess.Popen(command, stdin=terminal, stdout=terminal)
+os.close(terminal)
+
+
+def press(keys, pattern):
+    """Types the keys, and waits for the pattern. Ctrl-L has the whole screen sent again."""
+    start = time.monotonic()
+    if keys:
+        os.write(keyboard, keys.encode() + b"\x0c")
+    output = b""
+    while not re.search(pattern, re.sub(r"\x1b\[[0-9;?]*\w", " ", output.decode(errors="replace"))):
+        assert select.select([keyboard], [], [], 60)[0], f"no {pattern!r} in {output[-4000:]!r}"
+        output += os.read(keyboard, 1 << 16)
+    print(f"{time.monotonic() - start:6.2f} s  {keys!r}")
+
+
+try:
+    press("", rf"Papers \({PAPERS:,}\)")
+    press("\r\x1b[C", rf"Cited by {times_cited[0]:,}\b")
+    press("\x1b[C", "Together")
+    for count, paper in enumerate(sorted(bookmarks), 1):
+        press(f"/n{paper}x\rb", rf"Bookmarks \({count}\)")
+    press("3", rf"Reading list \({len(scores):,}\)")
+    for score in sorted(scores.values(), reverse=True)[:5]:
+        press("\r", rf"Score {score:,}\.")
+        press("\x7f\x1b[B", "Title +Score")
+    os.write(keyboard, b"q")
+    try:
+        while select.select([keyboard], [], [], 60)[0] and os.read(keyboard, 1 << 16):
+            pass
+    except OSError:
+        pass  # On Linux, this is how a read says that the program has closed the terminal.
+    assert program.wait(10) == 0
+finally:
+    program.kill()
