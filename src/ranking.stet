@@ -127,6 +127,18 @@ pub data Link { tie: Tie, paper: Size, points: Int }
 // Returns all of the suggestion's links, the weightiest first.
 pub fn Suggestion.links(self, citations: Citations) -> List<Link> {
   claim result.size == @shared.size + @cites.size + @cited_by.size
+  claim every paper in @shared {
+    result.any(link => link.tie == :shared and link.paper == paper)
+  }
+
+  claim every paper in @cites {
+    result.any(link => link.tie == :cites and link.paper == paper)
+  }
+
+  claim every paper in @cited_by {
+    result.any(link => link.tie == :cited_by and link.paper == paper)
+  }
+
   claim result.sum(link => link.points)
     == @shared.sum(work => points(citations.cited_by[work].size))
 
