@@ -49,7 +49,6 @@ pub fn Citations.new(count: Size, paper_of: [Size], references: [Reference]) -> 
 
   var listed = List.filled(count, List<Size>())
   for done, each in references {
-    invariant listed.size == count
     invariant every papers in listed {
       every paper in papers { paper < count }
     }
@@ -86,15 +85,10 @@ fn mirrored(cites: [List<Size>]) -> List<List<Size>> {
 
   var cited_by = List.filled(cites.size, List<Size>())
   for citing, papers in cites {
-    invariant cited_by.size == cites.size
     invariant every b in 0..cites.size { is_paper_list(cited_by[b], citing) }
-    invariant every a in 0..citing {
-      every b in 0..cites.size { cites[a].has(b) == cited_by[b].has(a) }
-    }
 
     spec before = cited_by
     for done, cited in papers {
-      invariant cited_by.size == cites.size
       invariant every b in 0..cites.size {
         cited_by[b] == if papers[..done].has(b) { before[b] + [citing] } else { before[b] }
       }

@@ -204,8 +204,6 @@ fn fit_preprints(entries: [Clues], groups: [Size]) -> List<Fit> {
 
   var fits = List.filled(entries.size, Fit.nothing)
   for at, entry in entries {
-    invariant every group in 0..entries.size { not is_published[group] or fits[group] is :nothing }
-
     if not is_published[groups[at]] and entry.signature is some(text) {
       fits[groups[at]] = fits[groups[at]].with_also(by_signature.get(text) else :nothing)
     }
