@@ -162,7 +162,7 @@ fn step_up_from_rows(app: App, above: Control) {
 fn paper_table(edit app: App, figure_title: Str) {
   columns = [
     ui.TableColumn { title: "", width: :fixed(2) },
-    ui.TableColumn { title: "Paper", width: :percent(28) },
+    ui.TableColumn { title: "Paper", width: :percent(30) },
     ui.TableColumn { title: "Title" },
     ui.TableColumn { title: figure_title, width: :fixed(8), align: :right },
   ]
