@@ -46,6 +46,19 @@ test "the papers are listed until q or Ctrl-C" with scenarios {
   })
 }
 
+test "a suggestion's tabs can be changed, with no report of a bug then or after q" with scenarios {
+  with_lab(() => {
+    program = start("lab.bib")
+    press(program, "/alpha\rb3\r", "Score 500")
+    press(program, "\x1b[C", "Paper  ")
+    expect screen(program).contains("Gamma")
+    program.type_text("q")
+    expect program.wait_for_exit(1s) == 0
+    output = program.terminal_output()
+    expect not output.contains("bug") and not output.contains("panic")
+  })
+}
+
 test "two copies keep each other's marks, through a power cut" with scenarios {
   with_lab(() => {
     (first, second) = (start("lab.bib"), start("lab.bib"))

@@ -29,10 +29,34 @@ fn Desk.press(edit self, keys: Str) -> Text {
   @render().text()
 }
 
+// Clicks on the first place where the screen has this text, and returns the screen after that.
+fn Desk.click(edit self, text: Str) -> Text {
+  lines = @render().text().lines().map(line => Text(line))
+  row = lines.find_where(line => line.contains(text)) else panic("the screen has no {text}")
+  column = lines[row].cut_text(text).0.char_count()
+  @session.send_event(:mouse(tui.MouseEvent { act: :press(:left), column, row, mods: :plain }))
+  @render().text()
+}
+
 fn Desk.highlighted(edit self) -> Text { ui.highlighted_text(@render()) }
 
 fn Desk.listed(self) -> List<Text> {
   @app.rows.map(row => @app.library.papers[row.paper].short_name())
+}
+
+// Reads a table of papers off the screen, with each row like "★ Rossi et al. 2022 (0)".
+fn table_on(screen: Str) -> List<Text> {
+  lines = screen.lines()
+  header = lines.find_where(line => line.trim().starts_with("Paper  ")) else return []
+  var rows = List<Text>()
+  for line in lines[header + 1..] {
+    cells = line.split_text("  ").filter(cell => not cell.is_blank()).map(cell => Text(cell.trim()))
+    [.., title, figure] = cells else break
+    name = cells[..cells.size - 2].join(" ")
+    rows.push("{if name == "(no entry)" { title } else { name }} ({figure})")
+  }
+
+  rows
 }
 
 test "the papers are listed, the most cited first" {
@@ -201,6 +225,62 @@ test "the problems in the file are listed" {
 test "an empty tab says why" {
   var desk = Desk()
   expect desk.press("\r").contains("lists no references")
+}
+
+// These keys open Patel & Kowal 2014 from the reading list, on "Why suggested".
+const open_suggestion = "/hedgerows\rb3\r"
+
+const cited_by_patel: List<Text> = [
+  "Aldous 1968 (18)",
+  "Brandt & Okafor 1984 (10)",
+  "Quist & Okafor 1992 (4)",
+  "Kowal & Quist 2012 (3)",
+  "doi:10.5555/radar.2001.4 (3)",
+]
+
+test "Right leads from a suggestion's links to what it cites" {
+  var desk = Desk()
+  expect table_on(desk.press("{open_suggestion}{right}")) == cited_by_patel
+}
+
+test "Right goes round the tabs and back to the links" {
+  var desk = Desk()
+  screen = desk.press("{open_suggestion}{right.repeat(5)}")
+  expect screen.contains("Score 824.") and screen.contains("Is cited by ★ Rossi et al. 2022")
+  expect screen.words().filter_map(word => word.strip_prefix("+")?.to_int()) == [334, 334, 100, 56]
+  expect desk.listed().size == 5
+}
+
+test "a click leads from a suggestion's links to what cites it" {
+  var desk = Desk()
+  _ = desk.press(open_suggestion)
+  expect table_on(desk.click("Cited by 3"))
+    == ["Novák 2016 (4)", "Osei & Ito 2024 (1)", "★ Rossi et al. 2022 (0)"]
+}
+
+test "a click leads from a suggestion's links to what's cited beside it" {
+  var desk = Desk()
+  _ = desk.press(open_suggestion)
+  rows = table_on(desk.click("Cited beside"))
+  expect rows.size == 9
+  expect rows[..3] == ["Aldous 1968 (3)", "Haddad & Brandt 1999 (2)", "Brandt & Okafor 1984 (2)"]
+}
+
+test "Right leads on from the reason that a paper isn't suggested" {
+  var desk = Desk()
+  expect desk.press("/displaced\r\r{right.repeat(4)}")
+    .contains("This paper isn't suggested, since nothing ties it to a bookmark.")
+  expect table_on(desk.press(right)) == cited_by_patel
+}
+
+test "a click leads on from the reason that a work with no entry isn't suggested" {
+  var desk = Desk()
+  _ = desk.press("{open_suggestion}{right}{down.repeat(5)}\r")
+  screen = desk.press(right.repeat(3))
+  expect screen.contains("› doi:10.5555/radar.2001.4")
+  expect screen.contains("This work isn't suggested, since it has no entry.")
+  expect table_on(desk.click("Cited by 3"))
+    == ["Kowal & Quist 2012 (3)", "Patel & Kowal 2014 (3)", "★ Rossi et al. 2022 (0)"]
 }
 
 test "no keys or clicks, on a screen of any size, select a row that isn't there" (
