@@ -10,6 +10,7 @@ const up = "\x1b[A"
 const down = "\x1b[B"
 const right = "\x1b[C"
 const left = "\x1b[D"
+const end = "\x1b[F"
 const escape = "\x1b"
 
 type Desk { app: App, session: ui.Session }
@@ -295,5 +296,152 @@ test "no keys or clicks, on a screen of any size, select a row that isn't there"
     desk.session.send_event(events[choice % events.size])
     _ = desk.render()
     expect desk.app.rows.is_empty() or desk.app.selected_paper() is not none
+  }
+}
+
+// The tabs from left to right, as the user sees them.
+const tab_titles: List<Text> = ["Cites", "Cited by", "Cited beside", "Details", "Why suggested"]
+
+// Opens a paper or a cited work at one of its tabs, without any key or click on that page.
+fn Desk.open_at(edit self, paper: Size, tab: Size) {
+  @app.open(paper)
+  @app.show_tab(Tab.all[tab])
+  _ = @render()
+}
+
+// Returns the screen without its help line, which changes with the focus.
+fn Desk.page(edit self) -> Text { @render().text().lines()[..23].join("\n") }
+
+// Returns the position of the tab that's underlined.
+fn Desk.tab(edit self) -> Size? {
+  run = try @render().runs()[1..].flat_map(runs => runs).first_where(run => run.style.underline)
+  tab_titles.find_where(title => run.text.starts_with(title))
+}
+
+test "every arrow and click, from every tab of every paper, shows the tab that it leads to" {
+  var fresh = Desk()
+  _ = fresh.press(each("", "/hedgerows\rb/wildfire\rr{escape}"))
+  paper = each(0..fresh.app.library.papers.size)
+  var pages = List<Text>()
+  for tab in 0..5 {
+    var desk = copy fresh
+    desk.open_at(paper, tab)
+    pages.push(desk.page())
+  }
+
+  for from in 0..5 {
+    // The highlight is on the title, or on the last row if there is one.
+    for keys in ["", "{down}{end}"] {
+      var start = copy fresh
+      start.open_at(paper, from)
+      _ = start.press(keys)
+      for (arrow, to) in [(right, (from + 1) % 5), (left, (from + 4) % 5)] {
+        var desk = copy start
+        _ = desk.press(arrow)
+        expect desk.tab() == to and desk.page() == pages[to]
+      }
+
+      for to, title in tab_titles {
+        var desk = copy start
+        _ = desk.click(title)
+
+        // Details that are already on show stay where they were scrolled to.
+        expected = if to == from and title == "Details" { start.page() } else { pages[to] }
+        expect desk.tab() == to and desk.page() == expected
+      }
+    }
+  }
+}
+
+// Where a walk begins. The tabs are deep enough that a walk from the first page seldom gets there.
+type Start = section(Section) | typing | tab(u8, Tab)
+
+// `listened_for` is one of the events that the screen is waiting for.
+type Step =
+  | listened_for(u8)
+  | key(tui.Key, tui.Mods)
+  | mouse(tui.MouseAction, u8, u8)
+  | paste(Text)
+  | resize(u8, u8)
+
+type Walk = List<Step> where it.size <= 30
+
+fn Desk.go_to(edit self, start: Start) {
+  match start {
+    :section(section) => @app.show_section(section)
+    :typing => @app.start_search()
+    :tab(paper, tab) => @open_at(paper % @app.library.papers.size, Int(tab))
+  }
+
+  _ = @render()
+}
+
+fn Desk.take_step(edit self, step: Step) {
+  match step {
+    :listened_for(choice) => {
+      events = @session.active_events()
+      @session.send_event(events[choice % events.size])
+    }
+    :key(key, mods) => @session.send_event(:key(key, mods))
+    :mouse(act, column, row) => @session.send_event(:mouse(tui.MouseEvent {
+      act,
+      column: column % 80,
+      row: row % 24,
+      mods: :plain,
+    }))
+    :paste(text) => @session.send_event(:paste(text))
+    :resize(columns, rows) => @session.resize((Int(columns), Int(rows % 64)))
+  }
+
+  _ = @render()
+}
+
+// Each mark is toggled on the paper that its number picks.
+fn desk_after(marked: [(u8, Mark)], start: Start, walk: Walk) -> Desk {
+  var desk = Desk()
+  for (paper, mark) in marked.first_items(6) {
+    desk.app.toggle(paper % desk.app.library.entry_count(), mark)
+  }
+
+  desk.go_to(start)
+  for step in walk {
+    var next = copy desk
+    next.take_step(step)
+
+    // A session takes no more keys once it has quit or been suspended, so the walk goes on from
+    // just before that.
+    if not next.session.has_quit() and step is not :key(:char('z'), :ctrl) { desk = next }
+  }
+
+  desk
+}
+
+// A panic is what the user sees as "A bug stopped the last change", and it fails the test.
+test "no key or click stops with a bug, on any page after any walk" (
+  marked: List<(u8, Mark)>,
+  start: Start,
+  walk: Walk,
+) {
+  desk = desk_after(marked, start, walk)
+  for event in desk.session.active_events() {
+    var next = copy desk
+    next.session.send_event(event)
+    _ = next.render()
+    expect next.app.rows.is_empty() or next.app.selected_paper() is not none
+  }
+}
+
+test "the arrows go round the tabs of whichever paper a walk has led to" (
+  marked: List<(u8, Mark)>,
+  opened: u8,
+  first: Tab,
+  walk: Walk,
+) {
+  var desk = desk_after(marked, :tab(opened, first), walk)
+  :paper(paper, tab) = desk.app.place.page else return
+  (arrow, stride) = each((right, 1), (left, 4))
+  for presses in 1..=5 {
+    _ = desk.press(arrow)
+    expect desk.app.place.page == :paper(paper, Tab.all[(Int(tab) + presses * stride) % 5])
   }
 }
