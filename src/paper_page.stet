@@ -19,7 +19,7 @@ fn paper_page(edit app: App, number: Size, tab: Tab) {
 
   summary(paper)
   ui.label("")
-  tab_bar(edit app, number, tab)
+  chosen = tab_bar(app, number, tab)
   ui.separator()
   if not app.rows.is_empty() { step_up_from_rows(app, :title) }
   match tab {
@@ -29,6 +29,9 @@ fn paper_page(edit app: App, number: Size, tab: Tab) {
     :why => link_list(edit app)
     else => paper_table(edit app, "Cited by")
   }
+
+  // This replaces the rows, so it has to wait until they've been drawn.
+  if chosen is some(next) { app.show_tab(next) }
 }
 
 // Returns the last few steps of the way here.
@@ -76,7 +79,9 @@ fn details(paper: Paper) {
   if ui.is_pressed(:up) { ui.scroll_by("details", -1) }
 }
 
-fn tab_bar(edit app: App, paper: Size, current: Tab) {
+// Returns the tab that a click or an arrow has just chosen.
+fn tab_bar(app: App, paper: Size, current: Tab) -> Tab? {
+  var chosen: Tab? = none
   ui.row(
     gap: 3,
     () => for tab in Tab.all {
@@ -88,13 +93,14 @@ fn tab_bar(edit app: App, paper: Size, current: Tab) {
 
       ui.row(() => {
         ui.label("{tab.title}{count}", style: tab_style(tab == current))
-        if ui.is_clicked() { app.show_tab(tab) }
+        if ui.is_clicked() { chosen = tab }
       })
     },
   )
 
-  if ui.is_pressed(:left) { app.show_tab(tab_after(current, -1)) }
-  if ui.is_pressed(:right, help: "tab") { app.show_tab(tab_after(current, 1)) }
+  if ui.is_pressed(:left) { chosen = tab_after(current, -1) }
+  if ui.is_pressed(:right, help: "tab") { chosen = tab_after(current, 1) }
+  chosen
 }
 
 fn tab_after(tab: Tab, steps: Int) -> Tab { Tab.all[(Int(tab) + steps).floor_mod(Tab.all.size)] }

@@ -47,8 +47,6 @@ fn link_list(edit app: App) {
       if paper.has_entry() { ui.label(paper.title, style: muted) }
     })
   }))
-
-  row_keys(edit app)
 }
 
 fn beside_points(link: Row, children: fn()) {

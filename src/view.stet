@@ -38,6 +38,9 @@ pub fn show(edit app: App) {
       :section(:problems) => problems_page(app)
       :paper(paper, tab) => paper_page(edit app, paper, tab)
     }
+
+    // Opening a row leaves this page, so it has to wait until the page has been drawn.
+    row_keys(edit app)
   }))
 
   if not app.trail.is_empty() and is_back_pressed() { app.go_back() }
@@ -177,8 +180,6 @@ fn paper_table(edit app: App, figure_title: Str) {
       else => ui.label(row.figure.with_commas(), align: :right)
     }
   }))
-
-  row_keys(edit app)
 }
 
 fn row_keys(edit app: App) {
