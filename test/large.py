@@ -76,6 +76,8 @@ try:
     press("3", rf"Reading list \({len(scores):,}\)")
     for score in sorted(scores.values(), reverse=True)[:5]:
         press("\r", rf"Score {score:,}\.")
+        press("\x1b[C", "Title +Cited by")
+        press("\x1b[D", rf"Score {score:,}\.")
         press("\x7f\x1b[B", "Title +Score")
     os.write(keyboard, b"q")
     try:
