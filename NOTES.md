@@ -1,11 +1,7 @@
 # Notes
 
 ## Open questions about the spec
-- **What format is the bibliography in?** The spec doesn't say. It's read as BibTeX, with each paper's reference list in a `cites` field.
-- **Does a direct citation rank a paper?** The spec ranks "by shared references", and also follows citations "in both directions". Only shared references earn points. Citing a bookmark, or being cited by one, gets a paper onto the list and breaks ties.
-- **When is a title enough to fold a preprint?** Only if the first author's surname matches too, and just one published paper fits. If several fit, or the fold would bring together two numbers from one preprint server, the preprint stays by itself and is listed under Problems.
-- **What about two published entries that name the same preprint?** They fold into one, even with different DOIs, since an identifier joins them and not their titles. If their titles differ, that's listed under Problems.
-- **Is a preprint's own PubMed number a published identifier?** No. An entry that's plainly from a preprint server can still fold by title.
+None.
 
 ## Rules that must always hold
 1. Two published papers are never merged because their titles match.
@@ -15,8 +11,15 @@
 5. A suggestion lists every link that earned its place, each of them is real, and they add up to its score.
 6. A reference never counts for more than one that fewer papers cite.
 7. A mark that the screen shows is saved, and stays until I remove it.
+8. I can get from every tab to every other, by keys or clicks, and I then see that tab's own contents.
+9. No key or click, on any page, ends in "A bug stopped the last change".
 
 ## Other rules
+- The bibliography is BibTeX, with each paper's reference list in a `cites` field.
+- Only shared references earn points. Citing a bookmark, or being cited by one, gets a paper onto the reading list and breaks ties.
+- A title folds a preprint only if the first author's surname matches too, and just one published paper fits. If several fit, or the fold would bring together two numbers from one preprint server, the preprint stays by itself and is listed under Problems.
+- Two published entries that name the same preprint fold into one, even with different DOIs, since an identifier joins them and not their titles. If their titles differ, that's listed under Problems.
+- A preprint's own PubMed number isn't a published identifier, so an entry that's plainly from a preprint server can still fold by title.
 - A title folds only a preprint into a published paper. Two published entries or two preprints with no identifier in common stay apart, even if they're duplicates.
 - An entry with a publisher's DOI, an ISBN, or a journal that isn't a preprint server is published. So is one that shows no sign of being a preprint.
 - Titles are compared without case, accents, spaces or punctuation, apart from + and #.
@@ -25,6 +28,7 @@
 - A shared reference scores once, however many bookmarks cite it. Its link names up to four of them, and the reference's own page shows the rest.
 - Suggestions that are level on points and on direct citations keep the order of the file.
 - "Cited beside" lists every paper that's in a reference list with the open one, the most often first. Other lists of papers have the most cited first.
+- On any open paper or cited work, → shows the next tab and ← the one before, going round at the ends, and a click shows the tab that was clicked. A tab has the same rows however it was reached.
 - A search needs all of its words, and lists the papers that needed their abstracts last.
 - An entry that can't be read, or whose key is already taken, is left out and listed under Problems. Keys ignore case. A file with no readable entry is refused.
 - A line that isn't UTF-8 is read as Latin-1. `crossref` isn't followed. As in BibTeX, `@comment` doesn't hide an entry that begins a line of its own.

@@ -19,7 +19,7 @@ Type `/hedgerows` and Enter, press `b` to bookmark that paper, and then `3`:
 | `/` | Searches titles, authors, years, journals, keywords, keys, identifiers and abstracts |
 | ↑ ↓ PgUp PgDn | Moves the highlight |
 | Enter, Esc | Opens the highlighted paper, or goes back |
-| ← → | In an open paper, shows what it cites, what cites it, what's cited beside it, its details, or why it's suggested |
+| ← → | In an open paper, shows what it cites, what cites it, what's cited beside it, its details, or why it's suggested. A click on a tab does too |
 | `b`, `r` | Sets or clears the highlighted paper's bookmark (★) or read mark (✓) |
 | `u` | Undoes the last `b` or `r` |
 | `q` | Quits |
@@ -45,4 +45,4 @@ It's a BibTeX file. A paper's reference list goes in `cites`, as keys, DOIs, arX
 - Changing one paper's mark leaves the marks under all other keys and identifiers alone.
 
 ## What's only tested
-Reading BibTeX, recognizing identifiers, telling a preprint from a published paper, and finding the entry that a reference names, all of which feed the proved parts. Also which preprints fold by title and what's cited beside a paper (both against slow models), searching, the screen, and saving marks (with disk faults, power cuts and two copies at once). A script checks the top of the reading list for 20,000 papers with 40 references each, which load in about a second.
+Reading BibTeX, recognizing identifiers, telling a preprint from a published paper, and finding the entry that a reference names, all of which feed the proved parts. Also which preprints fold by title and what's cited beside a paper (both against slow models), searching, the screen, and saving marks (with disk faults, power cuts and two copies at once). Every arrow and click between tabs is tried on every paper in the example, and generated walks of keys and clicks look for one that stops with a bug. A script checks the top of the reading list for 20,000 papers with 40 references each, which load in about a second.
