@@ -55,6 +55,18 @@ spec fn is_explained(citations: Citations, bookmarks: Set<Size>, suggestion: Sug
     and suggestion.score == suggestion.shared.sum(work => points(citations.cited_by[work].size))
 }
 
+// A higher score comes first, then more direct citations, and then the earlier paper in the file.
+spec fn outranks(a: Suggestion, b: Suggestion) -> Bool {
+  (direct_a, direct_b) = (a.cites.size + a.cited_by.size, b.cites.size + b.cited_by.size)
+  if a.score != b.score {
+    a.score > b.score
+  } else if direct_a != direct_b {
+    direct_a > direct_b
+  } else {
+    a.paper < b.paper
+  }
+}
+
 // Only the first `candidates` papers can be suggested, since the others have no entries.
 pub fn suggest(
   citations: Citations,
@@ -71,11 +83,19 @@ pub fn suggest(
       == (not bookmarks.has(paper) and not read.has(paper) and is_tied(citations, bookmarks, paper))
   }
 
-  claim every i in 1..result.size { result[i - 1].score >= result[i].score }
+  claim result.all_distinct(each => each.paper)
+  claim every i in 0..result.size {
+    every j in i + 1..result.size { outranks(result[i], result[j]) }
+  }
 
   is_wanted = cited_by_bookmarks(citations, bookmarks)
   var suggestions = List<Suggestion>()
   for paper in 0..candidates {
+    invariant every each in suggestions { each.paper < paper }
+    invariant every i in 0..suggestions.size {
+      every j in i + 1..suggestions.size { suggestions[i].paper < suggestions[j].paper }
+    }
+
     if bookmarks.has(paper) or read.has(paper) { continue }
     suggestion = links_of(citations, bookmarks, is_wanted, paper)
     if suggestion.shared.size + suggestion.direct_links() > 0 { suggestions.push(suggestion) }
