@@ -1,5 +1,5 @@
 // Ranks the unread papers by the references that they share with the bookmarked ones.
-import ./citations { Citations }
+import ./citations { Citations, is_rising }
 
 // Each work has this many points, which are divided among the papers that cite it.
 const points_per_work = 1000
@@ -19,6 +19,9 @@ pub fn Suggestion.direct_links(self) -> Int { @cites.size + @cited_by.size }
 // Returns what it's worth to share a reference that this many papers cite.
 pub fn points(times_cited: Size) -> Int {
   require times_cited > 0
+
+  // It's the paper's share of 1,000 points, rounded up.
+  claim (result - 1) * times_cited < 1000 <= result * times_cited
 
   // Even a classic counts for something, but for very little.
   claim 1 <= result <= 1000
@@ -144,6 +147,17 @@ fn links_of(
 pub type Tie = shared | cites | cited_by
 pub data Link { tie: Tie, paper: Size, points: Int }
 
+// Whether the suggestion has this link, and the link has the points that it earned by itself.
+spec fn is_link_of(citations: Citations, suggestion: Suggestion, link: Link) -> Bool {
+  match link.tie {
+    :shared => suggestion.shared.has(link.paper)
+      and link.paper < citations.cited_by.size
+      and link.points == points(citations.cited_by[link.paper].size)
+    :cites => suggestion.cites.has(link.paper) and link.points == 0
+    :cited_by => suggestion.cited_by.has(link.paper) and link.points == 0
+  }
+}
+
 // Returns all of the suggestion's links, the weightiest first.
 pub fn Suggestion.links(self, citations: Citations) -> List<Link> {
   claim result.size == @shared.size + @cites.size + @cited_by.size
@@ -159,6 +173,12 @@ pub fn Suggestion.links(self, citations: Citations) -> List<Link> {
     result.any(link => link.tie == :cited_by and link.paper == paper)
   }
 
+  claim every link in result { is_link_of(citations, self, link) }
+  claim if is_rising(@shared) and is_rising(@cites) and is_rising(@cited_by) {
+    result.all_distinct(link => (link.tie, link.paper))
+  }
+
+  claim every i in 1..result.size { result[i - 1].points >= result[i].points }
   claim result.sum(link => link.points)
     == @shared.sum(work => points(citations.cited_by[work].size))
 
