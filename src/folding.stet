@@ -60,8 +60,93 @@ spec fn is_clean_split(entries: [Clues], side: Set<Int>) -> Bool {
   }
 }
 
+// In these rules, `groups` has the group of each entry, and a group is known by its first entry.
+spec fn is_published(entries: [Clues], groups: [Size], group: Int) -> Bool {
+  any at, entry in entries { groups.get(at) == group and not entry.is_preprint }
+}
+
+spec fn has_signature(entries: [Clues], groups: [Size], group: Int, text: Text) -> Bool {
+  any at, entry in entries { groups.get(at) == group and entry.signature == text }
+}
+
+// Whether `group` has only preprints, and `home` is a published group with one of their signatures.
+spec fn title_fits(entries: [Clues], groups: [Size], group: Int, home: Int) -> Bool {
+  not is_published(entries, groups, group)
+    and is_published(entries, groups, home)
+    and any at, entry in entries {
+      groups.get(at) == group
+        and entry.signature is some(text)
+        and has_signature(entries, groups, home, text)
+    }
+}
+
+spec fn is_only_fit(entries: [Clues], groups: [Size], group: Size, home: Size) -> Bool {
+  title_fits(entries, groups, group, home) and every other: Size {
+    if title_fits(entries, groups, group, other) { other == home }
+  }
+}
+
+spec fn has_server(entry: Clues, server: Text) -> Bool {
+  any id in entry.identifiers { id.preprint_server() == server }
+}
+
+spec fn share_server(a: Clues, b: Clues) -> Bool {
+  any server: Text { has_server(a, server) and has_server(b, server) }
+}
+
+// Whether the group has a number from the same preprint server as `home` has, or as another group
+// whose title leads there.
+spec fn has_rival(entries: [Clues], groups: [Size], group: Size, home: Size) -> Bool {
+  any i, own in entries {
+    groups.get(i) == group and any j, other in entries {
+      groups.get(j) is some(rival)
+        and rival != group
+        and share_server(own, other)
+        and (rival == home or is_only_fit(entries, groups, rival, home))
+    }
+  }
+}
+
+// Whether a group of preprints folds into the published group `home` by its title.
+spec fn joins(entries: [Clues], groups: [Size], group: Size, home: Size) -> Bool {
+  is_only_fit(entries, groups, group, home) and not has_rival(entries, groups, group, home)
+}
+
+// Whether these two groups are one paper.
+spec fn belong_together(entries: [Clues], groups: [Size], a: Size, b: Size) -> Bool {
+  a == b or joins(entries, groups, a, b) or joins(entries, groups, b, a) or any home: Size {
+    joins(entries, groups, a, home) and joins(entries, groups, b, home)
+  }
+}
+
 pub fn fold(entries: [Clues]) -> Folding {
+  spec chains = group_by_identifier(entries)
+
   claim result.labels.size == entries.size
+
+  // This says exactly which entries are one paper.
+  claim every i in 0..entries.size {
+    every j in 0..entries.size {
+      (result.labels[i] == result.labels[j])
+        == belong_together(entries, chains, chains[i], chains[j])
+    }
+  }
+
+  // A group is undecided if its title fits a published paper, and yet it joins none.
+  claim every group: Size {
+    result.undecided.has(group)
+      == ((any home: Size { title_fits(entries, chains, group, home) })
+        and not any home: Size { joins(entries, chains, group, home) })
+  }
+
+  // No title brings together two numbers from one preprint server.
+  claim every i in 0..entries.size {
+    every j in 0..entries.size {
+      if share_server(entries[i], entries[j]) and chains[i] != chains[j] {
+        result.labels[i] != result.labels[j]
+      }
+    }
+  }
 
   // Entries that share an identifier are always one paper.
   claim every i in 0..entries.size {
@@ -86,8 +171,7 @@ pub fn fold(entries: [Clues]) -> Folding {
   }
 
   groups = group_by_identifier(entries)
-  var fits = fit_preprints(entries, groups)
-  refuse_rivals(entries, groups, edit fits)
+  fits = settle_preprints(entries, groups)
   Folding {
     labels: groups.map(group => if fits[group] is :one(published) { published } else { group }),
     undecided: List.filled_by(entries.size, at => Size(at)).filter(at => fits[at] is :several),
@@ -97,6 +181,7 @@ pub fn fold(entries: [Clues]) -> Folding {
 // Returns the first entry of each entry's group.
 fn group_by_identifier(entries: [Clues]) -> List<Size> {
   claim result.size == entries.size
+  claim every i in 0..entries.size { result[i] <= i and result[result[i]] == result[i] }
   claim every i in 0..entries.size {
     every j in 0..entries.size {
       if share_identifier(entries[i], entries[j]) { result[i] == result[j] }
@@ -176,60 +261,192 @@ fn Fit.with_also(self, other: Fit) -> Fit {
   }
 }
 
+// Whether the fit tells of just the groups that `is_found` is true of.
+spec fn Fit.tells_of(self, is_found: fn(Size) -> Bool) -> Bool {
+  match self {
+    :nothing => every group: Size { not is_found(group) }
+    :one(only) => is_found(only) and every group: Size {
+      if is_found(group) { group == only }
+    }
+    :several => any a: Size {
+      is_found(a) and any b: Size { is_found(b) and a != b }
+    }
+  }
+}
+
+// Returns the published group that each group joins, or :several if it's undecided.
+fn settle_preprints(entries: [Clues], groups: [Size]) -> List<Fit> {
+  proved require groups.size == entries.size
+  proved require every group in groups { group < entries.size }
+
+  claim result.size == entries.size
+  claim every group in 0..result.size {
+    every home: Size {
+      (result[group] == :one(home)) == joins(entries, groups, group, home)
+    }
+  }
+
+  claim every group in 0..result.size {
+    (result[group] is :nothing) == every home: Size { not title_fits(entries, groups, group, home) }
+  }
+
+  var fits = fit_preprints(entries, groups)
+  prove every group in 0..fits.size {
+    every home: Size {
+      (fits[group] == :one(home)) == is_only_fit(entries, groups, group, home)
+    }
+  }
+
+  prove every group in 0..fits.size {
+    if is_published(entries, groups, group) { fits[group] is :nothing }
+  }
+
+  prove every group in 0..fits.size {
+    if fits[group] is :one(home) {
+      is_contested(entries, groups, fits, entries.size, group)
+        == has_rival(entries, groups, group, home)
+    }
+  }
+
+  refuse_rivals(entries, groups, edit fits)
+  fits
+}
+
 // Returns what fits each group that has only preprints. For any other group, nothing does.
 fn fit_preprints(entries: [Clues], groups: [Size]) -> List<Fit> {
   require groups.size == entries.size
+  proved require every group in groups { group < entries.size }
 
   claim result.size == entries.size
-  claim every i in 0..entries.size {
-    if not entries[i].is_preprint and groups[i] < result.size { result[groups[i]] is :nothing }
+  claim every group in 0..result.size {
+    result[group].tells_of(home => title_fits(entries, groups, group, home))
   }
 
-  var is_published = List.filled(entries.size, false)
-  for at, entry in entries {
-    invariant every i in 0..at {
-      entries[i].is_preprint or is_published.get(groups[i]) == true
-    }
-
-    if not entry.is_preprint { is_published[groups[at]] = true }
-  }
-
-  var by_signature = Map<Text, Fit>()
-  for at, entry in entries {
-    if is_published[groups[at]] and entry.signature is some(text) {
-      edit fit = by_signature.get_or_insert(text, :nothing)
-      fit = fit.with_also(:one(groups[at]))
-    }
-  }
-
+  has_published = published_groups(entries, groups)
+  by_signature = fits_by_signature(entries, groups, has_published)
   var fits = List.filled(entries.size, Fit.nothing)
   for at, entry in entries {
-    if not is_published[groups[at]] and entry.signature is some(text) {
-      fits[groups[at]] = fits[groups[at]].with_also(by_signature.get(text) else :nothing)
+    invariant fits.size == entries.size
+    invariant every group in 0..fits.size {
+      fits[group].tells_of(home => title_fits_among(entries, groups, at, group, home))
+    }
+
+    prove every group: Size {
+      every home: Size {
+        title_fits_among(entries, groups, at + 1, group, home)
+          == (title_fits_among(entries, groups, at, group, home)
+            or (group == groups[at]
+              and not is_published(entries, groups, group)
+              and is_published(entries, groups, home)
+              and entry.signature is some(text)
+              and has_signature(entries, groups, home, text)))
+      }
+    }
+
+    if not has_published[groups[at]] and entry.signature is some(text) {
+      fit = by_signature.get(text) else :nothing
+      prove fit.tells_of(
+        home => is_published(entries, groups, home) and has_signature(entries, groups, home, text)
+      )
+      fits[groups[at]] = fits[groups[at]].with_also(fit)
+      prove fits[groups[at]].tells_of(
+        home => title_fits_among(entries, groups, at + 1, groups[at], home)
+      )
     }
   }
 
   fits
 }
 
-// Some authors post a new paper under the same title each year. So if a title would bring together
-// two numbers from one preprint server, it can't be trusted for either.
-fn refuse_rivals(entries: [Clues], groups: [Size], edit fits: List<Fit>) {
-  claim fits.size == old fits.size
-  claim every group in 0..fits.size {
-    if (old fits)[group] is :nothing { fits[group] is :nothing }
+// As `title_fits`, but going by the group's titles among the first `count` entries.
+spec fn title_fits_among(
+  entries: [Clues],
+  groups: [Size],
+  count: Int,
+  group: Int,
+  home: Int,
+) -> Bool {
+  not is_published(entries, groups, group)
+    and is_published(entries, groups, home)
+    and any at in 0..count {
+      groups.get(at) == group
+        and entries.get(at)?.signature is some(text)
+        and has_signature(entries, groups, home, text)
+    }
+}
+
+fn published_groups(entries: [Clues], groups: [Size]) -> List<Bool> {
+  require groups.size == entries.size
+
+  claim result.size == entries.size
+  claim every group in 0..result.size { result[group] == is_published(entries, groups, group) }
+
+  var has_published = List.filled(entries.size, false)
+  for at, entry in entries {
+    invariant every group in 0..entries.size {
+      has_published[group] == is_published(entries[..at], groups, group)
+    }
+
+    if not entry.is_preprint { has_published[groups[at]] = true }
   }
 
-  var claimants = Map<(Size, Text), Fit>()
+  has_published
+}
+
+fn fits_by_signature(entries: [Clues], groups: [Size], has_published: [Bool]) -> Map<Text, Fit> {
+  require groups.size == entries.size
+
+  claim every text: Text {
+    (result.get(text) else :nothing).tells_of(
+      home => has_published.get(home) == true and has_signature(entries, groups, home, text)
+    )
+  }
+
+  var by_signature = Map<Text, Fit>()
   for at, entry in entries {
-    home = if fits[groups[at]] is :one(published) { published } else { groups[at] }
-    for server in servers(entry) {
-      edit claimant = claimants.get_or_insert((home, server), :nothing)
-      claimant = claimant.with_also(:one(groups[at]))
+    invariant every text: Text {
+      (by_signature.get(text) else :nothing).tells_of(
+        home => has_published.get(home) == true and has_signature(entries[..at], groups, home, text)
+      )
+    }
+
+    if has_published[groups[at]] and entry.signature is some(text) {
+      edit fit = by_signature.get_or_insert(text, :nothing)
+      fit = fit.with_also(:one(groups[at]))
     }
   }
 
+  by_signature
+}
+
+// Some authors post a new paper under the same title each year. So if a title would bring together
+// two numbers from one preprint server, it can't be trusted for either.
+fn refuse_rivals(entries: [Clues], groups: [Size], edit fits: List<Fit>) {
+  proved require groups.size == entries.size and fits.size == entries.size
+  proved require every group in groups { group < entries.size }
+
+  claim fits.size == old fits.size
+  claim every group in 0..fits.size {
+    fits[group]
+      == if is_contested(entries, groups, old fits, entries.size, group) {
+        :several
+      } else {
+        (old fits)[group]
+      }
+  }
+
+  claimants = claimants_of(entries, groups, fits)
   for at, entry in entries {
+    invariant fits.size == entries.size
+    invariant every group in 0..fits.size {
+      fits[group]
+        == if is_contested(entries, groups, old fits, at, group) {
+          :several
+        } else {
+          (old fits)[group]
+        }
+    }
+
     :one(home) = fits[groups[at]] else continue
     if servers(entry).any(server => claimants[(home, server)] is :several) {
       fits[groups[at]] = :several
@@ -237,4 +454,80 @@ fn refuse_rivals(entries: [Clues], groups: [Size], edit fits: List<Fit>) {
   }
 }
 
-fn servers(entry: Clues) -> List<Text> { entry.identifiers.filter_map(id => id.preprint_server()) }
+// Whether another group would bring `home` a number from the same server as this group would, going
+// by its numbers among the first `count` entries.
+spec fn is_contested(
+  entries: [Clues],
+  groups: [Size],
+  fits: [Fit],
+  count: Int,
+  group: Int,
+) -> Bool {
+  fits.get(group) is some(:one(home)) and any at, entry in entries {
+    at < count and groups.get(at) == group and any server: Text {
+      has_server(entry, server) and any other: Size {
+        other != group and brings(entries, groups, fits, other, home, server)
+      }
+    }
+  }
+}
+
+// Whether the group has a number from the server, and is `home` or is about to join it.
+spec fn brings(
+  entries: [Clues],
+  groups: [Size],
+  fits: [Fit],
+  group: Size,
+  home: Size,
+  server: Text,
+) -> Bool {
+  fits.get(group) is some(fit)
+    and home == (if fit is :one(published) { published } else { group })
+    and any at, entry in entries { groups.get(at) == group and has_server(entry, server) }
+}
+
+// Returns the groups that would bring each paper a number from each server.
+fn claimants_of(entries: [Clues], groups: [Size], fits: [Fit]) -> Map<(Size, Text), Fit> {
+  claim every home: Size {
+    every server: Text {
+      (result.get((home, server)) else :nothing).tells_of(
+        group => brings(entries, groups, fits, group, home, server)
+      )
+    }
+  }
+
+  var claimants = Map<(Size, Text), Fit>()
+  for at, entry in entries {
+    invariant every home: Size {
+      every server: Text {
+        (claimants.get((home, server)) else :nothing).tells_of(
+          group => brings(entries[..at], groups, fits, group, home, server)
+        )
+      }
+    }
+
+    bound_for = if fits[groups[at]] is :one(published) { published } else { groups[at] }
+    names = servers(entry)
+    for done, name in names {
+      invariant every home: Size {
+        every server: Text {
+          (claimants.get((home, server)) else :nothing).tells_of(
+            group => brings(entries[..at], groups, fits, group, home, server)
+              or (group == groups[at] and home == bound_for and names[..done].has(server))
+          )
+        }
+      }
+
+      edit claimant = claimants.get_or_insert((bound_for, name), :nothing)
+      claimant = claimant.with_also(:one(groups[at]))
+    }
+  }
+
+  claimants
+}
+
+fn servers(entry: Clues) -> List<Text> {
+  claim every server: Text { result.has(server) == has_server(entry, server) }
+
+  entry.identifiers.filter_map(id => id.preprint_server())
+}
