@@ -26,10 +26,21 @@ const publisher_fields: List<Text> = ["school", "institution", "publisher", "how
 // As in BibTeX, keys that differ only in case are the same key.
 pub fn normal_key(key: Str) -> Text { unicode.lower(key) }
 
+pub spec fn have_distinct_keys(entries: [Entry]) -> Bool {
+  every i in 0..entries.size {
+    every j in 0..i { normal_key(entries[i].key) != normal_key(entries[j].key) }
+  }
+}
+
 // Returns an entry for each record, apart from those whose key is already taken.
 pub fn read_all(records: [Record], edit problems: List<Problem>) -> List<Entry> {
+  claim have_distinct_keys(result)
+
   var entries = List<Entry>(), lines_by_key = Map<Text, Int>()
   for record in records {
+    invariant have_distinct_keys(entries)
+    invariant every each in entries { lines_by_key.has(normal_key(each.key)) }
+
     if lines_by_key.get(normal_key(record.key)) is some(earlier) {
       message = "This entry is left out: line {earlier} already has the key {record.key}."
       problems.push(Problem { line: record.line, message })
@@ -43,6 +54,8 @@ pub fn read_all(records: [Record], edit problems: List<Problem>) -> List<Entry> 
 }
 
 fn read(record: Record, edit problems: List<Problem>) -> Entry {
+  claim result.key == record.key
+
   identifiers = read_identifiers(record, edit problems)
   journal = first_of(record, journal_fields)
   venue = if journal.is_empty() { first_of(record, publisher_fields) } else { journal }

@@ -16,12 +16,19 @@ pub data Clues { identifiers: List<Identifier>, is_preprint: Bool, signature: Te
 // the preprints that were left alone because their titles didn't settle where they belong.
 pub data Folding { labels: List<Size>, undecided: List<Size> }
 
-pub fn clues(entry: Entry) -> Clues {
-  Clues {
+pub fn clues_of(entries: [Entry]) -> List<Clues> {
+  claim result.size == entries.size
+  claim every at, entry in entries {
+    result[at].identifiers == entry.identifiers
+      and result[at].is_preprint == entry.is_preprint
+      and result[at].signature == signature(entry)
+  }
+
+  entries.map(entry => Clues {
     identifiers: entry.identifiers,
     is_preprint: entry.is_preprint,
     signature: signature(entry),
-  }
+  })
 }
 
 // Case, accents, spaces and punctuation differ from one export to the next, and so does whether
@@ -46,13 +53,13 @@ fn plain_words(text: Str) -> List<Text> {
   parts.filter(part => not part.is_empty()).map(part => Text(part))
 }
 
-spec fn share_identifier(a: Clues, b: Clues) -> Bool {
+pub spec fn share_identifier(a: Clues, b: Clues) -> Bool {
   any id in a.identifiers { b.identifiers.has(id) }
 }
 
 // Whether `side` splits the entries in two without parting any that share an identifier. Two
 // entries can be split like that exactly when no chain of identifiers leads from one to the other.
-spec fn is_clean_split(entries: [Clues], side: Set<Int>) -> Bool {
+pub spec fn is_clean_split(entries: [Clues], side: Set<Int>) -> Bool {
   every i in 0..entries.size {
     every j in 0..entries.size {
       if share_identifier(entries[i], entries[j]) { side.has(i) == side.has(j) }
@@ -113,7 +120,7 @@ spec fn joins(entries: [Clues], groups: [Size], group: Size, home: Size) -> Bool
 }
 
 // Whether these two groups are one paper.
-spec fn belong_together(entries: [Clues], groups: [Size], a: Size, b: Size) -> Bool {
+pub spec fn belong_together(entries: [Clues], groups: [Size], a: Size, b: Size) -> Bool {
   a == b or joins(entries, groups, a, b) or joins(entries, groups, b, a) or any home: Size {
     joins(entries, groups, a, home) and joins(entries, groups, b, home)
   }
@@ -179,7 +186,7 @@ pub fn fold(entries: [Clues]) -> Folding {
 }
 
 // Returns the first entry of each entry's group.
-fn group_by_identifier(entries: [Clues]) -> List<Size> {
+pub fn group_by_identifier(entries: [Clues]) -> List<Size> {
   claim result.size == entries.size
   claim every i in 0..entries.size { result[i] <= i and result[result[i]] == result[i] }
   claim every i in 0..entries.size {
