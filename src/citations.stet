@@ -27,7 +27,7 @@ spec fn are_mirrored(cites: [List<Size>], cited_by: [List<Size>]) -> Bool {
 // One item of a reference list, which leads from one entry to another.
 pub data Reference { citing: Size, cited: Size }
 
-spec fn is_listed(references: [Reference], paper_of: [Size], citing: Int, cited: Int) -> Bool {
+pub spec fn is_listed(references: [Reference], paper_of: [Size], citing: Int, cited: Int) -> Bool {
   any each in references {
     paper_of.get(each.citing) == citing and paper_of.get(each.cited) == cited
   }

@@ -53,7 +53,7 @@ fn plain_words(text: Str) -> List<Text> {
   parts.filter(part => not part.is_empty()).map(part => Text(part))
 }
 
-pub spec fn share_identifier(a: Clues, b: Clues) -> Bool {
+spec fn share_identifier(a: Clues, b: Clues) -> Bool {
   any id in a.identifiers { b.identifiers.has(id) }
 }
 

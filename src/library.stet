@@ -1,13 +1,31 @@
 // The bibliography as its reader sees it, with one paper for all of its versions.
 import ./bibtex { Problem }
-import ./citations { Citations, Reference }
+import ./citations { Citations, Reference, is_listed }
 import ./entry { Entry, have_distinct_keys, normal_key }
-import ./folding { Clues, belong_together, is_clean_split, share_identifier }
-import ./identifier
+import ./folding { belong_together, is_clean_split }
+import ./identifier { Identifier }
+
+part references, proofs/library
+
+// What a reference calls a work, in the spelling by which names are compared.
+pub type Name = key(Text) | identifier(Identifier)
+
+fn Name.text(self) -> Text {
+  match self {
+    :key(key) => "key:{key}"
+    :identifier(id) => id.text()
+  }
+}
 
 // `versions` has the published ones first. It's empty for a work that's cited but has no entry,
 // whose `title` is then the reference as it was written. `byline` is like "Li & Ito 2019".
-pub data Paper { title: Text, byline: Text = "", versions: List<Entry> = [] }
+pub data Paper {
+  title: Text,
+  byline: Text = "",
+  versions: List<Entry> = [],
+  // The name by which a work that has no entry is cited.
+  cited_as: ProofOnly<Name?> = proof_only(none),
+}
 
 pub fn Paper.has_entry(self) -> Bool { not @versions.is_empty() }
 
@@ -16,13 +34,22 @@ pub fn Paper.short_name(self) -> Text {
 }
 
 // Returns the key and the identifiers of each version, in the spelling by which they're compared.
-pub fn Paper.names(self) -> List<Text> { @versions.flat_map(version => names_of(version)) }
-
-fn names_of(version: Entry) -> List<Text> {
-  [key_name(version.key)] + version.identifiers.map(id => id.text())
+pub fn Paper.names(self) -> List<Text> {
+  @versions.flat_map(version => names_of(version)).map(name => name.text())
 }
 
-fn key_name(key: Str) -> Text { "key:{normal_key(key)}" }
+spec fn has_name(version: Entry, name: Name) -> Bool {
+  match name {
+    :key(key) => normal_key(version.key) == key
+    :identifier(id) => version.identifiers.has(id)
+  }
+}
+
+fn names_of(version: Entry) -> List<Name> {
+  claim every name: Name { result.has(name) == has_name(version, name) }
+
+  [Name.key(normal_key(version.key))] + version.identifiers.map(id => Name.identifier(id))
+}
 
 // A paper's number is its position in `papers`, where those that have entries come first.
 pub type Library {
@@ -44,6 +71,62 @@ spec fn has_just_these_versions(papers: [Paper], entries: [Entry]) -> Bool {
 
 spec fn are_one_paper(papers: [Paper], a: Entry, b: Entry) -> Bool {
   any paper in papers { paper.versions.has(a) and paper.versions.has(b) }
+}
+
+// A reference is an entry's key if it can be, or else an identifier, or else a key that no entry
+// has.
+spec fn name_meant(entries: [Entry], written: Text) -> Name {
+  opaque
+  key = normal_key(written)
+  if not (any each in entries { normal_key(each.key) == key })
+      and identifier.parse(written) is some(id) {
+    :identifier(id)
+  } else {
+    :key(key)
+  }
+}
+
+spec fn answers_to(paper: Paper, name: Name) -> Bool {
+  paper.cited_as == name or any version in paper.versions { has_name(version, name) }
+}
+
+spec fn are_named_apart(papers: [Paper]) -> Bool {
+  opaque
+  every a, first in papers {
+    every b, second in papers {
+      every name: Name {
+        if answers_to(first, name) and answers_to(second, name) { a == b }
+      }
+    }
+  }
+}
+
+// Whether any version of `citing` has any name of `cited` in its reference list.
+spec fn lists(entries: [Entry], citing: Paper, cited: Paper) -> Bool {
+  opaque
+  any version in citing.versions {
+    any written in version.references { answers_to(cited, name_meant(entries, written)) }
+  }
+}
+
+// A paper cites another if any of its versions lists any of the other's. The claims of Citations
+// add that it does so only once, and that both directions agree.
+spec fn cites_what_is_listed(papers: [Paper], citations: Citations, entries: [Entry]) -> Bool {
+  opaque
+  citations.cites.size == papers.size and every a, citing in papers {
+    every b, cited in papers {
+      citations.cites[a].has(b) == (a != b and lists(entries, citing, cited))
+    }
+  }
+}
+
+spec fn has_every_cited_work(papers: [Paper], entries: [Entry]) -> Bool {
+  opaque
+  every each in entries {
+    every written in each.references {
+      any paper in papers { answers_to(paper, name_meant(entries, written)) }
+    }
+  }
 }
 
 pub fn read(contents: [u8]) -> Library {
@@ -73,28 +156,60 @@ pub fn read(contents: [u8]) -> Library {
     }
   }
 
+  claim cites_what_is_listed(result.papers, result.citations, in_file)
+
+  // Each reference leads to a paper, and no key or identifier leads to two.
+  claim has_every_cited_work(result.papers, in_file) and are_named_apart(result.papers)
+
   (entries, unread) = read_entries(contents)
   var problems = unread
   folded = folding.fold(folding.clues_of(entries))
-  for at in folded.undecided {
-    message =
-      "The preprint {entries[at].key} isn't folded, since several papers have its title and "
-        + "first author. If it was published, give both entries the same eprint or doi."
-    problems.push(Problem { line: entries[at].line, message })
+  problems.append(folded.undecided.map(at => undecided_fold(entries[at])))
+  assemble(entries, folded.labels, problems)
+}
+
+// Makes one paper of the entries that have the same label, and follows their references.
+fn assemble(take entries: List<Entry>, labels: [Size], take problems: List<Problem>) -> Library {
+  proved require labels.size == entries.size and have_distinct_keys(entries)
+  proved require every i, a in entries {
+    every j, b in entries {
+      if any id in a.identifiers { b.identifiers.has(id) } { labels[i] == labels[j] }
+    }
   }
+
+  claim has_just_these_versions(result.papers, old entries)
+  claim every i, a in old entries {
+    every j, b in old entries {
+      are_one_paper(result.papers, a, b) == (labels[i] == labels[j])
+    }
+  }
+
+  claim cites_what_is_listed(result.papers, result.citations, old entries)
+  claim has_every_cited_work(result.papers, old entries) and are_named_apart(result.papers)
 
   (references, missing) = resolve_references(entries, edit problems)
-  var paper_of = numbered_in_order(folded.labels)
+  var paper_of = numbered_in_order(labels)
   var papers = gather_versions(entries, paper_of)
-  for paper in papers {
-    if doubtful_fold(paper) is some(problem) { problems.push(problem) }
+  problems.append(papers.filter_map(paper => doubtful_fold(paper)))
+  problems.sort_by(problem => problem.line)
+
+  spec without_entries = missing
+  paper_of.append(List.filled_by(missing.size, at => Size(papers.size + at)))
+  papers.append(missing)
+  prove is_numbering(old entries, without_entries, papers, paper_of)
+  proof names_follow_numbers(old entries, without_entries, papers, paper_of)
+  proof references_lead_to_papers(old entries, without_entries, papers, paper_of, references)
+  proof versions_follow_numbers(papers, old entries, paper_of)
+  papers_by_name = index_by_name(papers)
+  citations = Citations.new(papers.size, paper_of, references)
+  prove every a, citing in papers {
+    every b, cited in papers {
+      is_listed(references, paper_of, a, b) == lists(old entries, citing, cited)
+    }
+  } by {
+    lists_follow_references(old entries, without_entries, papers, paper_of, references, a, b)
   }
 
-  add_missing(edit papers, edit paper_of, missing)
-  proof versions_follow_numbers(papers, in_file, paper_of)
-  papers_by_name = index_by_name(papers)
-  problems.sort_by(problem => problem.line)
-  citations = Citations.new(papers.size, paper_of, references)
   Library { papers, citations, problems, papers_by_name }
 }
 
@@ -149,7 +264,7 @@ fn gather_versions(take entries: List<Entry>, paper_of: [Size]) -> List<Paper> {
   require paper_of.size == entries.size
 
   claim every number in paper_of { number < result.size }
-  claim every paper in result { paper.has_entry() }
+  claim every paper in result { paper.has_entry() and paper.cited_as is none }
   claim every number, paper in result {
     are_versions_of(paper.versions, number, old entries, paper_of)
   }
@@ -168,7 +283,7 @@ fn gather_versions(take entries: List<Entry>, paper_of: [Size]) -> List<Paper> {
   var papers = List<Paper>()
   for done, versions in take groups {
     invariant papers.size == done
-    invariant every paper in papers { paper.has_entry() }
+    invariant every paper in papers { paper.has_entry() and paper.cited_as is none }
     invariant every number, paper in papers {
       are_versions_of(paper.versions, number, old entries, paper_of)
     }
@@ -177,33 +292,6 @@ fn gather_versions(take entries: List<Entry>, paper_of: [Size]) -> List<Paper> {
   }
 
   papers
-}
-
-// Adds a paper for each work that has no entry.
-fn add_missing(edit papers: List<Paper>, edit paper_of: List<Size>, missing: [Text]) {
-  claim papers.size == (old papers).size + missing.size
-    and paper_of.size == (old paper_of).size + missing.size
-  claim every number, paper in papers {
-    if number < (old papers).size {
-      paper == (old papers)[number]
-    } else {
-      paper.versions.is_empty()
-    }
-  }
-
-  claim every at, number in paper_of {
-    number
-      == if at < (old paper_of).size {
-        (old paper_of)[at]
-      } else {
-        (old papers).size + at - (old paper_of).size
-      }
-  }
-
-  for title in missing {
-    paper_of.push(papers.size)
-    papers.push(Paper { title })
-  }
 }
 
 fn index_by_name(papers: [Paper]) -> Map<Text, Size> {
@@ -215,28 +303,10 @@ fn index_by_name(papers: [Paper]) -> Map<Text, Size> {
   by_name
 }
 
-proof fn versions_follow_numbers(papers: [Paper], entries: [Entry], paper_of: [Size]) {
-  require have_distinct_keys(entries), entries.size <= paper_of.size
-  require every number in paper_of { number < papers.size }
-  require every number, paper in papers {
-    are_versions_of(paper.versions, number, entries, paper_of)
-  }
-
-  claim has_just_these_versions(papers, entries)
-  claim every i, a in entries {
-    every j, b in entries { are_one_paper(papers, a, b) == (paper_of[i] == paper_of[j]) }
-  }
-
-  prove every at, each in entries { papers[paper_of[at]].versions.has(each) }
-  prove every at, each in entries {
-    every number, paper in papers {
-      if paper.versions.has(each) { paper_of[at] == number }
-    }
-  }
-}
-
 fn paper_from(take versions: List<Entry>) -> Paper {
-  claim is_permutation(result.versions, old versions) and result.has_entry()
+  claim is_permutation(result.versions, old versions)
+    and result.has_entry()
+    and result.cited_as is none
 
   versions.sort_by(version => (version.is_preprint, version.title.is_empty()))
   main = versions[0]
@@ -244,6 +314,12 @@ fn paper_from(take versions: List<Entry>) -> Paper {
   names = main.authors.short()
   byline = if main.year is some(year) { "{names} {year}" } else { names }
   Paper { title, byline, versions }
+}
+
+fn undecided_fold(preprint: Entry) -> Problem {
+  message = "The preprint {preprint.key} isn't folded, since several papers have its title and "
+    + "first author. If it was published, give both entries the same eprint or doi."
+  Problem { line: preprint.line, message }
 }
 
 // An identifier may have been pasted into the wrong entry, or a book's into each of its chapters.
@@ -254,37 +330,4 @@ fn doubtful_fold(paper: Paper) -> Problem? {
   )
   message = "{other.key} is folded into {main.key} by an identifier, though their titles differ."
   Problem { line: other.line, message }
-}
-
-// Also returns the works that are cited but have no entry. The references number those after the
-// entries, so that two papers that cite the same one still share a reference.
-fn resolve_references(
-  entries: [Entry],
-  edit problems: List<Problem>,
-) -> (List<Reference>, List<Text>) {
-  var by_name = Map<Text, Size>()
-  for at, each in entries {
-    for name in names_of(each) { by_name[name] = at }
-  }
-
-  var references = List<Reference>(), missing = List<Text>()
-  for citing, each in entries {
-    for written in each.references {
-      key = key_name(written)
-      id = if by_name.has(key) { none } else { identifier.parse(written)?.text() }
-      name = id else key
-      if not by_name.has(name) {
-        by_name[name] = entries.size + missing.size
-        missing.push(id else written)
-        if id is none {
-          message = "{each.key} cites {written}, which is neither a key nor an identifier."
-          problems.push(Problem { line: each.line, message })
-        }
-      }
-
-      references.push(Reference { citing, cited: by_name[name] })
-    }
-  }
-
-  (references, missing)
 }

@@ -1,0 +1,140 @@
+// Finds the work that each item of a reference list names.
+part of library
+
+// Whether work number `at` has this name. The `missing` works are numbered after the entries.
+spec fn is_named(entries: [Entry], missing: [Paper], at: Int, name: Name) -> Bool {
+  (entries.get(at) is some(version) and has_name(version, name))
+    or (missing.get(at - entries.size) is some(work) and work.cited_as == name)
+}
+
+// Whether each work has no versions, and a name that no entry or other work has.
+spec fn are_missing(entries: [Entry], missing: [Paper]) -> Bool {
+  every at, work in missing {
+    work.versions.is_empty()
+      and work.cited_as is some(name)
+      and (every version in entries { not has_name(version, name) })
+      and every earlier in 0..at { missing[earlier].cited_as != name }
+  }
+}
+
+// Whether the reference stands for this item of this entry's list.
+spec fn stands_for(
+  entries: [Entry],
+  missing: [Paper],
+  reference: Reference,
+  citing: Int,
+  written: Text,
+) -> Bool {
+  reference.citing == citing
+    and is_named(entries, missing, reference.cited, name_meant(entries, written))
+}
+
+spec fn are_real(entries: [Entry], missing: [Paper], references: [Reference]) -> Bool {
+  every reference in references {
+    entries.get(reference.citing) is some(version) and any written in version.references {
+      stands_for(entries, missing, reference, reference.citing, written)
+    }
+  }
+}
+
+spec fn has_all(
+  entries: [Entry],
+  missing: [Paper],
+  references: [Reference],
+  citing: Int,
+  list: [Text],
+) -> Bool {
+  every written in list {
+    any reference in references { stands_for(entries, missing, reference, citing, written) }
+  }
+}
+
+spec fn is_directory(entries: [Entry], missing: [Paper], by_name: Map<Name, Size>) -> Bool {
+  (every name, at in by_name {
+    is_named(entries, missing, at, name)
+      and (at < entries.size or every version in entries { not has_name(version, name) })
+  })
+    and (every version in entries {
+      every name: Name {
+        if has_name(version, name) { by_name.has(name) }
+      }
+    })
+    and every work in missing { work.cited_as is some(name) and by_name.has(name) }
+}
+
+fn entries_by_name(entries: [Entry]) -> Map<Name, Size> {
+  claim is_directory(entries, [], result)
+
+  var by_name = Map<Name, Size>()
+  for at, each in entries {
+    invariant every name, holder in by_name {
+      holder < entries.size and has_name(entries[holder], name)
+    }
+
+    invariant every version in entries[..at] {
+      every name: Name {
+        if has_name(version, name) { by_name.has(name) }
+      }
+    }
+
+    for name in names_of(each) { by_name[name] = at }
+  }
+
+  by_name
+}
+
+// Also returns the works that are cited but have no entry. The references number those after the
+// entries, so that two papers that cite the same one still share a reference.
+fn resolve_references(
+  entries: [Entry],
+  edit problems: List<Problem>,
+) -> (List<Reference>, List<Paper>) {
+  claim are_missing(entries, result.1) and are_real(entries, result.1, result.0)
+  claim every citing, each in entries {
+    has_all(entries, result.1, result.0, citing, each.references)
+  }
+
+  var by_name = entries_by_name(entries)
+  var references = List<Reference>(), missing = List<Paper>()
+  for citing, each in entries {
+    invariant is_directory(entries, missing, by_name) and are_missing(entries, missing)
+    invariant are_real(entries, missing, references)
+    invariant every at in 0..citing {
+      has_all(entries, missing, references, at, entries[at].references)
+    }
+
+    for done, written in each.references {
+      invariant is_directory(entries, missing, by_name) and are_missing(entries, missing)
+      invariant are_real(entries, missing, references)
+      invariant every at in 0..citing {
+        has_all(entries, missing, references, at, entries[at].references)
+      }
+
+      invariant has_all(entries, missing, references, citing, each.references[..done])
+
+      key = Name.key(normal_key(written))
+      is_entry = by_name.get(key) is some(holder) and holder < entries.size
+      name = if not is_entry and identifier.parse(written) is some(id) {
+        Name.identifier(id)
+      } else {
+        key
+      }
+
+      prove name == name_meant(entries, written)
+      if not by_name.has(name) {
+        by_name[name] = entries.size + missing.size
+        title = if name is :identifier(id) { id.text() } else { written }
+        missing.push(Paper { title, cited_as: proof_only(name) })
+        if name is :key(_) {
+          message = "{each.key} cites {written}, which is neither a key nor an identifier."
+          problems.push(Problem { line: each.line, message })
+        }
+      }
+
+      prove is_named(entries, missing, by_name[name], name)
+      references.push(Reference { citing, cited: by_name[name] })
+    }
+  }
+
+  (references, missing)
+}
