@@ -10,7 +10,17 @@ part references, proofs/library
 // What a reference calls a work, in the spelling by which names are compared.
 pub type Name = key(Text) | identifier(Identifier)
 
+// How a name is written in the file of marks.
+spec fn Name.spelling(self) -> [u8] {
+  match self {
+    :key(key) => "key:".bytes + key.bytes
+    :identifier(id) => id.scheme.prefix.bytes + id.value.bytes
+  }
+}
+
 fn Name.text(self) -> Text {
+  claim result.bytes == @spelling()
+
   match self {
     :key(key) => "key:{key}"
     :identifier(id) => id.text()
@@ -35,7 +45,17 @@ pub fn Paper.short_name(self) -> Text {
 
 // Returns the key and the identifiers of each version, in the spelling by which they're compared.
 pub fn Paper.names(self) -> List<Text> {
+  claim every text: Text { result.has(text) == is_called(self, text) }
+
   @versions.flat_map(version => names_of(version)).map(name => name.text())
+}
+
+// Whether this is how one of the paper's keys or identifiers is written.
+pub spec fn is_called(paper: Paper, text: Text) -> Bool {
+  opaque
+  any version in paper.versions {
+    any name: Name { has_name(version, name) and name.spelling() == text.bytes }
+  }
 }
 
 spec fn has_name(version: Entry, name: Name) -> Bool {
@@ -57,6 +77,20 @@ pub type Library {
   pub readonly citations: Citations,
   pub readonly problems: List<Problem>,
   papers_by_name: Map<Text, Size>,
+}
+  claim @citations.cites.size == @papers.size
+  claim @papers.is_partitioned(paper => paper.has_entry())
+  claim is_index(@papers_by_name, @papers)
+
+// Whether the map leads from each paper's names to that paper, and from no other name.
+spec fn is_index(by_name: Map<Text, Size>, papers: [Paper]) -> Bool {
+  opaque
+  (every name, number in by_name { number < papers.size and is_called(papers[number], name) })
+    and every number, paper in papers {
+      every name: Text {
+        if is_called(paper, name) { by_name.get(name) == number }
+      }
+    }
 }
 
 // Whether each entry is a version of some paper, and the papers have no other versions.
@@ -223,10 +257,20 @@ fn read_entries(contents: [u8]) -> (List<Entry>, List<Problem>) {
 }
 
 // Returns the paper that has this among its `names`.
-pub fn Library.find(self, name: Str) -> Size? { @papers_by_name.get(name) }
+pub fn Library.find(self, name: Text) -> Size? {
+  claim if result is some(number) { number < @papers.size }
+  claim every number, paper in @papers { (result == number) == is_called(paper, name) }
+
+  @papers_by_name.get(name)
+}
 
 // Returns how many of the papers have an entry.
-pub fn Library.entry_count(self) -> Size { @papers.partition_point(paper => paper.has_entry()) }
+pub fn Library.entry_count(self) -> Size {
+  claim result <= @papers.size
+  claim every number, paper in @papers { (number < result) == paper.has_entry() }
+
+  @papers.partition_point(paper => paper.has_entry())
+}
 
 pub fn Library.times_cited(self, paper: Size) -> Size { @citations.cited_by[paper].size }
 
@@ -295,8 +339,23 @@ fn gather_versions(take entries: List<Entry>, paper_of: [Size]) -> List<Paper> {
 }
 
 fn index_by_name(papers: [Paper]) -> Map<Text, Size> {
+  proved require are_named_apart(papers)
+
+  claim is_index(result, papers)
+
+  proof texts_are_apart(papers)
   var by_name = Map<Text, Size>()
   for number, paper in papers {
+    invariant every name, holder in by_name {
+      holder < papers.size and is_called(papers[holder], name)
+    }
+
+    invariant every earlier in papers[..number] {
+      every name: Text {
+        if is_called(earlier, name) { by_name.has(name) }
+      }
+    }
+
     for name in paper.names() { by_name[name] = number }
   }
 

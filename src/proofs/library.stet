@@ -123,3 +123,29 @@ proof fn references_lead_to_papers(
     }
   }
 }
+
+proof fn spelling_tells_name(a: Name, b: Name) {
+  claim if a.spelling() == b.spelling() { a == b }
+
+  prove if a.spelling() == b.spelling() { a.spelling()[0] == b.spelling()[0] }
+}
+
+proof fn texts_are_apart(papers: [Paper]) {
+  require are_named_apart(papers)
+
+  claim every a, first in papers {
+    every b, second in papers {
+      every text: Text {
+        if is_called(first, text) and is_called(second, text) { a == b }
+      }
+    }
+  }
+
+  prove every a: Name {
+    every b: Name {
+      if a.spelling() == b.spelling() { a == b }
+    }
+  } by {
+    spelling_tells_name(a, b)
+  }
+}
