@@ -1,5 +1,5 @@
 // The state of the interface, and what the user can do to it. It knows nothing about the screen.
-import ./library { Library }
+import ./library { Library, is_called }
 import ./marks { Change, Mark, Marks }
 import ./ranking { Link, Suggestion, Tie }
 import ./search { Index }
@@ -53,8 +53,32 @@ pub type App {
   pub readonly moves: Int = 0,
   pub readonly rows: Frozen<List<Row>> = Frozen.of([]),
 }
+  // The reading list is never out of date.
+  claim @suggestions
+    == ranking.suggest(@library.citations, @library.entry_count(), @bookmarked, @read)
+  // It never offers a paper that's marked, or that has no entry.
+  claim every each in @suggestions {
+    not @bookmarked.has(each.paper)
+      and not @read.has(each.paper)
+      and @library.papers.get(each.paper)?.has_entry() == true
+  }
+
+// Whether a paper has a mark on the screen just when one of its names has it in `saved`.
+spec fn App.shows(self, saved: Marks) -> Bool {
+  are_named(@library, saved.bookmarked, @bookmarked) and are_named(@library, saved.read, @read)
+}
+
+spec fn are_named(library: Library, names: Set<Text>, papers: Set<Size>) -> Bool {
+  every number: Size {
+    papers.has(number)
+      == (number < library.papers.size
+        and any name in names { is_called(library.papers[number], name) })
+  }
+}
 
 pub fn App.new(take library: Library, saved: Marks, take marks_path: Path) -> App {
+  claim result.shows(saved)
+
   index = Frozen.of(Index.new(library))
   var app = App { library: Frozen.of(library), index, marks_path }
   app.adopt(saved)
@@ -127,6 +151,20 @@ pub fn App.has_mark(self, paper: Size, mark: Mark) -> Bool {
 
 // The mark changes on the screen only once it's saved.
 pub fn App.toggle(edit self, paper: Size, mark: Mark) {
+  claim every marks.save_change(_, _) returned saved { @shows(saved) }
+  claim if marks.save_change returned _ {
+    @has_mark(paper, mark) != (old self).has_mark(paper, mark)
+  } else {
+    identical(@bookmarked, old @bookmarked) and identical(@read, old @read)
+  }
+
+  // It asks to change just this mark of just this paper.
+  claim before marks.save_change(_, asked) {
+    asked.mark == mark and every name: Text {
+      asked.names.has(name) == is_called((old self).library.papers[paper], name)
+    }
+  }
+
   if not @library.papers[paper].has_entry() {
     @notice = :no_entry
     return
@@ -143,6 +181,8 @@ pub fn App.toggle(edit self, paper: Size, mark: Mark) {
     return
   }
 
+  prove is_called(@library.papers[paper], change.names[0])
+  prove saved.has(mark, change.names[0]) == change.is_set
   @adopt(saved)
   @last_toggled = (paper, mark)
   @notice = :marked(paper, mark, change.is_set)
@@ -155,15 +195,19 @@ pub fn App.undo(edit self) {
 }
 
 fn App.adopt(edit self, saved: Marks) {
-  @bookmarked = Frozen.of(@papers_named(saved.bookmarked))
-  @read = Frozen.of(@papers_named(saved.read))
+  claim @shows(saved)
+
+  @bookmarked = Frozen.of(papers_named(@library, saved.bookmarked))
+  @read = Frozen.of(papers_named(@library, saved.read))
   @suggestions =
     Frozen.of(ranking.suggest(@library.citations, @library.entry_count(), @bookmarked, @read))
   @refresh()
 }
 
-fn App.papers_named(self, names: Set<Text>) -> Set<Size> {
-  Set.of(names.filter_map(name => @library.find(name)))
+fn papers_named(library: Library, names: Set<Text>) -> Set<Size> {
+  claim are_named(library, names, result)
+
+  Set.of(names.filter_map(name => library.find(name)))
 }
 
 fn App.move_to(edit self, place: Place) {

@@ -46,6 +46,7 @@ pub fn Paper.short_name(self) -> Text {
 // Returns the key and the identifiers of each version, in the spelling by which they're compared.
 pub fn Paper.names(self) -> List<Text> {
   claim every text: Text { result.has(text) == is_called(self, text) }
+  claim result.is_empty() == not @has_entry()
 
   @versions.flat_map(version => names_of(version)).map(name => name.text())
 }
@@ -67,6 +68,7 @@ spec fn has_name(version: Entry, name: Name) -> Bool {
 
 fn names_of(version: Entry) -> List<Name> {
   claim every name: Name { result.has(name) == has_name(version, name) }
+  claim result.size > 0
 
   [Name.key(normal_key(version.key))] + version.identifiers.map(id => Name.identifier(id))
 }

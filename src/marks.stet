@@ -55,6 +55,11 @@ pub fn load(path: Path) -> Marks {
 // Makes the change to what the file holds now, which another copy of the program may have added to,
 // and returns the result. A file that can't be understood is left as it is.
 pub fn save_change(path: Path, change: Change) -> Marks {
+  claim if succeeds {
+    io.update returned _
+      and every name in change.names { result.has(change.mark, name) == change.is_set }
+  }
+
   var marks = Marks {}
   io.update(path, wait: longest_wait, contents => {
     marks = if contents is some(saved) { json.decode_saved<Marks>(saved) } else { Marks {} }
