@@ -445,3 +445,169 @@ test "the arrows go round the tabs of whichever paper a walk has led to" (
     expect desk.app.place.page == :paper(paper, Tab.all[(Int(tab) + presses * stride) % 5])
   }
 }
+
+// A lab whose true citations are known. It's written out as BibTeX, and read back off the screen.
+type Work = Int where 0 <= it < 5
+
+// How a work appears in the file. All editorials have one title and one author.
+type Form = article | editorial | preprint | both_by_title | both_by_eprint | no_entry
+
+data Mention { citing: Work, cited: Work, is_in_preprint: Bool, spelling: u8 }
+data Lab { forms: [Form; 5], mentions: List<Mention>, toggles: List<(Work, Mark)> }
+
+fn Lab.has_article(self, work: Int) -> Bool { @forms[work] is not (:preprint | :no_entry) }
+
+fn Lab.has_preprint(self, work: Int) -> Bool {
+  @forms[work] is :preprint | :both_by_title | :both_by_eprint
+}
+
+fn Lab.spell(self, mention: Mention) -> Text {
+  n = mention.cited
+  var names = List<Text>()
+  if @has_article(n) { names.append(["pub{n}", "PUB{n}", "pmid:1{n}"]) }
+  if @has_preprint(n) {
+    names.append(["Pre{n}", "arXiv:1901.0000{n}v2", "10.48550/arXiv.1901.0000{n}"])
+  }
+
+  if @forms[n] != :preprint {
+    names.append(["10.5555/w{n}", "https://doi.org/10.5555/W{n}"])
+  }
+
+  names[mention.spelling % names.size]
+}
+
+fn Lab.entry(self, n: Int, is_preprint: Bool, fields: Str) -> Text {
+  has_both = @has_article(n) and @has_preprint(n)
+  listed = @mentions.filter(
+    each => each.citing == n and (not has_both or each.is_in_preprint == is_preprint)
+  )
+  cites = listed.map(each => @spell(each)).join(", ")
+  key = if is_preprint { "pre" } else { "pub" }
+  "@misc\{{key}{n}, author = \{Li}, keywords = \{find{n}}, {fields}, cites = \{{cites}}}\n"
+}
+
+fn Lab.bibtex(self) -> Text {
+  var text = ""
+  for n, form in @forms {
+    eprint = "eprint = \{1901.0000{n}}"
+    if @has_preprint(n) {
+      title = if form == :both_by_eprint { Text("Draft") } else { "STUDY {n}." }
+      year = if form == :preprint { 2000 + n } else { 1999 }
+      text.add(@entry(n, true, "title = \{{title}}, year = {year}, {eprint}"))
+    }
+
+    if @has_article(n) {
+      title = if form == :editorial { Text("Editorial") } else { "Study {n}" }
+      var fields = "title = \{{title}}, year = 200{n}, doi = \{10.5555/w{n}}, pmid = 1{n}"
+      if form == :both_by_eprint { fields.add(", {eprint}") }
+      text.add(@entry(n, false, fields))
+    }
+  }
+
+  text
+}
+
+fn works_where(is_wanted: fn(Int) -> Bool) -> List<Int> { [0, 1, 2, 3, 4].filter(is_wanted) }
+
+fn Lab.has_entry(self, work: Int) -> Bool { @forms[work] != :no_entry }
+
+fn Lab.cites(self, a: Int, b: Int) -> Bool {
+  a != b and @has_entry(a) and @mentions.any(each => each.citing == a and each.cited == b)
+}
+
+fn Lab.times_cited(self, work: Int) -> Int { works_where(other => @cites(other, work)).size }
+
+fn Lab.has_mark(self, work: Int, mark: Mark) -> Bool {
+  @has_entry(work) and @toggles.count(each => each.0 == work and each.1 == mark) % 2 == 1
+}
+
+fn Lab.name(self, work: Int) -> Text {
+  if @has_entry(work) { "Li 200{work}" } else { "doi:10.5555/w{work}" }
+}
+
+// Returns the rows of a table of these works, as `table_on` reads them, in alphabetical order.
+fn Lab.rows(self, is_listed: fn(Int) -> Bool) -> List<Text> {
+  rows = works_where(is_listed).map(work => {
+    star = if @has_mark(work, :bookmarked) { "★" } else { "" }
+    tick = if @has_mark(work, :read) { "✓" } else { "" }
+    Text("{star}{tick} {@name(work)} ({@times_cited(work)})".trim())
+  })
+
+  rows.sorted()
+}
+
+// Returns the points and the words of each link from this work to the bookmarks.
+fn Lab.links(self, work: Int) -> List<(Int, Text)> {
+  var links = List<(Int, Text)>()
+  for other in 0..5 {
+    sharers = works_where(each => @has_mark(each, :bookmarked) and @cites(each, other))
+    if @cites(work, other) and not sharers.is_empty() {
+      times = @times_cited(other)
+      points = [1000, 500, 334, 250, 200][times - 1]
+      verb = if sharers.size == 1 { "does" } else { "do" }
+      names = sharers.map(each => Text("★ {@name(each)}")).join(", ")
+      links.push((points, "+{points}  Cites {@name(other)} (cited by {times}), as {verb} {names}"))
+    }
+
+    if not @has_mark(other, :bookmarked) { continue }
+    if @cites(work, other) { links.push((0, "Cites ★ {@name(other)}")) }
+    if @cites(other, work) { links.push((0, "Is cited by ★ {@name(other)}")) }
+  }
+
+  links
+}
+
+fn Lab.score(self, work: Int) -> Int { @links(work).sum(link => link.0) }
+
+fn Lab.reading_list(self) -> List<Int> {
+  unmarked =
+    works_where(work => @has_entry(work) and Mark.all.all(mark => not @has_mark(work, mark)))
+  unmarked
+    .filter(work => not @links(work).is_empty())
+    .sorted_by(work => (-@score(work), -@links(work).count(link => link.0 == 0), work))
+}
+
+fn links_on(screen: Str) -> List<Text> {
+  lines = screen.lines().map(line => Text(line.trim()))
+  lines
+    .filter(
+      line => line.contains("★ Li") and (line.contains("Cites ") or line.contains("Is cited by"))
+    )
+    .sorted()
+}
+
+fn Desk.expect_to_show(edit self, lab: Lab) {
+  ranked = lab.reading_list()
+  expect table_on(@press("3"))
+    == ranked.map(work => Text("{lab.name(work)} ({lab.score(work).with_commas()})"))
+  for position, work in ranked {
+    screen = @press("3{down.repeat(position)}\r")
+    expect screen.contains("Score {lab.score(work).with_commas()}.")
+    expect links_on(screen) == lab.links(work).map(link => link.1).sorted()
+  }
+
+  expect table_on(@press("2")).sorted() == lab.rows(work => lab.has_mark(work, :bookmarked))
+  expect table_on(@press("/\r")).sorted() == lab.rows(work => lab.has_entry(work))
+  for work in works_where(work => lab.has_entry(work)) {
+    expect table_on(@press("/find{work}\r\r")).sorted() == lab.rows(other => lab.cites(work, other))
+    expect table_on(@press(right)).sorted() == lab.rows(other => lab.cites(other, work))
+  }
+}
+
+test "the screen shows a lab's true citations and suggestions, however its file spells them" (
+  lab: Lab,
+) {
+  if lab.forms.all(form => form == :no_entry) { return }  // main refuses such a file.
+
+  var desk = Desk((100, 50), lab.bibtex())
+  expect desk.app.library.problems.is_empty()
+  for (work, mark) in lab.toggles {
+    if lab.has_entry(work) {
+      _ = desk.press("/find{work}\r{if mark == :read { "r" } else { "b" }}")
+    }
+  }
+
+  // It's the same after a restart.
+  if each(false, true) { desk = Desk((100, 50), lab.bibtex()) }
+  desk.expect_to_show(lab)
+}
