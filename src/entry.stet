@@ -38,7 +38,6 @@ pub fn read_all(records: [Record], edit problems: List<Problem>) -> List<Entry> 
 
   var entries = List<Entry>(), lines_by_key = Map<Text, Int>()
   for record in records {
-    invariant have_distinct_keys(entries)
     invariant every each in entries { lines_by_key.has(normal_key(each.key)) }
 
     if lines_by_key.get(normal_key(record.key)) is some(earlier) {

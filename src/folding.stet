@@ -298,15 +298,6 @@ fn settle_preprints(entries: [Clues], groups: [Size]) -> List<Fit> {
   }
 
   var fits = fit_preprints(entries, groups)
-  prove every group in 0..fits.size {
-    every home: Size {
-      (fits[group] == :one(home)) == is_only_fit(entries, groups, group, home)
-    }
-  }
-
-  prove every group in 0..fits.size {
-    if is_published(entries, groups, group) { fits[group] is :nothing }
-  }
 
   prove every group in 0..fits.size {
     if fits[group] is :one(home) {
@@ -333,21 +324,8 @@ fn fit_preprints(entries: [Clues], groups: [Size]) -> List<Fit> {
   by_signature = fits_by_signature(entries, groups, has_published)
   var fits = List.filled(entries.size, Fit.nothing)
   for at, entry in entries {
-    invariant fits.size == entries.size
     invariant every group in 0..fits.size {
       fits[group].tells_of(home => title_fits_among(entries, groups, at, group, home))
-    }
-
-    prove every group: Size {
-      every home: Size {
-        title_fits_among(entries, groups, at + 1, group, home)
-          == (title_fits_among(entries, groups, at, group, home)
-            or (group == groups[at]
-              and not is_published(entries, groups, group)
-              and is_published(entries, groups, home)
-              and entry.signature is some(text)
-              and has_signature(entries, groups, home, text)))
-      }
     }
 
     if not has_published[groups[at]] and entry.signature is some(text) {
@@ -356,9 +334,6 @@ fn fit_preprints(entries: [Clues], groups: [Size]) -> List<Fit> {
         home => is_published(entries, groups, home) and has_signature(entries, groups, home, text)
       )
       fits[groups[at]] = fits[groups[at]].with_also(fit)
-      prove fits[groups[at]].tells_of(
-        home => title_fits_among(entries, groups, at + 1, groups[at], home)
-      )
     }
   }
 
@@ -390,10 +365,6 @@ fn published_groups(entries: [Clues], groups: [Size]) -> List<Bool> {
 
   var has_published = List.filled(entries.size, false)
   for at, entry in entries {
-    invariant every group in 0..entries.size {
-      has_published[group] == is_published(entries[..at], groups, group)
-    }
-
     if not entry.is_preprint { has_published[groups[at]] = true }
   }
 

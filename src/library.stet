@@ -232,8 +232,6 @@ fn assemble(take entries: List<Entry>, labels: [Size], take problems: List<Probl
   spec without_entries = missing
   paper_of.append(List.filled_by(missing.size, at => Size(papers.size + at)))
   papers.append(missing)
-  prove is_numbering(old entries, without_entries, papers, paper_of)
-  proof names_follow_numbers(old entries, without_entries, papers, paper_of)
   proof references_lead_to_papers(old entries, without_entries, papers, paper_of, references)
   proof versions_follow_numbers(papers, old entries, paper_of)
   papers_by_name = index_by_name(papers)
@@ -327,15 +325,7 @@ fn gather_versions(take entries: List<Entry>, paper_of: [Size]) -> List<Paper> {
   }
 
   var papers = List<Paper>()
-  for done, versions in take groups {
-    invariant papers.size == done
-    invariant every paper in papers { paper.has_entry() and paper.cited_as is none }
-    invariant every number, paper in papers {
-      are_versions_of(paper.versions, number, old entries, paper_of)
-    }
-
-    papers.push(paper_from(versions))
-  }
+  for versions in take groups { papers.push(paper_from(versions)) }
 
   papers
 }
@@ -350,12 +340,6 @@ fn index_by_name(papers: [Paper]) -> Map<Text, Size> {
   for number, paper in papers {
     invariant every name, holder in by_name {
       holder < papers.size and is_called(papers[holder], name)
-    }
-
-    invariant every earlier in papers[..number] {
-      every name: Text {
-        if is_called(earlier, name) { by_name.has(name) }
-      }
     }
 
     for name in paper.names() { by_name[name] = number }

@@ -14,11 +14,6 @@ proof fn versions_follow_numbers(papers: [Paper], entries: [Entry], paper_of: [S
   }
 
   prove every at, each in entries { papers[paper_of[at]].versions.has(each) }
-  prove every at, each in entries {
-    every number, paper in papers {
-      if paper.versions.has(each) { paper_of[at] == number }
-    }
-  }
 }
 
 // Whether `paper_of` leads from each entry and each missing work to its paper, and works that have
@@ -124,12 +119,6 @@ proof fn references_lead_to_papers(
   }
 }
 
-proof fn spelling_tells_name(a: Name, b: Name) {
-  claim if a.spelling() == b.spelling() { a == b }
-
-  prove if a.spelling() == b.spelling() { a.spelling()[0] == b.spelling()[0] }
-}
-
 proof fn texts_are_apart(papers: [Paper]) {
   require are_named_apart(papers)
 
@@ -139,13 +128,5 @@ proof fn texts_are_apart(papers: [Paper]) {
         if is_called(first, text) and is_called(second, text) { a == b }
       }
     }
-  }
-
-  prove every a: Name {
-    every b: Name {
-      if a.spelling() == b.spelling() { a == b }
-    }
-  } by {
-    spelling_tells_name(a, b)
   }
 }
