@@ -32,9 +32,14 @@ pub spec fn have_distinct_keys(entries: [Entry]) -> Bool {
   }
 }
 
+pub spec fn is_published_if_it_has_doi(entry: Entry) -> Bool {
+  if any id in entry.identifiers { id.is_published_doi() } { not entry.is_preprint }
+}
+
 // Returns an entry for each record, apart from those whose key is already taken.
 pub fn read_all(records: [Record], edit problems: List<Problem>) -> List<Entry> {
   claim have_distinct_keys(result)
+  claim every each in result { is_published_if_it_has_doi(each) }
 
   var entries = List<Entry>(), lines_by_key = Map<Text, Int>()
   for record in records {
@@ -53,7 +58,7 @@ pub fn read_all(records: [Record], edit problems: List<Problem>) -> List<Entry> 
 }
 
 fn read(record: Record, edit problems: List<Problem>) -> Entry {
-  claim result.key == record.key
+  claim result.key == record.key and is_published_if_it_has_doi(result)
 
   identifiers = read_identifiers(record, edit problems)
   journal = first_of(record, journal_fields)

@@ -1,7 +1,7 @@
 // The bibliography as its reader sees it, with one paper for all of its versions.
 import ./bibtex { Problem }
 import ./citations { Citations, Reference, is_listed }
-import ./entry { Entry, have_distinct_keys, normal_key }
+import ./entry { Entry, have_distinct_keys, is_published_if_it_has_doi, normal_key }
 import ./folding { belong_together, is_clean_split }
 import ./identifier { Identifier }
 
@@ -192,6 +192,9 @@ pub fn read(contents: [u8]) -> Library {
     }
   }
 
+  // That rule covers every entry that has a publisher's DOI, whatever its other fields say.
+  claim every each in in_file { is_published_if_it_has_doi(each) }
+
   claim cites_what_is_listed(result.papers, result.citations, in_file)
 
   // Each reference leads to a paper, and no key or identifier leads to two.
@@ -249,6 +252,7 @@ fn assemble(take entries: List<Entry>, labels: [Size], take problems: List<Probl
 
 fn read_entries(contents: [u8]) -> (List<Entry>, List<Problem>) {
   claim have_distinct_keys(result.0)
+  claim every each in result.0 { is_published_if_it_has_doi(each) }
 
   bibtex.Bibliography { records, problems: unread } = bibtex.parse(contents)
   var problems = unread
