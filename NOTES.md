@@ -1,7 +1,7 @@
 # Notes
 
 ## Open questions about the spec
-None.
+- What should the screen say when the disk fails at the very end of a save, after the new file has taken the old one's place? Today it says that the change couldn't be saved and keeps the old marks, though the file may have the change. So a mark that I tried to remove can stay on the screen while it's gone from the file, which falls short of rule 7. Undoing the change would need the same failing disk. The alternative is to say "may not have been saved".
 
 ## Rules that must always hold
 1. Two published papers are never merged because their titles match.
@@ -33,5 +33,5 @@ None.
 - An entry that can't be read, or whose key is already taken, is left out and listed under Problems. Keys ignore case. A file with no readable entry is refused.
 - A line that isn't UTF-8 is read as Latin-1. `crossref` isn't followed. As in BibTeX, `@comment` doesn't hide an entry that begins a line of its own.
 - A mark is kept under all of a paper's keys and identifiers, and the paper has it while any of them does. Bibliographies with the same file name share their marks.
-- A mark that can't be saved isn't made, and the screen says why. If the marks file is damaged, the program leaves it alone and doesn't start.
+- A mark that can't be saved isn't made, and the screen says why. If only the save's last step failed, the whole change may still appear at the next change or restart. If the marks file is damaged, the program leaves it alone and doesn't start.
 - Marks made by another copy of the program appear at the next change or restart.

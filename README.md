@@ -37,12 +37,26 @@ It's a BibTeX file. A paper's reference list goes in `cites`, as keys, DOIs, arX
 **Ranking.** Each work has 1,000 points, divided among the papers that cite it and rounded up. A paper scores its share of each reference that a bookmark cites too. So a reference that only the two of them cite is worth 500, and a classic that 100 papers cite is worth 10.
 
 ## What's proved
-- Entries that share an identifier are always folded. Two published entries are folded only if a chain of shared identifiers connects them, whatever their titles.
-- One paper cites another exactly when a version of it lists a version of the other. That counts once, and shows in both directions.
-- The reading list has just the papers that aren't bookmarked or read, and that share a reference with a bookmark, cite one or are cited by one. The highest scores come first.
-- A suggestion's links are all of those ties and no others, and its score is what its shared references add up to.
+These hold for any file, of the library that the screen draws from:
+- Every entry that was read is a version of just one paper, and entries that share an identifier are always the same paper.
+- Two published entries are folded only if a chain of shared identifiers connects them, whatever their titles. An entry with a publisher's DOI always counts as published.
+- Otherwise a preprint folds exactly when just one published paper has its title and first author, and that wouldn't bring together two numbers from one preprint server.
+- One paper cites another exactly when a version of it lists a key or an identifier of the other. That counts once, and shows in both directions. No reference is dropped, apart from a paper's to itself, and no name leads to two papers.
+
+These hold for any marks:
+- The reading list is always the one for the current marks. It has just the papers that have entries, aren't bookmarked or read, and share a reference with a bookmark, cite one or are cited by one. Each is there once.
+- It's in order of score, then of direct citations, and then of the papers' order in the library.
+- A suggestion's links are all of those ties and no others, each once, and the weightiest first. Each has its own points, as under Ranking, and they add up to the score.
 - A reference never counts for more than one that fewer papers cite.
-- Changing one paper's mark leaves the marks under all other keys and identifiers alone.
+- `b` and `r` change a mark only if the save reports success, and then they do flip it. The papers that are marked are then just those with a key or an identifier in what the save returned.
+- Applying a change to the marks leaves those under all other keys and identifiers alone.
+
+**Where the proofs stop.** They start from the entries as they were read. They take as given how a key, an identifier, a title and a surname are reduced to one spelling, which DOIs belong to preprint servers, and whether an entry with no publisher's DOI is a preprint. They end at the program's state, before it's made into rows and drawn, and they say nothing of what reaches the disk. Nor do they rule out a panic: indexes, arithmetic and `require` lines that the compiler can't prove are checked at run time.
 
 ## What's only tested
-Reading BibTeX, recognizing identifiers, telling a preprint from a published paper, and finding the entry that a reference names, all of which feed the proved parts. Also which preprints fold by title and what's cited beside a paper (both against slow models), searching, the screen, and saving marks (with disk faults, power cuts and two copies at once). Every arrow and click between tabs is tried on every paper in the example, and generated walks of keys and clicks look for one that stops with a bug. A script checks the top of the reading list for 20,000 papers with 40 references each, which load in about a second.
+- **What the proofs take as given,** by examples.
+- **From the file to the screen.** Generated labs, whose true citations are known, are written as BibTeX with references in many spellings. The papers, both directions of citations, the marks, the reading list in the order of the file, and each link's words are then read off the screen, before and after a restart.
+- **Saving marks.** Every single disk fault that the simulator offers is tried on three saves at once, on a first save and on a removal, and each run ends in nine different power cuts. The power is also cut at each step of a save. Several faults together are only sampled.
+- **Keys and clicks.** Every arrow and click between tabs is tried on every paper in the example, and generated walks look for one that stops with a bug.
+- What's cited beside a paper (against a slow model), searching, and the list of problems.
+- **Size.** A script checks the top of the reading list for 20,000 papers with 40 references each, which load in about a second.

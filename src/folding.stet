@@ -298,7 +298,6 @@ fn settle_preprints(entries: [Clues], groups: [Size]) -> List<Fit> {
   }
 
   var fits = fit_preprints(entries, groups)
-
   prove every group in 0..fits.size {
     if fits[group] is :one(home) {
       is_contested(entries, groups, fits, entries.size, group)
