@@ -40,7 +40,7 @@ It's a BibTeX file. A paper's reference list goes in `cites`, as keys, DOIs, arX
 These hold for any file, of the library that the screen draws from:
 - Every entry that was read is a version of just one paper, and entries that share an identifier are always the same paper.
 - Two published entries are folded only if a chain of shared identifiers connects them, whatever their titles. An entry with a publisher's DOI always counts as published.
-- Otherwise a preprint folds exactly when just one published paper has its title and first author, and that wouldn't bring together two numbers from one preprint server.
+- Otherwise a preprint folds exactly when just one published paper has its title and first author, and that wouldn't bring together two numbers from one preprint server. Entries that identifiers connect count as one here, with all of their titles.
 - One paper cites another exactly when a version of it lists a key or an identifier of the other. That counts once, and shows in both directions. No reference is dropped, apart from a paper's to itself, and no name leads to two papers.
 
 These hold for any marks:
@@ -48,7 +48,7 @@ These hold for any marks:
 - It's in order of score, then of direct citations, and then of the papers' order in the library.
 - A suggestion's links are all of those ties and no others, each once, and the weightiest first. Each has its own points, as under Ranking, and they add up to the score.
 - A reference never counts for more than one that fewer papers cite.
-- `b` and `r` change a mark only if the save reports success, and then they do flip it. The papers that are marked are then just those with a key or an identifier in what the save returned.
+- Toggling a paper's mark changes it exactly when the save reports success. The papers that are marked are then just those with a key or an identifier in what the save returned.
 - Applying a change to the marks leaves those under all other keys and identifiers alone.
 
 **Where the proofs stop.** They start from the entries as they were read. They take as given how a key, an identifier, a title and a surname are reduced to one spelling, which DOIs belong to preprint servers, and whether an entry with no publisher's DOI is a preprint. They end at the program's state, before it's made into rows and drawn, and they say nothing of what reaches the disk. Nor do they rule out a panic: indexes, arithmetic and `require` lines that the compiler can't prove are checked at run time.
