@@ -40,6 +40,17 @@ test "papers with one title and different published identifiers stay apart" {
   expect library.problems.map(problem => problem.line) == [2]
 }
 
+test "a paper isn't folded into one that arXiv says it overlaps with" {
+  library = read(
+    [
+      `@misc{a, title = {Bees count}, eprint = {1901.00001}}`,
+      `@misc{b, title = {Ants walk}, eprint = {2001.00002},`,
+      `  note = {arXiv admin note: text overlap with arXiv:1901.00001}}`,
+    ].join("\n")
+  )
+  expect library.papers.map(paper => paper.title) == ["Bees count", "Ants walk"]
+}
+
 test "published entries that share a DOI but not a title are folded, and reported" {
   library = read(
     `@inbook{a, title = {One}, doi = {10.5555/b}} @inbook{b, title = {Two}, doi = {10.5555/b}}`
