@@ -38,6 +38,32 @@ test "another paper's identifier isn't taken for this one's" {
     == ["doi:10.5555/a"]
 }
 
+table Remark | words: Str {
+  admin      | "admin note:"
+  overlap    | "substantial text overlap with"
+  reply      | "Reply to"
+  supersedes | "supersedes"
+  see        | "(see also"
+}
+
+test "a remark about another paper never changes an entry's identifiers" (
+  first: Remark,
+  more: List<Remark>,
+) {
+  field = each("note", "howpublished")
+  (opening, own) = each<(Text, List<Text>)>(
+    ("", []),
+    ("arXiv", []),
+    ("arXiv preprint,", []),
+    ("arXiv:1706.03762", ["arXiv:1706.03762"]),
+    ("arXiv: 1706.03762 [cs]", ["arXiv:1706.03762"]),
+    ("arXiv e-print [cs.CL] 1706.03762", ["arXiv:1706.03762"]),
+  )
+  remark = ([first] + more).map(each => each.words).join(" ")
+  other = each("arXiv:1901.00001", "1901.00001v2", "doi:10.5555/b", "pmid:7")
+  expect identifiers_of("{field} = \{{opening} {remark} {other}}") == own
+}
+
 test "these are preprints" {
   expect entry_with(`journal = {bioRxiv}, doi = {10.1101/123456}, pmid = 7`).is_preprint
   expect entry_with(`publisher = {medRxiv}`, "misc").is_preprint
