@@ -23,6 +23,12 @@ pub data Entry {
 const journal_fields: List<Text> = ["journal", "journaltitle", "booktitle"]
 const publisher_fields: List<Text> = ["school", "institution", "publisher", "howpublished"]
 
+const arxiv_labels: List<Text> = [
+  "", "arxiv", "arxiv.org", "preprint", "e-print", "e-prints", "eprint", "version", "id", "no",
+]
+
+const punctuation = ascii_set(".,:;-()")
+
 // As in BibTeX, keys that differ only in case are the same key.
 pub fn normal_key(key: Str) -> Text { unicode.lower(key) }
 
@@ -106,17 +112,24 @@ fn read_identifiers(record: Record, edit problems: List<Problem>) -> List<Identi
     if not (has_doi and id.is_published_doi()) { found.push_unique(id) }
   }
 
-  // Exports write "arXiv preprint arXiv:1706.03762". A note such as "Reply to arXiv:1706.03762" is
-  // about another paper, which is why the field has to begin that way.
   for name in ["journal", "note", "howpublished"] {
-    text = record.field(name).trim()
-    if not text.lower_ascii().starts_with("arxiv") { continue }
-    if text.words().filter_map(word => identifier.parse(word)).first() is some(id) {
-      found.push_unique(id)
-    }
+    if read_arxiv_phrase(record.field(name)) is some(id) { found.push_unique(id) }
   }
 
   found
+}
+
+// Reads the number in a phrase such as "arXiv preprint arXiv:1706.03762". After any other words, as
+// in "arXiv admin note: text overlap with arXiv:1706.03762", a number is another paper's.
+fn read_arxiv_phrase(field: Str) -> Identifier? {
+  text = field.trim().lower_ascii()
+  if not text.starts_with("arxiv") { return none }
+  identifier.parse(try text.words().first_where(word => not is_arxiv_label(word)))
+}
+
+// These may stand before the number, and so may a subject such as [cs.CL].
+fn is_arxiv_label(word: Str) -> Bool {
+  word.starts_with("[") or arxiv_labels.has(word.trim_chars(punctuation))
 }
 
 fn read_eprint(record: Record) -> Identifier? {
