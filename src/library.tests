@@ -40,6 +40,17 @@ test "papers with one title and different published identifiers stay apart" {
   expect library.problems.map(problem => problem.line) == [2]
 }
 
+test "a journal or a conference whose name sounds like a preprint server isn't folded by title" {
+  same = `title = {Wax}, author = {Eze}`
+  other = each(
+    "@article\{b, {same}, journal = \{Polymer Preprints}, pmid = 2}",
+    // Clinical Orthopaedics and Related Research
+    "@article\{b, {same}, journal = \{CORR}, pmid = 2}",
+    "@inproceedings\{b, {same}, booktitle = \{Preprints of the 19th IFAC World Congress}}",
+  )
+  expect read("@article\{a, {same}, journal = \{Bone}, pmid = 1}\n{other}").papers.size == 2
+}
+
 test "a paper isn't folded into one that arXiv says it overlaps with" {
   library = read(
     [
