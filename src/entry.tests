@@ -79,6 +79,49 @@ test "these are published" {
   expect not entry_with("", "misc").is_preprint
 }
 
+table NamePart | words: Str {
+  polymer      | "Polymer"
+  division     | "ACS Division of Fuel Chemistry,"
+  congress     | "of the 19th World Congress"
+  proceedings  | "Proceedings"
+  research     | "Research"
+  square       | "Square"
+}
+
+test "an entry is published though its journal's name has a preprint server's in it" (
+  before: List<NamePart>,
+  part: NamePart,
+  after: List<NamePart>,
+) {
+  likeness = each("Preprints", "preprints,", "Preprinted", "CoRR", "SSRN")
+  (head, tail) = each((before + [part], after), (before, [part] + after))
+  name =
+    "{head.map(each => each.words).join(" ")} {likeness} {tail.map(each => each.words).join(" ")}"
+  field = each("journal", "journaltitle", "booktitle")
+  id = each("", "pmid = 7", "eprint = 1706.03762")
+  expect not entry_with("{field} = \{{name}}, {id}").is_preprint
+}
+
+test "each preprint server is known by the names that exports give it" {
+  name = each(
+    "ArXiv e-prints",
+    "bioRxiv : the preprint server for biology",
+    "CoRR",
+    "Corr",
+    "Research Square",
+    "Res Sq [Preprint]",
+    "SSRN Electronic Journal",
+    "Preprint",
+    "Preprint, submitted to Hive",
+    "Preprints",
+    "Preprints.org",
+    "PeerJ PrePrints",
+    "OSF Preprints",
+    "Authorea Preprints",
+  )
+  expect entry_with("journal = \{{name}}, pmid = 7").is_preprint
+}
+
 test "a placeholder for a DOI is reported, and identifies nothing" {
   (entries, problems) = read_text(`@article{a, doi = {N/A}, pmid = {}}`)
   expect entries[0].identifiers.is_empty()
