@@ -21,7 +21,7 @@
 - Two published entries that name the same preprint fold into one, even with different DOIs, since an identifier joins them and not their titles. If their titles differ, that's listed under Problems.
 - A preprint's own PubMed number isn't a published identifier, so an entry that's plainly from a preprint server can still fold by title.
 - A title folds only a preprint into a published paper. Two published entries or two preprints with no identifier in common stay apart, even if they're duplicates.
-- An entry with a publisher's DOI, an ISBN, or a journal that isn't a preprint server is published. So is one that shows no sign of being a preprint.
+- An entry with a publisher's DOI, an ISBN, or a journal that isn't a preprint server is published. So is one that shows no sign of being a preprint. A journal or a conference with "Preprints" in its name isn't a server, apart from a few known ones such as PeerJ Preprints.
 - An arXiv number in `journal`, `note` or `howpublished` is the entry's own only in a phrase like "arXiv preprint arXiv:1706.03762". After other words, as in "arXiv admin note: text overlap with …", it's another paper's.
 - Titles are compared without case, accents, spaces or punctuation, apart from + and #.
 - A folded paper has the references of all its versions, and never cites itself.

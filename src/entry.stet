@@ -23,6 +23,21 @@ pub data Entry {
 const journal_fields: List<Text> = ["journal", "journaltitle", "booktitle"]
 const publisher_fields: List<Text> = ["school", "institution", "publisher", "howpublished"]
 
+// The servers whose names have neither "rxiv" nor the word "preprint".
+const preprint_servers: List<Text> = [
+  "authorea preprints",
+  "corr",
+  "jmir preprints",
+  "osf preprints",
+  "peerj preprints",
+  "preprints",
+  "preprints.org",
+  "research square",
+  "scielo preprints",
+  "ssrn",
+  "ssrn electronic journal",
+]
+
 const arxiv_labels: List<Text> = [
   "", "arxiv", "arxiv.org", "preprint", "e-print", "e-prints", "eprint", "version", "id", "no",
 ]
@@ -152,14 +167,18 @@ fn is_preprint(record: Record, identifiers: [Identifier], journal: Str, venue: S
 
   // PubMed numbers some preprints too, so its number decides only if there's no other.
   if not identifiers.is_empty() { return identifiers.any(id => id.is_preprint()) }
-  record.kind == "unpublished" or is_preprint_venue(venue)
+  record.kind == "unpublished"
+    or is_preprint_venue(venue)
+    or venue.lower_ascii().contains("preprint")  // An institute's own series has no identifiers.
 }
 
+// The plural isn't enough, since Polymer Preprints is a journal and many conferences publish their
+// "Preprints". CORR in capitals is Clinical Orthopaedics and Related Research.
 fn is_preprint_venue(venue: Str) -> Bool {
   name = venue.lower_ascii()
   name.contains("rxiv")
-    or name.contains("preprint")
-    or name is "corr" | "research square" | "ssrn" | "ssrn electronic journal"
+    or unicode.split_where(name, c => not unicode.is_letter(c)).has("preprint")
+    or (preprint_servers.has(name) and venue != "CORR")
 }
 
 table is_published_kind(kind: Str) -> Bool {
