@@ -51,6 +51,17 @@ test "a journal or a conference whose name sounds like a preprint server isn't f
   expect read("@article\{a, {same}, journal = \{Bone}, pmid = 1}\n{other}").papers.size == 2
 }
 
+test "one collaboration's preprint isn't folded into another's paper" {
+  title = `title = {Search for dark photons}`
+  library = read(
+    [
+      "@article\{a, {title}, author = \{\{ATLAS Collaboration}}, doi = \{10.5555/a}}",
+      "@misc\{b, {title}, author = \{\{CMS Collaboration}}, eprint = \{2101.00001}}",
+    ].join("\n")
+  )
+  expect library.papers.map(paper => paper.byline) == ["ATLAS Collaboration", "CMS Collaboration"]
+}
+
 test "a paper isn't folded into one that arXiv says it overlaps with" {
   library = read(
     [
