@@ -57,6 +57,26 @@ test "a signature ignores how a title and a name were typed" {
   expect signature_of("?", "Li") is none and signature_of("Bees", "") is none
 }
 
+type GroupName = atlas | cms | bee | wasp
+type GroupKind = collaboration | consortium | group | team | network | organization | investigators
+data Group { name: GroupName, kind: GroupKind }
+
+// These are the ways in which exports write a group as an author.
+fn Group.spellings(self) -> List<Text> {
+  (name, kind) = (@name.name, @kind.name.upper_ascii())
+  ["\{{name} {kind}}", "\{The {name} {kind}}", "The {name} {kind}", "{kind}, {name}"]
+}
+
+test "two groups are one author just when they have one name, however it's written" (
+  a: Group,
+  b: Group,
+) {
+  other = each(a, b, Group { ..a, name: b.name })
+  is_same =
+    signature_of("Bees", each(a.spellings())) == signature_of("Bees", each(other.spellings()))
+  expect is_same == (a == other)
+}
+
 type Few = Int where 0 <= it <= 2
 type Several = Int where 0 <= it <= 9
 type Drawn { is_preprint: Bool, title: Few?, doi: Several?, arxiv: Several? }
