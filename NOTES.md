@@ -18,6 +18,7 @@
 - The bibliography is BibTeX, with each paper's reference list in a `cites` field.
 - Only shared references earn points. Citing a bookmark, or being cited by one, gets a paper onto the reading list and breaks ties.
 - A title folds a preprint only if the first author's surname matches too, and just one published paper fits. If several fit, or the fold would bring together two numbers from one preprint server, the preprint stays by itself and is listed under Problems.
+- Surnames are compared by their last word. A first author whose name has a word such as Collaboration, Consortium or Group is compared by all of its words, apart from "the".
 - Two published entries that name the same preprint fold into one, even with different DOIs, since an identifier joins them and not their titles. If their titles differ, that's listed under Problems.
 - A preprint's own PubMed number isn't a published identifier, so an entry that's plainly from a preprint server can still fold by title.
 - A title folds only a preprint into a published paper. Two published entries or two preprints with no identifier in common stay apart, even if they're duplicates.

@@ -6,6 +6,7 @@
 import graph { UnionFind }
 import text_search
 import unicode
+import ./authors { Author }
 import ./entry { Entry }
 import ./identifier { Identifier }
 
@@ -31,12 +32,28 @@ pub fn clues_of(entries: [Entry]) -> List<Clues> {
   })
 }
 
-// Case, accents, spaces and punctuation differ from one export to the next, and so does whether
-// "van" is part of a surname.
+// Case, accents, spaces and punctuation differ from one export to the next.
 fn signature(entry: Entry) -> Text? {
   title = plain_title(entry)
-  surname = plain_words((try entry.authors.named.first()).family)
-  if title.is_empty() { none } else { "{title} {try surname.last()}" }
+  name = try plain_name(try entry.authors.named.first())
+  if title.is_empty() { none } else { "{title} {name}" }
+}
+
+// A person goes by the last word of the surname, since exports differ on whether "van" is part of
+// it. A group needs all of its words, which may be turned around as in "Collaboration, ATLAS".
+fn plain_name(author: Author) -> Text? {
+  surname = plain_words(author.family)
+  words = plain_words(author.given) + surname
+  if not words.any(word => is_group_word(word)) { return surname.last() }
+  words.filter(word => word != "the").sorted().join(" ")
+}
+
+table is_group_word(word: Str) -> Bool {
+  "collaboration" or "collaborations" or "collaborators" or "investigators" => true
+  "consortium" or "group" or "team" or "network" or "project" or "initiative" => true
+  "organization" or "organisation" or "association" or "society" => true
+  "committee" or "commission" or "institute" or "laboratory" or "agency" => true
+  else => false
 }
 
 pub fn titles_differ(a: Entry, b: Entry) -> Bool {
