@@ -62,6 +62,25 @@ test "one collaboration's preprint isn't folded into another's paper" {
   expect library.papers.map(paper => paper.byline) == ["ATLAS Collaboration", "CMS Collaboration"]
 }
 
+// Returns how many papers are cited by one that cites an article and a preprint with these titles.
+fn citations_of(article: Str, preprint: Str) -> Size {
+  library = read(
+    [
+      `@book{fan, cites = {a, b}}`,
+      "@article\{a, title = \{{article}}, author = \{Li}, doi = \{10.5555/a}}",
+      "@article\{b, title = \{{preprint}}, author = \{Li}, journal = \{bioRxiv}}",
+    ].join("\n")
+  )
+  library.citations.cites[0].size
+}
+
+expect citations_of("The “waggle” dance", `The {\textquotedblleft}waggle{\textquotedblright} dance`)
+  == 1
+
+expect citations_of("Sleep in <i>Apis mellifera</i>", "Sleep in Apis mellifera") == 1
+expect citations_of("CO₂ and bees", "CO$_2$ and bees") == 1
+expect citations_of("A hive of 10² bees", "A hive of 10³ bees") == 2
+
 test "a paper isn't folded into one that arXiv says it overlaps with" {
   library = read(
     [
