@@ -1,4 +1,5 @@
 import ./authors
+import ./tex
 
 // An id that begins with x is arXiv's.
 fn version(is_preprint: Bool, title: Text?, ids: [Text]) -> Clues {
@@ -55,6 +56,41 @@ test "a signature ignores how a title and a name were typed" {
   expect signature_of("Bees", "Li") != signature_of("Bees", "Ito")
   expect signature_of("蜜蜂", "Li") != signature_of("蚂蚁", "Li")
   expect signature_of("?", "Li") is none and signature_of("Bees", "") is none
+}
+
+// A piece of a title, and the ways in which exports write it, with a | between them.
+table Piece | spellings: Str {
+  species   | `Apis|\emph{Apis}|\textit {Apis}|{\itshape Apis}|{\sl Apis}|<i>Apis</i>|<EM>Apis</EM>`
+  escaped   | `Bombus|{\textless}i{\textgreater}Bombus{\textless}/i{\textgreater}|&lt;i&gt;Bombus&lt;/i&gt;`
+  quoted    | `"dance"|“dance”|{\textquotedblleft}dance{\textquotedblright}|\textquoteleft dance'`
+  joined    | `R&D|R\&D|R&amp;D|R\&amp;D|R\textunderscore D|R{\ldots}D`
+  square    | `m2|m²|m$^2$|m<sup>2</sup>|m\textsuperscript{2}`
+  cube      | `m3|m³|m$^{3}$|m<sup>3</sup>`
+  gas       | `CO2|CO₂|CO$_2$|CO<sub>2</sub>`
+  ion       | `K+|K⁺|K$^+$`
+  epsilon   | `ε|ϵ|$\epsilon$|$\varepsilon$|&epsilon;`
+  delta     | `Δ|$\Delta$|\ensuremath{\Delta}|{\textDelta}`
+  micro     | `µm|μm|$\mu$m|{\textmu}m|$\upmu$m`
+  degrees   | `5°C|5{\textdegree}C|5$^\circ$C`
+}
+
+fn title_of(pieces: [(Piece, u8)], shift: Int) -> Text {
+  words = pieces.map(((piece, choice)) => {
+    spellings = piece.spellings.split('|').list()
+    Text(spellings[(choice + shift) % spellings.size])
+  })
+
+  tex.plain("On {words.join(" ")}")
+}
+
+test "two titles match just when they read the same, whatever their markup" (
+  pieces: List<(Piece, u8)>,
+  others: List<(Piece, u8)>,
+  shift: u8,
+) {
+  compared = each(pieces, others)
+  is_same = signature_of(title_of(pieces, 0), "Li") == signature_of(title_of(compared, shift), "Li")
+  expect is_same == (pieces.map(each => each.0) == compared.map(each => each.0))
 }
 
 type GroupName = atlas | cms | bee | wasp
