@@ -63,8 +63,9 @@ pub fn titles_differ(a: Entry, b: Entry) -> Bool {
 
 fn plain_title(entry: Entry) -> Text { plain_words(entry.title).join("") }
 
+// A raised or lowered digit, as in CO₂, counts as that digit.
 fn plain_words(text: Str) -> List<Text> {
-  folded = text_search.fold(text)
+  folded = text_search.fold(unicode.nfkc(text))
   parts =
     unicode.split_where(folded, c => not (unicode.is_letter(c) or c.is_digit() or c is '+' | '#'))
   parts.filter(part => not part.is_empty()).map(part => Text(part))

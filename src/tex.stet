@@ -1,4 +1,5 @@
-// Turns the TeX markup in a field into plain text.
+// Turns the TeX markup in a field into plain text, and the HTML that publishers' exports mix in.
+import html
 import scan { Scanner }
 import unicode
 
@@ -23,7 +24,9 @@ pub fn plain(markup: Str) -> Text {
           pending_accent = mark
           scanner.skip_while(spaces)
         } else {
-          text.add(symbol(name) else unknown_command(name, scanner.rest))
+          text.add(
+            greek_letter(name) else Text(symbol(name) else unknown_command(name, scanner.rest))
+          )
           if is_special_letter(name) { scanner.skip_while(spaces) }
         }
       }
@@ -33,7 +36,30 @@ pub fn plain(markup: Str) -> Text {
     if text.size > size_before and pending_accent.take() is some(mark) { text.push_char(mark) }
   }
 
-  unicode.nfc(unicode.words(text).join(" "))
+  unicode.nfc(unicode.words(without_tags(html.unescape(text))).join(" "))
+}
+
+// Only the tags that style text are removed, since < and > are also signs in a formula.
+fn without_tags(text: Str) -> Text {
+  var kept = ""
+  for at, part in text.split('<').list() {
+    if at == 0 {
+      kept.add(part)
+    } else if part.cut('>') is (tag, some(rest))
+        and is_style_tag(tag.trim_prefix("/").lower_ascii()) {
+      kept.add(rest)
+    } else {
+      kept.add("<{part}")
+    }
+  }
+
+  kept
+}
+
+table is_style_tag(tag: Str) -> Bool {
+  "i" or "em" or "italic" or "b" or "strong" or "bold" => true
+  "sub" or "sup" or "sc" or "scp" => true
+  else                            => false
 }
 
 // A command's name is a run of letters, or any one other character.
@@ -90,22 +116,36 @@ table symbol(command: Str) -> Str? {
   "oe"                                  => "œ"
   "OE"                                  => "Œ"
   "i"                                   => "i"
-  "alpha"                               => "α"
-  "beta"                                => "β"
-  "gamma"                               => "γ"
-  "delta"                               => "δ"
-  "kappa"                               => "κ"
-  "lambda"                              => "λ"
-  "mu"                                  => "μ"
-  "pi"                                  => "π"
-  "sigma"                               => "σ"
   "textendash"                          => "–"
   "textemdash"                          => "—"
   "textquoteright" or "textquotesingle" => "'"
+  "textquoteleft"                       => "‘"
+  "textquotedblleft"                    => "“"
+  "textquotedblright"                   => "”"
+  "textquotedbl"                        => `"`
+  "ldots" or "dots" or "textellipsis"   => "…"
+  "textperiodcentered" or "cdot"        => "·"
+  "textunderscore"                      => "_"
+  "textless" or "less"                  => "<"
+  "textgreater" or "greater"            => ">"
+  "textdegree"                          => "°"
+  "circ"                                => "∘"
+  "prime"                               => "′"
+  "times" or "texttimes"                => "×"
   `\` or "," or ";"                     => " "
   "-" or "/" or "(" or ")"              => ""
   "em" or "it" or "bf" or "rm" or "sc"  => ""
+  "sl" or "sf" or "tt" or "cal"         => ""
+  "itshape" or "scshape" or "upshape" or "bfseries" => ""
+  "emph" or "textit" or "textbf" or "textsc" or "textrm" => ""
   else                                  => none
+}
+
+// TeX names these as HTML does, and has upright forms such as \upmu and \textmu.
+fn greek_letter(command: Str) -> Text? {
+  name = if command == "upsilon" { command } else { command.trim_prefix("up").trim_prefix("text") }
+  letter = try html.entity(name)
+  if letter.chars.all(char => unicode.script(char) == :greek) { letter } else { none }
 }
 
 expect plain(`The {DNA} of \emph{Apis}:  a~{\em short}` + "\n  note")
@@ -116,7 +156,9 @@ expect plain(`G\"odel, {\'E}mile, Dvo\v{r}\'ak, Gar\c con, Mart\'{\i}n`)
 
 expect plain(`Bj\o rn, Wei\ss{}, {\L}ukasz`) == "Bjørn, Weiß, Łukasz"
 expect plain(`R\&{D} at 5\%, 1990--95---a follow-up`) == "R&D at 5%, 1990–95—a follow-up"
-expect plain(`$\alpha$ waves, $\zeta$ waves in \LaTeX{}`) == "α waves, zeta waves in LaTeX"
+expect plain(`$\alpha$ waves, $\zeta$ waves in \LaTeX{}`) == "α waves, ζ waves in LaTeX"
+expect plain(`$a \leq b$, $\upsilon \upmu \Omega$`) == "a leq b, υ μ Ω"
+expect plain(`<i>Apis</i> &amp; 1 < n > 0, <x>`) == "Apis & 1 < n > 0, <x>"
 expect plain(`cut short \`) == "cut short" and plain(`\'`) == ""
 
 test "any markup becomes one line" (markup: Text) { expect not plain(markup).has('\n') }
