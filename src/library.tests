@@ -112,6 +112,35 @@ test "a key that looks like an identifier is still a key" {
   expect read(`@book{10.5555/a} @book{b, cites = {10.5555/a}}`).citations.cites == [[], [0]]
 }
 
+test "citing a preprint by its number and its published version is one citation" {
+  (fields, number) = each(
+    (`journal = {ArXiv}, volume = {abs/1901.00001}`, "arXiv:1901.00001"),
+    (`journal = {{arXiv} preprint {arXiv}:1901.00001}`, "arXiv:1901.00001"),
+    (`eprinttype = {arxiv}, eprint = {1901.00001 [cs]}`, "arXiv:1901.00001"),
+    (`url = {https://www.biorxiv.org/content/10.1101/666666v1}`, "10.1101/666666"),
+  )
+  same = `title = {Bees}, author = {Li}`
+  library = read(
+    [
+      "@book\{fan, cites = \{pub, {number}}}",
+      "@article\{pub, {same}, doi = \{10.5555/a}}",
+      "@misc\{pre, {same}, {fields}}",
+    ].join("\n")
+  )
+  expect library.citations.cites == [[1], []]
+}
+
+test "a retitled paper folds when it's given the eprint that bioRxiv exported" {
+  eprint = `eprint = {https://www.biorxiv.org/content/early/2019/01/02/666666.full.pdf}`
+  library = read(
+    [
+      "@article\{pub, title = \{New}, doi = \{10.5555/a}, {eprint}}",
+      "@article\{pre, title = \{Old}, doi = \{10.1101/666666}, {eprint}}",
+    ].join("\n")
+  )
+  expect library.papers.size == 1
+}
+
 const example: [u8] = embed "../examples/bee-lab.bib"
 
 test "the example folds two preprints, and keeps two reviews with one title" {
