@@ -30,6 +30,41 @@ test "arXiv's number is found where each exporter puts it" {
   expect identifiers_of(fields) == ["arXiv:1706.03762"] and entry_with(fields).is_preprint
 }
 
+type Serial = Int where 0 <= it <= 99_999
+
+test "any arXiv number is found in each field, however it's dressed" (serial: Serial) {
+  number = "1901.{serial.zero_pad(5)}"
+  written = "{number}{each("", "v2")}"
+  label = each("arXiv", "ArXiv", `{arXiv}`)
+  tail = each("", " [cs.CL]", ", 2019", ".")
+  link =
+    "https://arxiv.org/{each("abs/{written}", "abs/{written}?context=cs", "pdf/{written}.pdf")}"
+  fields = [
+    "journal = \{{label} preprint {label}:{written}{tail}}",
+    "journal = \{{label}}, volume = \{abs/{written}}",
+    "note = \{{label}: {written}{tail}}",
+    "eprint = \{{written}{tail}}",
+    "eprint = \{{label}: {written}{tail}}",
+    "url = \{{link}}",
+    "url = \{\\url\{{link}}}",
+    "howpublished = \{\\url\{{link}}}",
+  ]
+  for each in fields { expect identifiers_of(each) == ["arXiv:{number}"] }
+}
+
+test "any link to a preprint at bioRxiv or medRxiv gives its DOI" (serial: Serial) {
+  (prefix, start) =
+    each(("10.1101", "9"), ("10.1101", "2020.01.02.2"), ("10.64898", "2026.01.02.7"))
+  suffix = "{start}{serial.zero_pad(5)}"
+  page = each("{prefix}/{suffix}", "{prefix}/{suffix}v2", "early/2026/01/03/{suffix}")
+  link = "https://www.{each("biorxiv", "medrxiv")}.org/content/{page}"
+  for ending in ["", ".abstract", ".full", ".full.pdf", ".full.pdf+html", "?rss=1"] {
+    for field in ["url", "eprint"] {
+      expect identifiers_of("{field} = \{{link}{ending}}") == ["doi:{prefix}/{suffix}"]
+    }
+  }
+}
+
 test "another paper's identifier isn't taken for this one's" {
   expect identifiers_of(`note = {Reply to arXiv:1706.03762}`).is_empty()
   expect identifiers_of(`doi = {10.5555/a}, url = {https://doi.org/10.5555/volume}`)
