@@ -32,7 +32,7 @@ It's a BibTeX file. A paper's reference list goes in `cites`, as keys, DOIs, arX
     @article{ito2010, author = {Ito, Ken}, title = {Flights over calm water}, year = 2010,
       doi = {10.5555/jin.2010.30}, cites = {haddad1999, 10.5555/jin.1984.12, arXiv:1800.00001}}
 
-**Folding.** Entries that share a DOI, an arXiv number or a PubMed number are one paper. A preprint also folds into the published paper that has its title and first author, if only one does. If the title changed, give both entries the same `eprint` or `doi`.
+**Folding.** Entries that share a DOI, an arXiv number or a PubMed number are one paper. A preprint also folds into the published paper that has its title and first author, if only one does. If the title changed, give both entries the same `doi`, or put the preprint's arXiv number, DOI or bioRxiv link in the `eprint` of both.
 
 **Ranking.** Each work has 1,000 points, divided among the papers that cite it and rounded up. A paper scores its share of each reference that a bookmark cites too. So a reference that only the two of them cite is worth 500, and a classic that 100 papers cite is worth 10.
 

@@ -122,13 +122,23 @@ fn read_identifiers(record: Record, edit problems: List<Problem>) -> List<Identi
 
   // A link may lead to the whole volume, so it doesn't overrule the paper's own DOI.
   has_doi = found.any(id => id.is_published_doi())
-  for link in [identifier.parse(record.field("url")), read_eprint(record)] {
+  links = ["url", "howpublished"].map(name => identifier.parse(record.field(name)))
+  for link in links + [read_eprint(record)] {
     id = link else continue
     if not (has_doi and id.is_published_doi()) { found.push_unique(id) }
   }
 
   for name in ["journal", "note", "howpublished"] {
-    if read_arxiv_phrase(record.field(name)) is some(id) { found.push_unique(id) }
+    text = tex.plain(record.field(name))
+    if text.lower_ascii().starts_with("arxiv") and read_arxiv_phrase(text) is some(id) {
+      found.push_unique(id)
+    }
+  }
+
+  // DBLP and Semantic Scholar write the number as a volume.
+  if record.field("volume").strip_prefix("abs/") is some(number)
+      and identifier.parse(number) is some(id) {
+    found.push_unique(id)
   }
 
   found
@@ -136,10 +146,10 @@ fn read_identifiers(record: Record, edit problems: List<Problem>) -> List<Identi
 
 // Reads the number in a phrase such as "arXiv preprint arXiv:1706.03762". After any other words, as
 // in "arXiv admin note: text overlap with arXiv:1706.03762", a number is another paper's.
-fn read_arxiv_phrase(field: Str) -> Identifier? {
-  text = field.trim().lower_ascii()
-  if not text.starts_with("arxiv") { return none }
-  identifier.parse(try text.words().first_where(word => not is_arxiv_label(word)))
+fn read_arxiv_phrase(phrase: Str) -> Identifier? {
+  text = phrase.lower_ascii()
+  number = try text.words().first_where(word => not is_arxiv_label(word))
+  identifier.parse(number.trim_chars(punctuation))
 }
 
 // These may stand before the number, and so may a subject such as [cs.CL].
@@ -151,7 +161,7 @@ fn read_eprint(record: Record) -> Identifier? {
   eprint = record.field("eprint")
   match first_of(record, ["eprinttype", "archiveprefix"]).lower_ascii() {
     "pubmed" => identifier.parse("pmid:{eprint}")
-    else => identifier.parse(eprint)
+    else => identifier.parse(eprint) else read_arxiv_phrase(tex.plain(eprint))
   }
 }
 

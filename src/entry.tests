@@ -58,7 +58,7 @@ test "any link to a preprint at bioRxiv or medRxiv gives its DOI" (serial: Seria
   suffix = "{start}{serial.zero_pad(5)}"
   page = each("{prefix}/{suffix}", "{prefix}/{suffix}v2", "early/2026/01/03/{suffix}")
   link = "https://www.{each("biorxiv", "medrxiv")}.org/content/{page}"
-  for ending in ["", ".abstract", ".full", ".full.pdf", ".full.pdf+html", "?rss=1"] {
+  for ending in ["", ".abstract", ".full", ".full.pdf", ".full.pdf+html", "?rss=1", "#sec-1", "/"] {
     for field in ["url", "eprint"] {
       expect identifiers_of("{field} = \{{link}{ending}}") == ["doi:{prefix}/{suffix}"]
     }

@@ -9,9 +9,8 @@ pub table Scheme | prefix: Str {
 
 pub data Identifier { scheme: Scheme, value: Text }
 
-// The DOIs of preprint servers begin with these. bioRxiv's older ones need a closer look.
+// The DOIs of preprint servers other than bioRxiv and medRxiv begin with these.
 const preprint_prefixes: List<Text> = [
-  "10.64898/",     // bioRxiv and medRxiv
   "10.21203/rs.",  // Research Square
   "10.26434/",     // ChemRxiv
   "10.2139/ssrn.",
@@ -44,19 +43,28 @@ pub fn Identifier.preprint_server(self) -> Text? {
 
 pub fn Identifier.is_published_doi(self) -> Bool { @scheme == :doi and not @is_preprint() }
 
-// bioRxiv shares its prefix with journals, whose DOIs go on with a letter, as in 10.1101/gr.1234.
-fn is_biorxiv(doi: Str) -> Bool { doi.strip_prefix("10.1101/")?.get(0) is some('0'..='9') }
+// This covers medRxiv too. Their older prefix is shared with journals, whose DOIs go on with a
+// letter, as in 10.1101/gr.1234.
+fn is_biorxiv(doi: Str) -> Bool {
+  doi.starts_with("10.64898/") or doi.strip_prefix("10.1101/")?.get(0) is some('0'..='9')
+}
 
 // Reads an identifier in any of its usual forms: bare, with a label such as "doi:", or as a link.
 pub fn parse(written: Str) -> Identifier? {
-  lower = written.replace(`\`, "").replace(`{`, "").replace(`}`, "").trim().lower_ascii()
+  bare = written.trim().trim_prefix(`\url`)
+  lower = bare.replace(`\`, "").replace(`{`, "").replace(`}`, "").trim().lower_ascii()
   text = lower.trim_prefix("https://").trim_prefix("http://").trim_prefix("www.")
   if text.trim_prefix("dx.").strip_prefix("doi.org/") is some(path) {
     return doi(path.percent_decode()?.utf8() else path)
   }
 
-  if text.strip_prefix("arxiv.org/") is some(path) {
+  page = text.cut('?').0.cut('#').0.trim_suffix("/")
+  if page.strip_prefix("arxiv.org/") is some(path) {
     return arxiv(path.trim_prefix("abs/").trim_prefix("pdf/").trim_suffix(".pdf"))
+  }
+
+  for site in ["biorxiv.org/content/", "medrxiv.org/content/"] {
+    if page.strip_prefix(site) is some(path) { return biorxiv_page(path) }
   }
 
   match text.cut(':') {
@@ -75,6 +83,19 @@ fn doi(text: Str) -> Identifier? {
   if suffix.bytes.any(byte => byte.is_space()) { return none }
   found = Identifier { scheme: :doi, value: text }
   if found.is_preprint() { Identifier { ..found, value: without_revision(text) } } else { found }
+}
+
+// The path is like 10.1101/123456v2.full, or like early/2020/01/03/2020.01.02.123456.full.pdf.
+fn biorxiv_page(path: Str) -> Identifier? {
+  (folder, some(page)) = path.cut_last('/') else return none
+  if page.get(0) is not some('0'..='9') { return none }
+  parts = page.split('.').list()
+  is_dated = parts[0].size == 4
+  suffix = parts.first_items(if is_dated { 4 } else { 1 }).join(".")
+  if not folder.starts_with("early/") { return doi("{folder}/{suffix}") }
+
+  // This kind of link leaves out the DOI's prefix, which changed in December 2025.
+  doi("{if is_dated and suffix >= "2025.12" { "10.64898" } else { "10.1101" }}/{suffix}")
 }
 
 // A preprint's revisions end in v2 at bioRxiv, and in /v2, .v2, -v2 or _v2 elsewhere.

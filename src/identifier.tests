@@ -26,6 +26,8 @@ expect spelling("math.GT/0309136v2") == "arXiv:math/0309136"
 expect spelling("solv-int/9901001") == "arXiv:solv-int/9901001"
 expect spelling("PMID: 0123") == "pmid:123"
 
+expect spelling("https://www.biorxiv.org/content/early/2020/recent") is none
+
 test "only a preprint's DOI loses its version" {
   expect spelling("10.1101/2020.01.02.123456v2") == "doi:10.1101/2020.01.02.123456"
   expect spelling("10.21203/rs.3.rs-12/v2") == "doi:10.21203/rs.3.rs-12"
