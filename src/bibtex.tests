@@ -58,6 +58,16 @@ test "a byte-order mark is skipped, and a line in Latin-1 is converted" {
   expect parse(contents).records[0].field("title") == "é\nü"
 }
 
+test "an entry isn't lost for what stands before it on its line" {
+  text = each(
+    "@book\{a}\r% Old Macs end their lines this way.\r@book\{b, year = 1}\r",
+    "@book\{a}\n\u{feff}@book\{b,\n  year = 1}",  // Two exports were joined by cat.
+    `@book{a}, @book{b}`,
+    `@book{a} @book{broken, year = 1 2} @book{b, year = 1}`,
+  )
+  expect keys(text) == ["a", "b"]
+}
+
 test "whatever comes before an entry, that entry is read" (before: List<u8>) {
   expect parse(concat([before, "\n@book\{last}"])).records.last()?.key == "last"
 }
