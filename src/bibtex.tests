@@ -68,6 +68,35 @@ test "an entry isn't lost for what stands before it on its line" {
   expect keys(text) == ["a", "b"]
 }
 
+// Something that can stand between two entries. A ¶ is the end of a line.
+table Filler | markup: Str                          | problems: Int {
+  space      | " "                                  | 0
+  line_end   | "¶"                                  | 0
+  comma      | ","                                  | 0
+  mark       | "\u{feff}"                           | 0
+  no_break   | "\u{a0}"                             | 0
+  words      | " Kept by ann@lab.example (Ann). "   | 0
+  comment    | ` % @book{old, title = {Gone}}¶`     | 0
+  broken     | `@book{x, year = 1 2, note = {5\%}}` | 1
+  truncated  | `@book{x, title = {Cut short¶`       | 1
+}
+
+test "every good entry is read, and every broken one reported, whatever is between them" (
+  gaps: List<List<Filler>>,
+) {
+  opening = each("", "¶")
+  var text = ""
+  for n, gap in gaps {
+    for filler in gap { text.add(filler.markup) }
+    text.add("@book{opening}\{k{n},¶  year = {n}}")
+  }
+
+  found = parse(text.replace("¶", each("\n", "\r\n", "\r")))
+  expect found.records.map(record => "{record.key} {record.field("year")}")
+    == List.filled_by(gaps.size, n => "k{n} {n}")
+  expect found.problems.size == gaps.sum(gap => gap.sum(filler => filler.problems))
+}
+
 test "whatever comes before an entry, that entry is read" (before: List<u8>) {
   expect parse(concat([before, "\n@book\{last}"])).records.last()?.key == "last"
 }
