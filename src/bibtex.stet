@@ -12,7 +12,7 @@ pub data Problem { line: Int, message: Text }
 pub data Bibliography { records: List<Record> = [], problems: List<Problem> = [] }
 
 const name_chars = ascii_set_where(c => c > ' ' and not `"#%'(),=@{}`.has(c))
-const blanks = ascii_set(" \t")
+const blanks = ascii_set(" \t\n")
 const key_ends = ascii_set(",\{}= \t\r\n")
 const comments = scan.Comments { line: "%" }
 
@@ -35,7 +35,7 @@ type Section { first_line: Int, text: Text }
 
 fn sections(contents: [u8]) -> List<Section> {
   var found = List<Section>(), current = Section { first_line: 1, text: "" }, number = 0
-  for bytes in (contents.strip_prefix("\u{feff}") else contents).split('\n') {
+  for bytes in split_lines(contents.strip_prefix("\u{feff}") else contents) {
     number += 1
     line = decode_line(bytes)
     if starts_record(line.trim_start()) {
@@ -48,6 +48,13 @@ fn sections(contents: [u8]) -> List<Section> {
 
   found.push(current)
   found
+}
+
+// A line ends in LF, CR LF or CR.
+fn split_lines(contents: [u8]) -> List<[u8]> {
+  contents.split('\n')
+    .list()
+    .flat_map(line => (line.strip_suffix("\r") else line).split('\r').list())
 }
 
 // Old files are in Latin-1, and one that many people have edited may mix that with UTF-8.
@@ -71,22 +78,42 @@ type Reader { found: Bibliography = Bibliography {}, macros: Map<Text, Text> = M
 fn Reader.read_section(edit self, section: Section) {
   lines = scan.LineIndex.new(section.text)
   var scanner = scan.new(section.text, comments)
+  var is_in_broken_record = false
   while scanner.skip_to_token() is not none {
     line = section.first_line + lines.line_at(scanner.offset()) - 1
     if starts_record(scanner.rest) {
+      start = scanner
+      is_in_broken_record = false
       @read_record(edit scanner, line) catch e {
         message = "This entry is left out: {e.message} on line {section.first_line + e.line - 1}."
-        return @found.problems.push(Problem { line, message })
+        @found.problems.push(Problem { line, message })
+
+        // It may have run on over the next record, so look for that from just after its @.
+        scanner = copy start
+        _ = scanner.next()
+        is_in_broken_record = true
       }
     } else {
       // Text between records is a comment, unless it looks like the remains of one.
-      stray = scanner.eat_until('\n').trim()
-      if stray.has('=') or stray.starts_with("@") {
+      stray = read_stray(edit scanner).trim()
+      if not is_in_broken_record and (stray.has('=') or stray.starts_with("@")) {
         message = "This isn't inside an entry, so it's ignored: {stray}"
         @found.problems.push(Problem { line, message })
       }
     }
   }
+}
+
+// Reads to the end of the line, or to a comment or a record on it. Neither begins inside a word,
+// such as an e-mail address or 5\%.
+fn read_stray(edit scanner: Scanner) -> Text {
+  start = scanner.offset()
+  while scanner.next() is some(char) and char != '\n' {
+    is_in_word = char is 'a'..='z' | 'A'..='Z' | '0'..='9' | '\\'
+    if not is_in_word and (scanner.peek() == '%' or starts_record(scanner.rest)) { break }
+  }
+
+  scanner.text_since(start)
 }
 
 fn Reader.read_record(edit self, edit scanner: Scanner, line: Int) {

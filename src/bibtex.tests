@@ -76,7 +76,7 @@ table Filler | markup: Str                          | problems: Int {
   mark       | "\u{feff}"                           | 0
   no_break   | "\u{a0}"                             | 0
   words      | " Kept by ann@lab.example (Ann). "   | 0
-  comment    | ` % @book{old, title = {Gone}}¶`     | 0
+  comment    | `% @book{old, title = {Gone}}¶`      | 0
   broken     | `@book{x, year = 1 2, note = {5\%}}` | 1
   truncated  | `@book{x, title = {Cut short¶`       | 1
 }
