@@ -75,6 +75,7 @@ expect parse(`van Dijk, Anna AND Bo Li and {Barnes and Noble, Inc.}`).named == [
 
 expect parse(`Karl von Frisch`).short() == "von Frisch"
 expect parse(`M{\"u}ller, J. and Bo Li`).short() == "Müller & Li"
+expect parse(`J.~R. Fox and A.~Mu\~noz`).short() == "Fox & Muñoz"
 expect parse(`Li, Bo and others`).short() == "Li et al."
 expect parse(`Li, Bo and Ito, Ken and others`).full() == "Bo Li, Ken Ito et al."
 expect parse(" and ").short() == "Anon."
