@@ -79,3 +79,10 @@ expect parse(`J.~R. Fox and A.~Mu\~noz`).short() == "Fox & Muñoz"
 expect parse(`Li, Bo and others`).short() == "Li et al."
 expect parse(`Li, Bo and Ito, Ken and others`).full() == "Bo Li, Ken Ito et al."
 expect parse(" and ").short() == "Anon."
+
+test "a tie separates the words of a name as a space does" (is_tied: [Bool; 3]) {
+  words = each(["J.", "R.", "van", "Dijk"], ["van", "Dijk,", `Jo\~ao`, `{de~la}`])
+  var name = Text(words[0])
+  for at, word in words[1..] { name.add("{if is_tied[at] { "~" } else { " " }}{word}") }
+  expect parse(name) == parse(words.join(" "))
+}
