@@ -34,13 +34,14 @@ fn parse_name(name: [Text]) -> Author {
 
 fn joined(name: [Text]) -> Text { tex.plain(name.join(" ")) }
 
-// Splits at the spaces that are outside braces. A comma there is a word of its own.
+// Splits at the spaces and ties that are outside braces. A comma there is a word of its own.
 fn words(markup: Str) -> List<Text> {
   var found = List<Text>(), word = "", depth = 0
   for char in markup.chars {
     if char == '{' { depth += 1 }
     if char == '}' { depth -= 1 }
-    if depth == 0 and (char.is_space() or char == ',') {
+    is_tie = char == '~' and not word.ends_with(`\`)
+    if depth == 0 and (char.is_space() or is_tie or char == ',') {
       found.push(replace(edit word, ""))
       if char == ',' { found.push(",") }
     } else {
