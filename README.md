@@ -48,7 +48,7 @@ These hold for any marks:
 - It's in order of score, then of direct citations, and then of the papers' order in the library.
 - A suggestion's links are all of those ties and no others, each once, and the weightiest first. Each has its own points, as under Ranking, and they add up to the score.
 - A reference never counts for more than one that fewer papers cite.
-- Toggling a paper's mark changes it exactly when the save reports success. The papers that are marked are then just those with a key or an identifier in what the save returned.
+- Toggling the mark of a paper that has an entry always tries to save, and changes the mark exactly when the save reports success. The papers that are marked are then just those with a key or an identifier in what the save returned.
 - Applying a change to the marks leaves those under all other keys and identifiers alone.
 
 **Where the proofs stop.** They start from the entries as they were read. They take as given how a key, an identifier, a title and a surname are reduced to one spelling, which DOIs belong to preprint servers, and whether an entry with no publisher's DOI is a preprint. They end at the program's state, before it's made into rows and drawn, and they say nothing of what reaches the disk. Nor do they rule out a panic: indexes, arithmetic and `require` lines that the compiler can't prove are checked at run time.

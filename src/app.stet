@@ -151,6 +151,7 @@ pub fn App.has_mark(self, paper: Size, mark: Mark) -> Bool {
 
 // The mark changes on the screen only once it's saved.
 pub fn App.toggle(edit self, paper: Size, mark: Mark) {
+  claim (marks.save_change called) == (old self).library.papers[paper].has_entry()
   claim every marks.save_change(_, _) returned saved { @shows(saved) }
   claim if marks.save_change returned _ {
     @has_mark(paper, mark) != (old self).has_mark(paper, mark)

@@ -57,14 +57,21 @@ pub spec fn is_published_if_it_has_doi(entry: Entry) -> Bool {
   if any id in entry.identifiers { id.is_published_doi() } { not entry.is_preprint }
 }
 
+spec fn has_key(entries: [Entry], key: Text) -> Bool {
+  any each in entries { normal_key(each.key) == key }
+}
+
 // Returns an entry for each record, apart from those whose key is already taken.
 pub fn read_all(records: [Record], edit problems: List<Problem>) -> List<Entry> {
   claim have_distinct_keys(result)
   claim every each in result { is_published_if_it_has_doi(each) }
+  claim every record in records { has_key(result, normal_key(record.key)) }
 
   var entries = List<Entry>(), lines_by_key = Map<Text, Int>()
-  for record in records {
+  for done, record in records {
     invariant every each in entries { lines_by_key.has(normal_key(each.key)) }
+    invariant every key, _ in lines_by_key { has_key(entries, key) }
+    invariant every earlier in records[..done] { lines_by_key.has(normal_key(earlier.key)) }
 
     if lines_by_key.get(normal_key(record.key)) is some(earlier) {
       message = "This entry is left out: line {earlier} already has the key {record.key}."
