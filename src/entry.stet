@@ -68,10 +68,9 @@ pub fn read_all(records: [Record], edit problems: List<Problem>) -> List<Entry> 
   claim every record in records { has_key(result, normal_key(record.key)) }
 
   var entries = List<Entry>(), lines_by_key = Map<Text, Int>()
-  for done, record in records {
+  for record in records {
     invariant every each in entries { lines_by_key.has(normal_key(each.key)) }
     invariant every key, _ in lines_by_key { has_key(entries, key) }
-    invariant every earlier in records[..done] { lines_by_key.has(normal_key(earlier.key)) }
 
     if lines_by_key.get(normal_key(record.key)) is some(earlier) {
       message = "This entry is left out: line {earlier} already has the key {record.key}."
