@@ -15,8 +15,8 @@ Type `/hedgerows` and Enter, press `b` to bookmark that paper, and then `3`:
 
 | Key | What it does |
 |-|-|
-| `1` `2` `3` `4` | Shows all papers, your bookmarks, the reading list, or the problems found in the file |
-| `/` | Searches titles, authors, years, journals, keywords, keys, identifiers and abstracts |
+| `1` `2` `3` `4` | Shows the papers, your bookmarks, the reading list, or the problems found in the file |
+| `/` | Searches titles, authors, years, journals, keywords, keys, identifiers and abstracts. The papers stay narrowed until you press Esc there |
 | ↑ ↓ PgUp PgDn | Moves the highlight |
 | Enter, Esc | Opens the highlighted paper, or goes back |
 | ← → | In an open paper, shows what it cites, what cites it, what's cited beside it, its details, or why it's suggested. A click on a tab does too |
@@ -24,7 +24,7 @@ Type `/hedgerows` and Enter, press `b` to bookmark that paper, and then `3`:
 | `u` | Undoes the last `b` or `r` |
 | `q` | Quits |
 
-Marks are saved at once in `~/.local/state/papers/` (or under `$XDG_STATE_HOME`), in a file named after the bibliography. `--marks FILE` keeps them elsewhere. The bibliography is never changed.
+Marks are saved at once in `~/.local/state/papers/` (or under `$XDG_STATE_HOME`), in a file named after the bibliography. `--marks FILE` keeps them elsewhere. Use that if you have two bibliographies with the same file name, or they'll share marks wherever they use the same key. The bibliography is never changed.
 
 ## The bibliography
 It's a BibTeX file. A paper's reference list goes in `cites`, as keys, DOIs, arXiv numbers or `pmid:` numbers, with commas between them:
@@ -54,7 +54,7 @@ These hold for any marks:
 **Where the proofs stop.** They start from the entries as they were read. They take as given how a key, an identifier, a title and a surname are reduced to one spelling, which DOIs belong to preprint servers, and whether an entry with no publisher's DOI is a preprint. They end at the program's state, before it's made into rows and drawn, and they say nothing of what reaches the disk. Nor do they rule out a panic: indexes, arithmetic and `require` lines that the compiler can't prove are checked at run time.
 
 ## What's only tested
-- **What the proofs take as given,** by examples.
+- **What the proofs take as given,** by examples, and by generated titles, groups of authors, journals' names, preprint numbers and text between entries. So a wrong fold, or a missed one, can still come from how an entry is read.
 - **From the file to the screen.** Generated labs, whose true citations are known, are written as BibTeX with references in many spellings. The papers, both directions of citations, the marks, the reading list in the order of the file, and each link's words are then read off the screen, before and after a restart.
 - **Saving marks.** Every single disk fault that the simulator offers is tried on three saves at once, on a first save and on a removal, and each run ends in nine different power cuts. The power is also cut at each step of a save. Several faults together are only sampled.
 - **Keys and clicks.** Every arrow and click between tabs is tried on every paper in the example, and generated walks look for one that stops with a bug.
