@@ -611,3 +611,10 @@ test "the screen shows a lab's true citations and suggestions, however its file 
   if each(false, true) { desk = Desk((100, 50), lab.bibtex()) }
   desk.expect_to_show(lab)
 }
+
+test "a title in Windows-1252 shows with its quotes and its dash" {
+  // Each character here stands for the byte with its number.
+  written = "@article\{a, title = \{The bee\u{92}s \u{93}map\u{94} \u{96} a test by M\u{fc}ller}}"
+  var desk = Desk(bibliography: written.char_list().map(char => u8(Int(char))))
+  expect desk.press("").contains("The bee’s “map” – a test by Müller")
+}
