@@ -39,7 +39,7 @@
 - On any open paper or cited work, → shows the next tab and ← the one before, going round at the ends, and a click shows the tab that was clicked. A tab has the same rows however it was reached.
 - A search needs all of its words, and lists the papers that needed their abstracts last.
 - An entry that can't be read, or whose key is already taken, is left out and listed under Problems. Keys ignore case. A file with no readable entry is refused.
-- A line that isn't UTF-8 is read as Latin-1. `crossref` isn't followed. A line ends in LF, CR LF or CR.
+- A line that isn't UTF-8 is read as Windows-1252. `crossref` isn't followed. A line ends in LF, CR LF or CR.
 - As in BibTeX, an entry can begin anywhere on a line, and `@comment` doesn't hide one that begins a line of its own. A `%` hides the rest of its line, but `#` and `//` don't.
 - A mark is kept under all of a paper's keys and identifiers, and the paper has it while any of them does. Bibliographies with the same file name share their marks.
 - A mark that can't be saved isn't made, and the screen says why. If only the save's last step failed, the whole change may still appear at the next change or restart. If the marks file is damaged, the program leaves it alone and doesn't start.

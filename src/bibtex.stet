@@ -1,6 +1,7 @@
 // Reads the syntax of a BibTeX file. What the fields mean is left to other modules.
 //
 // An inherited file is rarely spotless, so a record that can't be read is reported and skipped.
+import charset
 import scan { Scanner }
 
 // `kind` and the names of the fields are in lower case. The values still have their TeX markup.
@@ -57,12 +58,10 @@ fn split_lines(contents: [u8]) -> List<[u8]> {
     .flat_map(line => (line.strip_suffix("\r") else line).split('\r').list())
 }
 
-// Old files are in Latin-1, and one that many people have edited may mix that with UTF-8.
+// Old files are in Windows-1252, and one that many people have edited may mix that with UTF-8.
 fn decode_line(bytes: [u8]) -> Text {
   if bytes.utf8() is some(text) { return text }
-  var text = ""
-  for byte in bytes { text.push_char(Char(byte)) }
-  text
+  charset.table_for(:windows_1252).decode_lossy(bytes)
 }
 
 fn starts_record(text: Str) -> Bool {

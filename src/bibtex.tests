@@ -53,7 +53,7 @@ test "of a repeated field the first is kept, but reference lists are joined" {
   expect record.field("year") == "1" and record.field("cites") == "b,c"
 }
 
-test "a byte-order mark is skipped, and a line in Latin-1 is converted" {
+test "a byte-order mark is skipped, and a line in Windows-1252 is converted" {
   contents = concat(["\u{feff}@book\{a, title = \{é\n", [u8(0xfc)], "}}"])
   expect parse(contents).records[0].field("title") == "é\nü"
 }
