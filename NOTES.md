@@ -30,14 +30,14 @@
 - An entry with a publisher's DOI, an ISBN, or a journal that isn't a preprint server is published. So is one that shows no sign of being a preprint. A journal or a conference with "Preprints" in its name isn't a server, apart from a few known ones such as PeerJ Preprints.
 - An arXiv number in `journal`, `note` or `howpublished` is the entry's own only in a phrase like "arXiv preprint arXiv:1706.03762". After other words, as in "arXiv admin note: text overlap with …", it's another paper's.
 - A link in `url`, `howpublished` or `eprint` identifies an entry if it leads to doi.org, arXiv, bioRxiv or medRxiv, and so does a `volume` like `abs/1706.03762`. Any other link or `eprint` is ignored, and isn't listed under Problems.
-- Titles are compared without case, accents, spaces or punctuation, apart from + and #. TeX, HTML's style tags and entities, and raised or lowered digits count as what they show. A TeX symbol that isn't known counts as its name.
+- Titles are compared without case, accents, spaces or punctuation, apart from + and #. TeX, HTML's style tags and entities, and raised or lowered digits count as what they show. A Greek letter counts as its English name, and so does a TeX symbol that isn't known.
 - A folded paper has the references of all its versions, and never cites itself.
 - A cited work that has no entry still counts as a shared reference. It can be opened, but isn't searched, marked or suggested. Its versions can't be folded.
 - A shared reference scores once, however many bookmarks cite it. Its link names up to four of them, and the reference's own page shows the rest.
 - Suggestions that are level on points and on direct citations keep the order of the file.
 - "Cited beside" lists every paper that's in a reference list with the open one, the most often first. Other lists of papers have the most cited first.
 - On any open paper or cited work, → shows the next tab and ← the one before, going round at the ends, and a click shows the tab that was clicked. A tab has the same rows however it was reached.
-- A search needs all of its words, and lists the papers that needed their abstracts last.
+- A search needs all of its words, and lists the papers that needed their abstracts last. A Greek letter counts as its English name there too, in the query and in the papers, so "η" also finds "beta". A word of the query that has a backslash is read as TeX.
 - An entry that can't be read, or whose key is already taken, is left out and listed under Problems. Keys ignore case. A file with no readable entry is refused.
 - A line that isn't UTF-8 is read as Windows-1252. `crossref` isn't followed. A line ends in LF, CR LF or CR.
 - As in BibTeX, an entry can begin anywhere on a line, and `@comment` doesn't hide one that begins a line of its own. A `%` hides the rest of its line, but `#` and `//` don't.

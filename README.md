@@ -16,7 +16,7 @@ Type `/hedgerows` and Enter, press `b` to bookmark that paper, and then `3`:
 | Key | What it does |
 |-|-|
 | `1` `2` `3` `4` | Shows the papers, your bookmarks, the reading list, or the problems found in the file |
-| `/` | Searches titles, authors, years, journals, keywords, keys, identifiers and abstracts. The papers stay narrowed until you press Esc there |
+| `/` | Searches titles, authors, years, journals, keywords, keys, identifiers and abstracts. "alpha" and "α" find each other. The papers stay narrowed until you press Esc there |
 | ↑ ↓ PgUp PgDn | Moves the highlight |
 | Enter, Esc | Opens the highlighted paper, or goes back |
 | ← → | In an open paper, shows what it cites, what cites it, what's cited beside it, its details, or why it's suggested. A click on a tab does too |

@@ -8,6 +8,7 @@ import text_search
 import unicode
 import ./authors { Author }
 import ./entry { Entry }
+import ./greek
 import ./identifier { Identifier }
 
 // All that folding goes by. `signature` stands for the title and the first author.
@@ -61,7 +62,7 @@ pub fn titles_differ(a: Entry, b: Entry) -> Bool {
   not first.is_empty() and not second.is_empty() and first != second
 }
 
-fn plain_title(entry: Entry) -> Text { plain_words(entry.title).join("") }
+fn plain_title(entry: Entry) -> Text { greek.spell_out(plain_words(entry.title).join("")) }
 
 // A raised or lowered digit, as in CO₂, counts as that digit.
 fn plain_words(text: Str) -> List<Text> {

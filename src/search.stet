@@ -2,8 +2,10 @@
 import text_search
 import unicode
 import ./entry { Entry }
+import ./greek
 import ./identifier
 import ./library { Library }
+import ./tex
 
 // The text of all of a paper's versions, folded once so that each key's search is quick.
 type Haystack { heading: Text, abstract: Text }
@@ -15,12 +17,14 @@ pub data Found { by_heading: List<Size> = [], by_abstract: List<Size> = [] }
 
 pub fn Index.new(library: Library) -> Index {
   haystacks = library.papers[..library.entry_count()].map(paper => Haystack {
-    heading: text_search.fold(paper.versions.map(version => heading(version)).join("\n")),
-    abstract: text_search.fold(paper.versions.map(version => version.abstract).join("\n")),
+    heading: fold(paper.versions.map(version => heading(version)).join("\n")),
+    abstract: fold(paper.versions.map(version => version.abstract).join("\n")),
   })
 
   Index { haystacks }
 }
+
+fn fold(text: Str) -> Text { greek.spell_out(text_search.fold(text)) }
 
 fn heading(version: Entry) -> Text {
   var parts = [version.key, version.title, version.authors.full(), version.venue, version.keywords]
@@ -29,10 +33,14 @@ fn heading(version: Entry) -> Text {
   parts.join("\n")
 }
 
+// A pasted link is looked for as the identifier that it leads to, and TeX as what it shows.
+fn sought(word: Str) -> Text {
+  if identifier.parse(word) is some(id) { return id.value }
+  if word.has('\\') { tex.plain(word) } else { word }
+}
+
 pub fn Index.find(self, query: Str) -> Found {
-  // A pasted link is looked for as the identifier that it leads to.
-  words =
-    unicode.words(query).map(word => text_search.fold(identifier.parse(word)?.value else word))
+  words = unicode.words(query).map(word => fold(sought(word)))
   var found = Found {}
   for paper, text in @haystacks {
     if words.all(word => text.heading.contains(word)) {

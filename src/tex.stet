@@ -141,9 +141,18 @@ table symbol(command: Str) -> Str? {
   else                                  => none
 }
 
-// TeX names these as HTML does, and has upright forms such as \upmu and \textmu.
+// TeX names these as HTML does. It also has upright forms such as \upmu, \textmu and \Updelta, and
+// slanted capitals such as \varDelta.
 fn greek_letter(command: Str) -> Text? {
+  if command != "Upsilon" and command.strip_prefix("Up") is some(small) {
+    return unicode.upper(try greek_entity(small))
+  }
+
   name = if command == "upsilon" { command } else { command.trim_prefix("up").trim_prefix("text") }
+  greek_entity(name) else greek_entity(name.trim_prefix("var"))
+}
+
+fn greek_entity(name: Str) -> Text? {
   letter = try html.entity(name)
   if letter.chars.all(char => unicode.script(char) == :greek) { letter } else { none }
 }
@@ -158,6 +167,7 @@ expect plain(`Bj\o rn, Wei\ss{}, {\L}ukasz`) == "Bjørn, Weiß, Łukasz"
 expect plain(`R\&{D} at 5\%, 1990--95---a follow-up`) == "R&D at 5%, 1990–95—a follow-up"
 expect plain(`$\alpha$ waves, $\zeta$ waves in \LaTeX{}`) == "α waves, ζ waves in LaTeX"
 expect plain(`$a \leq b$, $\upsilon \upmu \Omega$`) == "a leq b, υ μ Ω"
+expect plain(`$\Upsilon \Updelta \varOmega$`) == "Υ Δ Ω"
 expect plain(`<i>Apis</i> &amp; 1 < n > 0, <x>`) == "Apis & 1 < n > 0, <x>"
 expect plain(`cut short \`) == "cut short" and plain(`\'`) == ""
 
