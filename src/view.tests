@@ -643,3 +643,27 @@ test "a Greek letter is found by its name or as a letter, and is shown as the le
     expect table_on(screen) == ["Kim (0)"] and screen.contains("NF-κB and ε-toxin")
   }
 }
+
+// Ann Fox has a 2008 article and a preprint with one title. Each gets these further fields.
+fn recent_advances(article: Str, preprint: Str) -> Desk {
+  same = `author = {Ann Fox}, title = {Recent advances}`
+  entries = [
+    "@article\{old, {same}, year = 2008, doi = \{10.5555/old}, {article}}",
+    "@misc\{new, {same}, eprint = \{2601.00001}, {preprint}}",
+  ]
+  Desk(bibliography: entries.join("\n"))
+}
+
+test "a preprint from more than two years after the article stays apart, and is listed" {
+  var desk = recent_advances("", each("year = 2026", "year = 2011"))
+  screen = desk.press("4")
+  expect screen.contains("Papers (2)") and screen.contains("Problems (1)")
+  expect screen.contains("Line 2      The preprint new isn't folded into old")
+}
+
+test "a preprint that isn't that late, has no year or shares an identifier still folds" {
+  (article, preprint) =
+    each(("", "year = 2010"), ("", "year = 1999"), ("", ""), ("eprint = 2601.00001", "year = 2026"))
+  var desk = recent_advances(article, preprint)
+  expect desk.press("").contains("Papers (1)") and desk.press("").contains("Problems (0)")
+}
