@@ -12,7 +12,12 @@ import ./greek
 import ./identifier { Identifier }
 
 // All that folding goes by. `signature` stands for the title and the first author.
-pub data Clues { identifiers: List<Identifier>, is_preprint: Bool, signature: Text? }
+pub data Clues {
+  identifiers: List<Identifier>,
+  is_preprint: Bool,
+  signature: Text?,
+  year: Int? = none,
+}
 
 // Entries are known by their positions. Those with the same `label` are one paper. `undecided` has
 // the preprints that were left alone because their titles didn't settle where they belong.
@@ -24,12 +29,14 @@ pub fn clues_of(entries: [Entry]) -> List<Clues> {
     result[at].identifiers == entry.identifiers
       and result[at].is_preprint == entry.is_preprint
       and result[at].signature == signature(entry)
+      and result[at].year == entry.year
   }
 
   entries.map(entry => Clues {
     identifiers: entry.identifiers,
     is_preprint: entry.is_preprint,
     signature: signature(entry),
+    year: entry.year,
   })
 }
 
@@ -133,9 +140,33 @@ spec fn has_rival(entries: [Clues], groups: [Size], group: Size, home: Size) -> 
   }
 }
 
+// Whether its title settles that a group of preprints belongs to the published group `home`. Years
+// play no part in that choice.
+spec fn title_leads(entries: [Clues], groups: [Size], group: Size, home: Size) -> Bool {
+  is_only_fit(entries, groups, group, home) and not has_rival(entries, groups, group, home)
+}
+
+spec fn is_dated(entries: [Clues], groups: [Size], group: Int) -> Bool {
+  any at, entry in entries { groups.get(at) == group and entry.year is not none }
+}
+
+// Whether both groups have a year, and each of `group`'s is more than two after each of `home`'s.
+spec fn is_too_late(entries: [Clues], groups: [Size], group: Size, home: Size) -> Bool {
+  is_dated(entries, groups, group) and is_dated(entries, groups, home) and every i, own in entries {
+    every j, other in entries {
+      if groups.get(i) == group
+          and groups.get(j) == home
+          and own.year is some(posted)
+          and other.year is some(published) {
+        posted > published + 2
+      }
+    }
+  }
+}
+
 // Whether a group of preprints folds into the published group `home` by its title.
 spec fn joins(entries: [Clues], groups: [Size], group: Size, home: Size) -> Bool {
-  is_only_fit(entries, groups, group, home) and not has_rival(entries, groups, group, home)
+  title_leads(entries, groups, group, home) and not is_too_late(entries, groups, group, home)
 }
 
 // Whether these two groups are one paper.
@@ -158,11 +189,11 @@ pub fn fold(entries: [Clues]) -> Folding {
     }
   }
 
-  // A group is undecided if its title fits a published paper, and yet it joins none.
+  // A group is undecided if its title fits a published paper, and yet leads to none.
   claim every group: Size {
     result.undecided.has(group)
       == ((any home: Size { title_fits(entries, chains, group, home) })
-        and not any home: Size { joins(entries, chains, group, home) })
+        and not any home: Size { title_leads(entries, chains, group, home) })
   }
 
   // No title brings together two numbers from one preprint server.

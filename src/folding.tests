@@ -115,7 +115,7 @@ test "two groups are one author just when they have one name, however it's writt
 
 type Few = Int where 0 <= it <= 2
 type Several = Int where 0 <= it <= 9
-type Drawn { is_preprint: Bool, title: Few?, doi: Several?, arxiv: Several? }
+type Drawn { is_preprint: Bool, title: Few?, doi: Several?, arxiv: Several?, year: Several? }
 
 // Returns the entries that a chain of shared identifiers leads to from `start`.
 fn chained(entries: [Drawn], start: Int) -> Set<Int> {
@@ -156,14 +156,17 @@ fn home(entries: [Drawn], chains: [Set<Int>], at: Int) -> Set<Int> {
     if is_rival and chains[at].any(i => entries[i].arxiv is not none) { return chains[at] }
   }
 
-  wanted
+  earliest = chains[at].filter_map(i => entries[i].year).min() else return wanted
+  latest = wanted.filter_map(i => entries[i].year).max() else return wanted
+  if earliest - latest > 2 { chains[at] } else { wanted }
 }
 
 test "folding matches a slow model" (drawn: List<Drawn>) {
   entries = drawn.first_items(9)
   labels = fold(entries.map(entry => {
     ids = [entry.doi.map(n => Text("{n}")), entry.arxiv.map(n => Text("x{n}"))].filter_map(id => id)
-    version(entry.is_preprint, entry.title.map(n => Text("{n}")), ids)
+    undated = version(entry.is_preprint, entry.title.map(n => Text("{n}")), ids)
+    Clues { ..undated, year: entry.year.map(n => 2000 + n) }
   })).labels
 
   chains = List.filled_by(entries.size, at => chained(entries, at))
