@@ -3,7 +3,6 @@
 ## Open questions about the spec
 - What should the screen say when the disk fails at the very end of a save, after the new file has taken the old one's place? Today it says that the change couldn't be saved and keeps the old marks, though the file may have the change. So a mark that I tried to remove can stay on the screen while it's gone from the file, which falls short of rule 7. Undoing the change would need the same failing disk. The alternative is to say "may not have been saved".
 - Should a mark follow a key that now belongs to another paper? Today it does. If `li2020` is given to a new paper, that one shows as read and is never suggested, which falls short of rule 4. If two labs' files are both called refs.bib, removing the bookmark on one's `li2020` removes it from the other's too, which falls short of rule 7. The alternative is to save each mark with its title and identifiers, and to ignore a key when those disagree. That changes the marks file, and loses a mark when a paper with no identifier is retitled.
-- Should a preprint fold into a paper that was published years before it? Today years are ignored, so a 2026 preprint "Recent advances" vanishes into its author's 2008 review of that name, and nothing under Problems says so. The alternative is to leave it apart and list it, though old papers do get posted to arXiv late.
 - Should two entries with different DOIs be one paper because they name the same preprint? Today they are, as with a conference paper and its longer journal version, and it's listed under Problems only if their titles differ. The alternative is to keep them apart, and to leave the preprint undecided.
 - Should a reference that's neither a key nor an identifier earn points? Today it does, so two papers whose lists say `TODO` share a reference that's worth 500. It's listed under Problems. The alternative is to give it none, which would also drop real ones such as `Tanaka 1975`.
 - Should a line inside a field that begins like an entry end the entry that it's in? Today it does, so that an unclosed brace can't swallow the rest of the file. But a valid entry whose note quotes some BibTeX, or whose abstract has a line beginning "@home (FAH)", is left out and listed under Problems, and the quoted entry is read as a paper. The alternative is to go by the braces first, as BibTeX does.
@@ -23,6 +22,7 @@
 - The bibliography is BibTeX, with each paper's reference list in a `cites` field.
 - Only shared references earn points. Citing a bookmark, or being cited by one, gets a paper onto the reading list and breaks ties.
 - A title folds a preprint only if the first author's surname matches too, and just one published paper fits. If several fit, or the fold would bring together two numbers from one preprint server, the preprint stays by itself and is listed under Problems.
+- A preprint that would fold by title stays apart, and is listed under Problems, if its earliest year is more than two after the published paper's latest. Those are the years of the entries that identifiers connect, so another preprint that folds by title doesn't count. If either has no year, it folds. Years never settle a choice between several papers or several preprints, and never part entries that share an identifier.
 - Surnames are compared by their last word. A first author whose name has a word such as Collaboration, Consortium or Group is compared by all of its words, apart from "the".
 - Two published entries that name the same preprint fold into one, even with different DOIs, since an identifier joins them and not their titles. If their titles differ, that's listed under Problems.
 - A preprint's own PubMed number isn't a published identifier, so an entry that's plainly from a preprint server can still fold by title.

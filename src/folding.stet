@@ -1,8 +1,9 @@
 // Decides which entries are versions of one paper.
 //
 // Entries that share an identifier form a group. A group that has only preprints then joins the
-// published group with its title and first author, if there's just one. Published groups never
-// move, so no title can bring two of them together, even by way of a preprint.
+// published group with its title and first author, if there's just one and it isn't much older.
+// Published groups never move, so no title can bring two of them together, even by way of a
+// preprint.
 import graph { UnionFind }
 import text_search
 import unicode
@@ -10,6 +11,9 @@ import ./authors { Author }
 import ./entry { Entry }
 import ./greek
 import ./identifier { Identifier }
+
+// A paper is sometimes posted as a preprint after it's published, but seldom later than this.
+const most_years_late = 2
 
 // All that folding goes by. `signature` stands for the title and the first author.
 pub data Clues {
@@ -21,7 +25,9 @@ pub data Clues {
 
 // Entries are known by their positions. Those with the same `label` are one paper. `undecided` has
 // the preprints that were left alone because their titles didn't settle where they belong.
-pub data Folding { labels: List<Size>, undecided: List<Size> }
+// `too_late` has those that only their years keep apart, each with the published entry that its
+// title leads to.
+pub data Folding { labels: List<Size>, undecided: List<Size>, too_late: List<(Size, Size)> = [] }
 
 pub fn clues_of(entries: [Entry]) -> List<Clues> {
   claim result.size == entries.size
@@ -196,6 +202,13 @@ pub fn fold(entries: [Clues]) -> Folding {
         and not any home: Size { title_leads(entries, chains, group, home) })
   }
 
+  claim every group: Size {
+    every home: Size {
+      result.too_late.has((group, home))
+        == (title_leads(entries, chains, group, home) and is_too_late(entries, chains, group, home))
+    }
+  }
+
   // No title brings together two numbers from one preprint server.
   claim every i in 0..entries.size {
     every j in 0..entries.size {
@@ -229,9 +242,20 @@ pub fn fold(entries: [Clues]) -> Folding {
 
   groups = group_by_identifier(entries)
   fits = settle_preprints(entries, groups)
+  is_late = late_groups(entries, groups, fits)
+  positions = List.filled_by(entries.size, at => Size(at))
   Folding {
-    labels: groups.map(group => if fits[group] is :one(published) { published } else { group }),
-    undecided: List.filled_by(entries.size, at => Size(at)).filter(at => fits[at] is :several),
+    labels: groups.map(group => if fits[group] is :one(home) and not is_late[group] {
+      home
+    } else {
+      group
+    }),
+    undecided: positions.filter(at => fits[at] is :several),
+    too_late: positions.filter_map(at => if fits[at] is :one(home) and is_late[at] {
+      some((at, home))
+    } else {
+      none
+    }),
   }
 }
 
@@ -331,7 +355,7 @@ spec fn Fit.tells_of(self, is_found: fn(Size) -> Bool) -> Bool {
   }
 }
 
-// Returns the published group that each group joins, or :several if it's undecided.
+// Returns the published group that each group's title leads to, or :several if it's undecided.
 fn settle_preprints(entries: [Clues], groups: [Size]) -> List<Fit> {
   proved require groups.size == entries.size
   proved require every group in groups { group < entries.size }
@@ -339,7 +363,7 @@ fn settle_preprints(entries: [Clues], groups: [Size]) -> List<Fit> {
   claim result.size == entries.size
   claim every group in 0..result.size {
     every home: Size {
-      (result[group] == :one(home)) == joins(entries, groups, group, home)
+      (result[group] == :one(home)) == title_leads(entries, groups, group, home)
     }
   }
 
@@ -557,4 +581,56 @@ fn servers(entry: Clues) -> List<Text> {
   claim every server: Text { result.has(server) == has_server(entry, server) }
 
   entry.identifiers.filter_map(id => id.preprint_server())
+}
+
+// Returns whether each group is too late for the one that fits it.
+fn late_groups(entries: [Clues], groups: [Size], fits: [Fit]) -> List<Bool> {
+  claim result.size == fits.size
+  claim every group, fit in fits {
+    result[group] == (fit is :one(home) and is_too_late(entries, groups, group, home))
+  }
+
+  spans = spans_of(entries, groups)
+  List.filled_by(
+    fits.size,
+    group => fits[group] is :one(home)
+      and spans.get(group) is some(own)
+      and spans.get(home) is some(published)
+      and own.earliest - most_years_late > published.latest,
+  )
+}
+
+type Span { earliest: Int, latest: Int }
+
+// Whether `spans` has each group's first and last year, going by the first `count` entries.
+spec fn are_spans(spans: Map<Size, Span>, entries: [Clues], groups: [Size], count: Int) -> Bool {
+  (every at, entry in entries {
+    if at < count and groups.get(at) is some(group) and entry.year is some(year) {
+      spans.get(group) is some(span) and span.earliest <= year <= span.latest
+    }
+  })
+    and every group, span in spans {
+      has_year(entries, groups, group, span.earliest)
+        and has_year(entries, groups, group, span.latest)
+    }
+}
+
+spec fn has_year(entries: [Clues], groups: [Size], group: Size, year: Int) -> Bool {
+  any at, entry in entries { groups.get(at) == group and entry.year == year }
+}
+
+// Returns the years of each group that has any.
+fn spans_of(entries: [Clues], groups: [Size]) -> Map<Size, Span> {
+  claim are_spans(result, entries, groups, entries.size)
+
+  var spans = Map<Size, Span>()
+  for at, entry in entries {
+    invariant are_spans(spans, entries, groups, at)
+
+    year = entry.year else continue
+    edit span = spans.get_or_insert(groups[at], Span { earliest: year, latest: year })
+    span = Span { earliest: min(span.earliest, year), latest: max(span.latest, year) }
+  }
+
+  spans
 }

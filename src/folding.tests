@@ -48,6 +48,28 @@ test "a title doesn't bring together two numbers from one preprint server" {
     == Folding { labels: [0, 1, 2], undecided: [1, 2] }
 }
 
+fn Clues.of_year(self, year: Int) -> Clues { Clues { ..self, year } }
+
+test "the preprint's earliest year is compared with the published paper's latest" {
+  (old_paper, new_preprint) = (published("t", ["a"]).of_year(2008), preprint("t", ["x"]))
+  late = new_preprint.of_year(2026)
+  expect fold([old_paper, late, new_preprint])
+    == Folding { labels: [0, 1, 1], undecided: [], too_late: [(1, 0)] }
+  expect fold([old_paper, late, new_preprint.of_year(2010)]).labels == [0, 0, 0]
+  expect fold([old_paper, late, old_paper.of_year(2024)]).labels == [0, 0, 0]
+  expect fold([published("t", ["a"]), late]).labels == [0, 0]
+  expect fold([old_paper.of_year(Int.max_value()), late]).labels == [0, 0]
+  expect fold([old_paper, late.of_year(Int.max_value())]).labels == [0, 1]
+}
+
+test "years don't choose between two papers, or between two preprints" {
+  (old_paper, late) = (published("t", ["a"]).of_year(2008), preprint("t", ["x1"]).of_year(2026))
+  expect fold([old_paper, late, published("t", ["b"]).of_year(2026)])
+    == Folding { labels: [0, 1, 2], undecided: [1] }
+  expect fold([old_paper, late, preprint("t", ["x2"]).of_year(2007)])
+    == Folding { labels: [0, 1, 2], undecided: [1, 2] }
+}
+
 test "a signature ignores how a title and a name were typed" {
   expect signature_of("Path-Integration in Bées.", "van Dijk, A. and Li, B.")
     == signature_of("path integration in bees", "Dijk, Anna van")

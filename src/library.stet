@@ -204,6 +204,7 @@ pub fn read(contents: [u8]) -> Library {
   var problems = unread
   folded = folding.fold(folding.clues_of(entries))
   problems.append(folded.undecided.map(at => undecided_fold(entries[at])))
+  problems.append(folded.too_late.map(((at, home)) => late_preprint(entries[at], entries[home])))
   assemble(entries, folded.labels, problems)
 }
 
@@ -368,6 +369,12 @@ fn paper_from(take versions: List<Entry>) -> Paper {
 fn undecided_fold(preprint: Entry) -> Problem {
   message = "The preprint {preprint.key} isn't folded, since several papers have its title and "
     + "first author. If it was published, give both entries the same eprint or doi."
+  Problem { line: preprint.line, message }
+}
+
+fn late_preprint(preprint: Entry, published: Entry) -> Problem {
+  message = "The preprint {preprint.key} isn't folded into {published.key}, since it's more than "
+    + "two years newer. If they're one paper, give both entries the same eprint or doi."
   Problem { line: preprint.line, message }
 }
 
