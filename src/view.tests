@@ -667,3 +667,33 @@ test "a preprint that isn't that late, has no year or shares an identifier still
   var desk = recent_advances(article, preprint)
   expect desk.press("").contains("Papers (1)") and desk.press("").contains("Problems (0)")
 }
+
+// Reads the problems off a screen that's wide enough for each to take one line.
+fn problems_on(screen: Str) -> List<Text> {
+  screen.lines().filter_map(line => Text((try (try line.strip_prefix(" Line ")).cut(' ').1).trim()))
+}
+
+test "a placeholder in a reference list earns nothing, and is reported for each entry" {
+  entries = [
+    `@article{a, author = {A}, cites = {TODO, Smith, 2004, Tanaka 1975, darwin}}`,
+    `@article{b, author = {B}, cites = {TODO, Jones, 2004}}`,
+    `@article{c, author = {C}, cites = {Tanaka 1975}}`,
+    `@article{darwin, author = {Darwin}, keywords = {origin}}`,
+  ]
+  var desk = Desk((160, 24), entries.join("\n"))
+  expect table_on(desk.press("{down}b3")) == ["C (500)", "Darwin (0)"]
+  expect table_on(desk.press("2\r")) == ["Tanaka 1975 (2)", "Darwin (1)"]
+  expect desk.press("1{down}{down}\r").contains("› B") and desk.press("").contains("Cites 0")
+
+  why =
+    "which is ignored: it isn't a key or an identifier, and doesn't have both a letter and a digit."
+  expect problems_on(desk.press("4")) == [
+    "a cites TODO, {why}",
+    "a cites Smith, {why}",
+    "a cites 2004, {why}",
+    "a cites Tanaka 1975, which is neither a key nor an identifier.",
+    "b cites TODO, {why}",
+    "b cites Jones, {why}",
+    "b cites 2004, {why}",
+  ]
+}
