@@ -1,4 +1,5 @@
 // The bibliography as its reader sees it, with one paper for all of its versions.
+import unicode
 import ./bibtex { Problem }
 import ./citations { Citations, Reference, is_listed }
 import ./entry { Entry, have_distinct_keys, is_published_if_it_has_doi, normal_key }
@@ -109,6 +110,16 @@ spec fn are_one_paper(papers: [Paper], a: Entry, b: Entry) -> Bool {
   any paper in papers { paper.versions.has(a) and paper.versions.has(b) }
 }
 
+// Whether this item of a reference list names a work. A placeholder such as TODO doesn't, and nor
+// does either half of "Smith, 2004".
+spec fn is_reference(entries: [Entry], written: Text) -> Bool {
+  opaque
+  (any each in entries { normal_key(each.key) == normal_key(written) })
+    or identifier.parse(written) is not none
+    or (written.chars.any(char => unicode.is_letter(char))
+      and written.chars.any(char => unicode.is_digit(char)))
+}
+
 // A reference is an entry's key if it can be, or else an identifier, or else a key that no entry
 // has.
 spec fn name_meant(entries: [Entry], written: Text) -> Name {
@@ -141,7 +152,9 @@ spec fn are_named_apart(papers: [Paper]) -> Bool {
 spec fn lists(entries: [Entry], citing: Paper, cited: Paper) -> Bool {
   opaque
   any version in citing.versions {
-    any written in version.references { answers_to(cited, name_meant(entries, written)) }
+    any written in version.references {
+      is_reference(entries, written) and answers_to(cited, name_meant(entries, written))
+    }
   }
 }
 
@@ -160,7 +173,9 @@ spec fn has_every_cited_work(papers: [Paper], entries: [Entry]) -> Bool {
   opaque
   every each in entries {
     every written in each.references {
-      any paper in papers { answers_to(paper, name_meant(entries, written)) }
+      if is_reference(entries, written) {
+        any paper in papers { answers_to(paper, name_meant(entries, written)) }
+      }
     }
   }
 }

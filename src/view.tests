@@ -453,7 +453,23 @@ type Work = Int where 0 <= it < 5
 type Form = article | editorial | preprint | both_by_title | both_by_eprint | no_entry
 
 data Mention { citing: Work, cited: Work, is_in_preprint: Bool, spelling: u8 }
-data Lab { forms: [Form; 5], mentions: List<Mention>, toggles: List<(Work, Mark)> }
+
+// These may be in a reference list too, and name no work.
+table Placeholder | text: Str {
+  todo            | "TODO"
+  words           | "et al."
+  surname         | "田中"
+  year            | "2004"
+  pages           | "12--19"
+  signs           | "???"
+}
+
+data Lab {
+  forms: [Form; 5],
+  mentions: List<Mention>,
+  placeholders: List<(Work, Placeholder)>,
+  toggles: List<(Work, Mark)>,
+}
 
 fn Lab.has_article(self, work: Int) -> Bool { @forms[work] is not (:preprint | :no_entry) }
 
@@ -481,9 +497,17 @@ fn Lab.entry(self, n: Int, is_preprint: Bool, fields: Str) -> Text {
   listed = @mentions.filter(
     each => each.citing == n and (not has_both or each.is_in_preprint == is_preprint)
   )
-  cites = listed.map(each => @spell(each)).join(", ")
+  placeholders = @placeholders.filter(each => each.0 == n).map(each => Text(each.1.text))
+  cites = (placeholders + listed.map(each => @spell(each))).join(", ")
   key = if is_preprint { "pre" } else { "pub" }
   "@misc\{{key}{n}, author = \{Li}, keywords = \{find{n}}, {fields}, cites = \{{cites}}}\n"
+}
+
+// Each version of a work has all of its placeholders, and reports each of them once.
+fn Lab.problem_count(self) -> Int {
+  Set.of(@placeholders)
+    .keys()
+    .sum(((work, _)) => [@has_article(work), @has_preprint(work)].count(has => has))
 }
 
 fn Lab.bibtex(self) -> Text {
@@ -600,7 +624,6 @@ test "the screen shows a lab's true citations and suggestions, however its file 
   if lab.forms.all(form => form == :no_entry) { return }  // main refuses such a file.
 
   var desk = Desk((100, 50), lab.bibtex())
-  expect desk.app.library.problems.is_empty()
   for (work, mark) in lab.toggles {
     if lab.has_entry(work) {
       _ = desk.press("/find{work}\r{if mark == :read { "r" } else { "b" }}")
@@ -610,6 +633,7 @@ test "the screen shows a lab's true citations and suggestions, however its file 
   // It's the same after a restart.
   if each(false, true) { desk = Desk((100, 50), lab.bibtex()) }
   desk.expect_to_show(lab)
+  expect desk.press("").contains("Problems ({lab.problem_count()})")
 }
 
 test "a title in Windows-1252 shows with its quotes and its dash" {
