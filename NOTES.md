@@ -4,7 +4,6 @@
 - What should the screen say when the disk fails at the very end of a save, after the new file has taken the old one's place? Today it says that the change couldn't be saved and keeps the old marks, though the file may have the change. So a mark that I tried to remove can stay on the screen while it's gone from the file, which falls short of rule 7. Undoing the change would need the same failing disk. The alternative is to say "may not have been saved".
 - Should a mark follow a key that now belongs to another paper? Today it does. If `li2020` is given to a new paper, that one shows as read and is never suggested, which falls short of rule 4. If two labs' files are both called refs.bib, removing the bookmark on one's `li2020` removes it from the other's too, which falls short of rule 7. The alternative is to save each mark with its title and identifiers, and to ignore a key when those disagree. That changes the marks file, and loses a mark when a paper with no identifier is retitled.
 - Should two entries with different DOIs be one paper because they name the same preprint? Today they are, as with a conference paper and its longer journal version, and it's listed under Problems only if their titles differ. The alternative is to keep them apart, and to leave the preprint undecided.
-- Should a reference that's neither a key nor an identifier earn points? Today it does, so two papers whose lists say `TODO` share a reference that's worth 500. It's listed under Problems. The alternative is to give it none, which would also drop real ones such as `Tanaka 1975`.
 - Should a line inside a field that begins like an entry end the entry that it's in? Today it does, so that an unclosed brace can't swallow the rest of the file. But a valid entry whose note quotes some BibTeX, or whose abstract has a line beginning "@home (FAH)", is left out and listed under Problems, and the quoted entry is read as a paper. The alternative is to go by the braces first, as BibTeX does.
 
 ## Rules that must always hold
@@ -17,6 +16,7 @@
 7. A mark that the screen shows is saved, and stays until I remove it.
 8. I can get from every tab to every other, by keys or clicks, and I then see that tab's own contents.
 9. No key or click, on any page, ends in "A bug stopped the last change".
+10. An item of a reference list that's ignored never ties two papers together.
 
 ## Other rules
 - The bibliography is BibTeX, with each paper's reference list in a `cites` field.
@@ -32,6 +32,7 @@
 - A link in `url`, `howpublished` or `eprint` identifies an entry if it leads to doi.org, arXiv, bioRxiv or medRxiv, and so does a `volume` like `abs/1706.03762`. Any other link or `eprint` is ignored, and isn't listed under Problems.
 - Titles are compared without case, accents, spaces or punctuation, apart from + and #. TeX, HTML's style tags and entities, and raised or lowered digits count as what they show. A Greek letter counts as its English name, and so does a TeX symbol that isn't known.
 - A folded paper has the references of all its versions, and never cites itself.
+- A letter or a digit of any script counts toward making an item a reference. An entry that lists an ignored item twice has one problem for it.
 - A cited work that has no entry still counts as a shared reference. It can be opened, but isn't searched, marked or suggested. Its versions can't be folded.
 - A shared reference scores once, however many bookmarks cite it. Its link names up to four of them, and the reference's own page shows the rest.
 - Suggestions that are level on points and on direct citations keep the order of the file.

@@ -32,6 +32,8 @@ It's a BibTeX file. A paper's reference list goes in `cites`, as keys, DOIs, arX
     @article{ito2010, author = {Ito, Ken}, title = {Flights over calm water}, year = 2010,
       doi = {10.5555/jin.2010.30}, cites = {haddad1999, 10.5555/jin.1984.12, arXiv:1800.00001}}
 
+An item that's neither an entry's key nor an identifier counts as a reference only if it has both a letter and a digit, as `Tanaka 1975` does. Any other, such as `TODO` or either half of `Smith, 2004`, is in no tab, count or link. Problems says that it's ignored, for each entry that lists it.
+
 **Folding.** Entries that share a DOI, an arXiv number or a PubMed number are one paper. A preprint also folds into the published paper that has its title and first author, if only one does and the preprint isn't more than two years newer. If it is, or if the title changed, give both entries the same `doi`, or put the preprint's arXiv number, DOI or bioRxiv link in the `eprint` of both.
 
 **Ranking.** Each work has 1,000 points, divided among the papers that cite it and rounded up. A paper scores its share of each reference that a bookmark cites too. So a reference that only the two of them cite is worth 500, and a classic that 100 papers cite is worth 10.
@@ -42,6 +44,7 @@ These hold for any file, of the library that the screen draws from:
 - Two published entries are folded only if a chain of shared identifiers connects them, whatever their titles. An entry with a publisher's DOI always counts as published.
 - Otherwise a preprint folds exactly when just one published paper has its title and first author, that wouldn't bring together two numbers from one preprint server, and the preprint isn't dated more than two years after that paper. Entries that identifiers connect count as one here, with all of their titles and years.
 - One paper cites another exactly when a version of it lists a key or an identifier of the other. That counts once, and shows in both directions. No reference is dropped, apart from a paper's to itself, and no name leads to two papers.
+- An item that's ignored, by the rule above, makes no citation, and so never ties two papers together. Every other item is a reference.
 
 These hold for any marks:
 - The reading list is always the one for the current marks. It has just the papers that have entries, aren't bookmarked or read, and share a reference with a bookmark, cite one or are cited by one. Each is there once.

@@ -108,6 +108,13 @@ test "a reference that may be a typo is reported once, and can still be shared" 
     == ["a cites Frisch67, which is neither a key nor an identifier."]
 }
 
+test "a reference needs a letter and a digit, in any script, unless it's an entry's key" {
+  library = read(`@book{a, cites = {田中 1975, Ito ٢٠٠٤, 1984, todo, TODO}} @book{1984}`)
+  expect library.citations.cites[0].map(work => library.papers[work].title)
+    == ["1984", "田中 1975", "Ito ٢٠٠٤"]
+  expect library.problems.count(problem => problem.message.contains("is ignored")) == 1
+}
+
 test "a key that looks like an identifier is still a key" {
   expect read(`@book{10.5555/a} @book{b, cites = {10.5555/a}}`).citations.cites == [[], [0]]
 }

@@ -26,6 +26,7 @@ spec fn stands_for(
   written: Text,
 ) -> Bool {
   reference.citing == citing
+    and is_reference(entries, written)
     and is_named(entries, missing, reference.cited, name_meant(entries, written))
 }
 
@@ -45,7 +46,9 @@ spec fn has_all(
   list: [Text],
 ) -> Bool {
   every written in list {
-    any reference in references { stands_for(entries, missing, reference, citing, written) }
+    if is_reference(entries, written) {
+      any reference in references { stands_for(entries, missing, reference, citing, written) }
+    }
   }
 }
 
@@ -103,6 +106,7 @@ fn resolve_references(
       has_all(entries, missing, references, at, entries[at].references)
     }
 
+    var ignored = Set<Name>()
     for done, written in each.references {
       invariant is_directory(entries, missing, by_name) and are_missing(entries, missing)
       invariant are_real(entries, missing, references)
@@ -121,6 +125,14 @@ fn resolve_references(
       }
 
       prove name == name_meant(entries, written)
+      is_ignored = not is_entry and name is :key(_) and not has_letter_and_digit(written)
+      prove is_ignored != is_reference(entries, written)
+      if is_ignored {
+        if not ignored.has(name) { problems.push(ignored_item(each, written)) }
+        ignored.add(name)
+        continue
+      }
+
       if not by_name.has(name) {
         by_name[name] = entries.size + missing.size
         title = if name is :identifier(id) { id.text() } else { written }
@@ -137,4 +149,15 @@ fn resolve_references(
   }
 
   (references, missing)
+}
+
+// That's enough to tell "Tanaka 1975" from a placeholder, or from half of "Smith, 2004".
+fn has_letter_and_digit(item: Str) -> Bool {
+  item.chars.any(char => unicode.is_letter(char)) and item.chars.any(char => unicode.is_digit(char))
+}
+
+fn ignored_item(citing: Entry, item: Str) -> Problem {
+  message = "{citing.key} cites {item}, which is ignored: it isn't a key or an identifier, and "
+    + "doesn't have both a letter and a digit."
+  Problem { line: citing.line, message }
 }

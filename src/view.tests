@@ -183,7 +183,7 @@ test "links that don't fit below the list are all there once the paper is open" 
 }
 
 test "a classic that many bookmarks cite names a few, and leads to the rest" {
-  entries = List.filled_by(8, n => Text("@book\{k{n}, author = \{N{n}}, cites = \{classic}}"))
+  entries = List.filled_by(8, n => Text("@book\{k{n}, author = \{N{n}}, cites = \{Frisch67}}"))
   var desk = Desk(bibliography: entries.join("\n"))
   expect desk.press("{"b{down}".repeat(7)}3\r").contains("★ N0, ★ N1, ★ N2, ★ N3 and 3 more")
   expect desk.press("{down}\r").count("★") == 7

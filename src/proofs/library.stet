@@ -85,13 +85,6 @@ proof fn lists_follow_references(
   names_follow_numbers(entries, missing, papers, paper_of)
   unfold lists(entries, papers[a], papers[b])
   prove if is_listed(references, paper_of, a, b) { lists(entries, papers[a], papers[b]) }
-  prove every citing, each in entries {
-    every written in each.references {
-      if paper_of[citing] == a and answers_to(papers[b], name_meant(entries, written)) {
-        is_listed(references, paper_of, a, b)
-      }
-    }
-  }
 }
 
 proof fn references_lead_to_papers(
