@@ -721,3 +721,63 @@ test "a placeholder in a reference list earns nothing, and is reported for each 
     "b cites 2004, {why}",
   ]
 }
+
+// Starts the program on a bibliography of these entries. Every start has the same marks file.
+fn start_with(entries: [Str]) -> Desk { Desk((160, 24), entries.join("\n")) }
+
+test "a mark doesn't pass to another paper with its key, and is back when its paper is" {
+  hives = `@article{fox, author = {Fox}, title = {Hives}, cites = {10.5555/x}}`
+  first = [`@article{li2020, author = {Li}, title = {Bee maps}, cites = {10.5555/x}}`, hives]
+  _ = start_with(first).press("r{down}b")
+
+  var desk = start_with([
+    `@article{li2020, author = {Li}, title = {Ant trails}, cites = {10.5555/x}}`,
+    hives,
+  ])
+  expect table_on(desk.press("")) == ["Li (0)", "★ Fox (0)"]
+  expect table_on(desk.press("3")) == ["Li (500)"]
+  expect problems_on(desk.press("4")) == [
+    `li2020 was "Bee maps" when it was marked as read. That mark is kept until the paper is back.`,
+  ]
+
+  desk = start_with(first)
+  screen = desk.press("")
+  expect table_on(screen) == ["✓ Li (0)", "★ Fox (0)"]
+  expect screen.contains("Reading list (0)") and screen.contains("Problems (0)")
+}
+
+test "two bibliographies that share a marks file and a key keep their own marks" {
+  first = [`@article{li2020, title = {Bee maps}}`]
+  second = [`@article{li2020, title = {Ant trails}}`]
+  _ = start_with(first).press("b")
+  var desk = start_with(second)
+  expect desk.press("").contains("Bookmarks (0)") and desk.press("b").contains("Bookmarks (1)")
+  expect desk.press("u").contains("Bookmarks (0)")
+  expect start_with(first).press("").contains("Bookmarks (1)")
+  expect start_with(second).press("").contains("Bookmarks (0)")
+}
+
+const edited_lab = [
+  `@article{c, author = {C}, title = {Maps of bees}, doi = {10.5555/a}}`,
+  `@article{b, author = {B}, title = {{A}nt Trails.}}`,
+]
+
+test "a mark follows its paper's identifier, and a title that's only written another way" {
+  _ = start_with([
+    `@article{a, title = {Bee maps}, doi = {10.5555/a}}`,
+    `@article{b, title = {Ant trails}}`,
+  ]).press("b{down}b")
+  screen = start_with(edited_lab).press("")
+  expect table_on(screen) == ["★ C (0)", "★ B (0)"] and screen.contains("Problems (0)")
+}
+
+test "a mark that was saved with no title follows its key until it's removed" {
+  Fs.write_file("marks.json", `{"bookmarked": ["key:b"], "read": []}`)
+  retitled = [`@article{b, author = {B}, title = {Wasps}}`]
+  expect table_on(start_with(edited_lab).press("r")) == ["✓ C (0)", "★ B (0)"]
+  expect table_on(start_with(retitled).press("")) == ["★ B (0)"]
+  expect table_on(start_with(edited_lab).press("")) == ["✓ C (0)", "★ B (0)"]
+  _ = start_with(edited_lab).press("{down}b")
+  expect table_on(start_with(edited_lab).press("")) == ["✓ C (0)", "B (0)"]
+  expect table_on(start_with(retitled).press("")) == ["B (0)"]
+}
