@@ -781,3 +781,99 @@ test "a mark that was saved with no title follows its key until it's removed" {
   expect table_on(start_with(edited_lab).press("")) == ["✓ C (0)", "B (0)"]
   expect table_on(start_with(retitled).press("")) == ["B (0)"]
 }
+
+// The lab keeps editing its file, which has up to three papers. Only the first has a DOI.
+type Few = Int where 0 <= it < 3
+data Listing { paper: Few, key: Few, is_retitled: Bool, is_in_capitals: Bool }
+data Visit { file: [Listing; 4], toggles: [(Few, Mark); 2] }
+
+fn Listing.title(self) -> Text {
+  title = "{if @is_retitled { "New" } else { "Old" }} study {@paper}"
+  if @is_in_capitals { "{title.upper_ascii()}." } else { title }
+}
+
+fn Listing.bibtex(self) -> Text {
+  doi = if @paper == 0 { `doi = {10.5555/a}` } else { "" }
+  "@article\{k{@key}, title = \{{@title()}}, {doi}}\n"
+}
+
+// Whether a mark that was made on this listing belongs to the one that's there now.
+fn Listing.is_still(self, now: Listing) -> Bool {
+  @paper == now.paper and (@paper == 0 or (@key == now.key and @is_retitled == now.is_retitled))
+}
+
+test "each mark is on just the paper that got it, or is listed, however the file is edited" (
+  visits: [Visit; 5],
+) {
+  var made = List<(Listing, Mark)>()
+  for visit in visits {
+    var file = List<Listing>()
+    for listing in visit.file {
+      if file.all(other => other.paper != listing.paper and other.key != listing.key) {
+        file.push(listing)
+      }
+    }
+
+    var desk = Desk((160, 40), file.map(listing => listing.bibtex()).join(""))
+    var strays = List<Text>()
+    for (then, mark) in made {
+      heir = file.first_where(now => now.key == then.key) else continue
+      is_covered = made.any(other => other.1 == mark and other.0.is_still(heir))
+      if not is_covered and not file.any(now => then.is_still(now)) {
+        verb = if mark == :read { "marked as read" } else { "bookmarked" }
+        strays.push("k{then.key} was \"{then.title()}\" when it was {verb}")
+      }
+    }
+
+    problems = problems_on(desk.press("4")).map(problem => Text(problem.cut_text(". That").0))
+    expect problems.sorted() == strays.sorted()
+
+    for toggle in [none] + visit.toggles.map(each => some(each)) {
+      if toggle is some((choice, mark)) {
+        row = choice % file.size
+        _ = desk.press("1{down.repeat(row)}{if mark == :read { "r" } else { "b" }}")
+        kept = made.filter(other => other.1 != mark or not other.0.is_still(file[row]))
+        made = if kept.size == made.size { made + [(file[row], mark)] } else { kept }
+      }
+
+      expect table_on(desk.press("1")) == file.map(now => {
+        has = Mark.all.map(mark => made.any(other => other.1 == mark and other.0.is_still(now)))
+        Text("{if has[0] { "★" } else { "" }}{if has[1] { "✓" } else { "" }} Anon. (0)".trim())
+      })
+    }
+  }
+}
+
+// Entries like these fold and come apart in every way from one file to the next.
+data Version { title: Few, doi: Few?, is_preprint: Bool }
+
+fn Desk.marks(self) -> Set<(Size, Mark)> {
+  Set.of(
+    @app.bookmarked.map(paper => (paper, Mark.bookmarked))
+      + @app.read.map(paper => (paper, Mark.read))
+  )
+}
+
+test "changing one paper's mark changes no other, and lasts, however papers fold and split" (
+  visits: [([Version; 4], [(Few, Mark); 2]); 4],
+) {
+  Fs.write_file("marks.json", each(`{}`, `{"bookmarked": ["key:k0", "key:k1", "doi:10.5555/0"]}`))
+  for (versions, toggles) in visits {
+    var file = ""
+    for key, version in versions {
+      kind = if version.is_preprint { "unpublished" } else { "article" }
+      doi = if version.doi is some(n) { "doi = \{10.5555/{n}}" } else { Text() }
+      file.add("@{kind}\{k{key}, author = \{Li}, title = \{Study {version.title}}, {doi}}\n")
+    }
+
+    var desk = Desk(bibliography: file)
+    for (choice, mark) in toggles {
+      before = desk.marks()
+      paper: Size = choice % desk.app.library.entry_count()
+      desk.app.toggle(paper, mark)
+      after = desk.marks()
+      expect after.difference(before).union(before.difference(after)).keys() == [(paper, mark)]
+      expect Desk(bibliography: file).marks() == after
+    }
+  }
+}
