@@ -2,7 +2,7 @@
 
 ## Open questions about the spec
 - What should the screen say when the disk fails at the very end of a save, after the new file has taken the old one's place? Today it says that the change couldn't be saved and keeps the old marks, though the file may have the change. So a mark that I tried to remove can stay on the screen while it's gone from the file, which falls short of rule 7. Undoing the change would need the same failing disk. The alternative is to say "may not have been saved".
-- Should a mark follow a key that now belongs to another paper? Today it does. If `li2020` is given to a new paper, that one shows as read and is never suggested, which falls short of rule 4. If two labs' files are both called refs.bib, removing the bookmark on one's `li2020` removes it from the other's too, which falls short of rule 7. The alternative is to save each mark with its title and identifiers, and to ignore a key when those disagree. That changes the marks file, and loses a mark when a paper with no identifier is retitled.
+- Should a mark follow a key and a title when the DOI has changed? Today it does, as the rule for marks says, so mending a DOI keeps the mark. But if the key goes to another paper of the same title, such as "Editorial", or to another that has no title, that one shows the mark, which falls short of rule 11. The alternative is to let a different DOI overrule the key and the title.
 - Should two entries with different DOIs be one paper because they name the same preprint? Today they are, as with a conference paper and its longer journal version, and it's listed under Problems only if their titles differ. The alternative is to keep them apart, and to leave the preprint undecided.
 - Should a line inside a field that begins like an entry end the entry that it's in? Today it does, so that an unclosed brace can't swallow the rest of the file. But a valid entry whose note quotes some BibTeX, or whose abstract has a line beginning "@home (FAH)", is left out and listed under Problems, and the quoted entry is read as a paper. The alternative is to go by the braces first, as BibTeX does.
 
@@ -17,6 +17,7 @@
 8. I can get from every tab to every other, by keys or clicks, and I then see that tab's own contents.
 9. No key or click, on any page, ends in "A bug stopped the last change".
 10. An item of a reference list that's ignored never ties two papers together.
+11. A mark that I make shows only on the paper that I marked, and changing one paper's mark never changes another's.
 
 ## Other rules
 - The bibliography is BibTeX, with each paper's reference list in a `cites` field.
@@ -42,6 +43,9 @@
 - An entry that can't be read, or whose key is already taken, is left out and listed under Problems. Keys ignore case. A file with no readable entry is refused.
 - A line that isn't UTF-8 is read as Windows-1252. `crossref` isn't followed. A line ends in LF, CR LF or CR.
 - As in BibTeX, an entry can begin anywhere on a line, and `@comment` doesn't hide one that begins a line of its own. A `%` hides the rest of its line, but `#` and `//` don't.
-- A mark is kept under all of a paper's keys and identifiers, and the paper has it while any of them does. Bibliographies with the same file name share their marks.
+- Each of a folded paper's keys is saved with its own entry's title. For marks, a missing title matches only another missing title, or one that's all punctuation.
+- If a marked paper is later split, each part has the mark until I remove it there. Otherwise removing a mark removes it under all of its names, even those that the bibliography no longer has.
+- Problems lists the marks that fit no paper as they were at the start, at the line of the entry that has the key now, with a bookmark and a read mark listed apart.
+- A mark that was saved with no title, by an earlier version, is one mark for every paper that has its key, in any bibliography that shares the marks file. Removing it from one removes it from all. It's never listed under Problems.
 - A mark that can't be saved isn't made, and the screen says why. If only the save's last step failed, the whole change may still appear at the next change or restart. If the marks file is damaged, the program leaves it alone and doesn't start.
 - Marks made by another copy of the program appear at the next change or restart.

@@ -24,7 +24,11 @@ Type `/hedgerows` and Enter, press `b` to bookmark that paper, and then `3`:
 | `u` | Undoes the last `b` or `r` |
 | `q` | Quits |
 
-Marks are saved at once in `~/.local/state/papers/` (or under `$XDG_STATE_HOME`), in a file named after the bibliography. `--marks FILE` keeps them elsewhere. Use that if you have two bibliographies with the same file name, or they'll share marks wherever they use the same key. The bibliography is never changed.
+Marks are saved at once in `~/.local/state/papers/` (or under `$XDG_STATE_HOME`), in a file named after the bibliography. `--marks FILE` keeps them elsewhere. Two bibliographies with the same file name share that file, and so share the marks of the papers that both have. The bibliography is never changed.
+
+A mark belongs to a paper that has one of its identifiers, or one of its keys with the title that this key had when you marked it. Titles are compared as for folding. So a paper with no identifier must be marked again if it's retitled, or given a new key. A mark that fits no paper stays saved, and shows again when its paper is back. If its key is in the bibliography, Problems gives that key and the saved title, unless the paper under that key has the same mark when the program starts.
+
+Marks from before titles were saved still follow their keys, whatever the title, until you remove them. Once this version has saved a change, earlier ones can't open the marks file.
 
 ## The bibliography
 It's a BibTeX file. A paper's reference list goes in `cites`, as keys, DOIs, arXiv numbers or `pmid:` numbers, with commas between them:
@@ -51,14 +55,16 @@ These hold for any marks:
 - It's in order of score, then of direct citations, and then of the papers' order in the library.
 - A suggestion's links are all of those ties and no others, each once, and the weightiest first. Each has its own points, as under Ranking, and they add up to the score.
 - A reference never counts for more than one that fewer papers cite.
-- Toggling the mark of a paper that has an entry always tries to save, and changes the mark exactly when the save reports success. The papers that are marked are then just those with a key or an identifier in what the save returned.
-- Applying a change to the marks leaves those under all other keys and identifiers alone.
+- Toggling the mark of a paper that has an entry always tries to save, and changes the mark exactly when the save reports success. The papers that are marked are then just those that a mark in what the save returned belongs to.
+- A new mark has all of its paper's keys and identifiers and no others, and each key has its own entry's title.
+- Changing one paper's mark changes no other paper's in the bibliography. Every saved mark that doesn't belong to that paper stays as it was, even one that fits no paper.
 
 **Where the proofs stop.** They start from the entries as they were read. They take as given how a key, an identifier, a title and a surname are reduced to one spelling, which DOIs belong to preprint servers, and whether an entry with no publisher's DOI is a preprint. They end at the program's state, before it's made into rows and drawn, and they say nothing of what reaches the disk. Nor do they rule out a panic: indexes, arithmetic and `require` lines that the compiler can't prove are checked at run time.
 
 ## What's only tested
 - **What the proofs take as given,** by examples, and by generated titles, groups of authors, journals' names, preprint numbers and text between entries. So a wrong fold, or a missed one, can still come from how an entry is read.
 - **From the file to the screen.** Generated labs, whose true citations are known, are written as BibTeX with references in many spellings. The papers, both directions of citations, the marks, the reading list in the order of the file, and each link's words are then read off the screen, before and after a restart.
+- **Marks after edits.** Generated files give keys to other papers, retitle them, and fold and split them between starts. That also checks which marks Problems lists. Opening an earlier version's marks is tested by examples.
 - **Saving marks.** Every single disk fault that the simulator offers is tried on three saves at once, on a first save and on a removal, and each run ends in nine different power cuts. The power is also cut at each step of a save. Several faults together are only sampled.
 - **Keys and clicks.** Every arrow and click between tabs is tried on every paper in the example, and generated walks look for one that stops with a bug.
 - What's cited beside a paper (against a slow model), searching, and the list of problems.

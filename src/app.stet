@@ -1,5 +1,6 @@
 // The state of the interface, and what the user can do to it. It knows nothing about the screen.
-import ./library { Library, is_called }
+import ./bibtex { Problem }
+import ./library { Library }
 import ./marks { Change, Mark, Marks }
 import ./ranking { Link, Suggestion, Tie }
 import ./search { Index }
@@ -40,6 +41,8 @@ pub type App {
   pub readonly library: Frozen<Library>,
   index: Frozen<Index>,
   marks_path: Path,
+  // Those of the bibliography, and those of the marks as they were at the start.
+  pub readonly problems: Frozen<List<Problem>>,
   pub readonly bookmarked: Frozen<Set<Size>> = Frozen.of(Set()),
   pub readonly read: Frozen<Set<Size>> = Frozen.of(Set()),
   pub readonly suggestions: Frozen<List<Suggestion>> = Frozen.of([]),
@@ -63,16 +66,13 @@ pub type App {
       and @library.papers.get(each.paper)?.has_entry() == true
   }
 
-// Whether a paper has a mark on the screen just when one of its names has it in `saved`.
+// Whether a paper has a mark on the screen just when it has that mark in `saved`.
 spec fn App.shows(self, saved: Marks) -> Bool {
-  are_named(@library, saved.bookmarked, @bookmarked) and are_named(@library, saved.read, @read)
-}
-
-spec fn are_named(library: Library, names: Set<Text>, papers: Set<Size>) -> Bool {
-  every number: Size {
-    papers.has(number)
-      == (number < library.papers.size
-        and any name in names { is_called(library.papers[number], name) })
+  every mark: Mark {
+    every number: Size {
+      @has_mark(number, mark)
+        == (@library.papers.get(number) is some(paper) and saved.has(mark, paper))
+    }
   }
 }
 
@@ -80,7 +80,8 @@ pub fn App.new(take library: Library, saved: Marks, take marks_path: Path) -> Ap
   claim result.shows(saved)
 
   index = Frozen.of(Index.new(library))
-  var app = App { library: Frozen.of(library), index, marks_path }
+  problems = Frozen.of((library.problems + saved.problems(library)).sorted_by(each => each.line))
+  var app = App { library: Frozen.of(library), index, marks_path, problems }
   app.adopt(saved)
   app
 }
@@ -152,7 +153,7 @@ pub fn App.has_mark(self, paper: Size, mark: Mark) -> Bool {
 // The mark changes on the screen only once it's saved.
 pub fn App.toggle(edit self, paper: Size, mark: Mark) {
   claim (marks.save_change called) == (old self).library.papers[paper].has_entry()
-  claim every marks.save_change(_, _) returned saved { @shows(saved) }
+  claim every marks.save_change(_, _, _) returned saved { @shows(saved) }
   claim if marks.save_change returned _ {
     @has_mark(paper, mark) != (old self).has_mark(paper, mark)
   } else {
@@ -160,30 +161,19 @@ pub fn App.toggle(edit self, paper: Size, mark: Mark) {
   }
 
   // It asks to change just this mark of just this paper.
-  claim before marks.save_change(_, asked) {
-    asked.mark == mark and every name: Text {
-      asked.names.has(name) == is_called((old self).library.papers[paper], name)
-    }
-  }
+  claim before marks.save_change(_, asked, _) { asked.paper == paper and asked.mark == mark }
 
   if not @library.papers[paper].has_entry() {
     @notice = :no_entry
     return
   }
 
-  change = Change {
-    mark,
-    names: @library.papers[paper].names(),
-    is_set: not @has_mark(paper, mark),
-  }
-
-  saved = marks.save_change(@marks_path, change) catch e {
+  change = Change { paper, mark, is_set: not @has_mark(paper, mark) }
+  saved = marks.save_change(@marks_path, change, @library) catch e {
     @notice = :not_saved("{e}")
     return
   }
 
-  prove is_called(@library.papers[paper], change.names[0])
-  prove saved.has(mark, change.names[0]) == change.is_set
   @adopt(saved)
   @last_toggled = (paper, mark)
   @notice = :marked(paper, mark, change.is_set)
@@ -198,17 +188,11 @@ pub fn App.undo(edit self) {
 fn App.adopt(edit self, saved: Marks) {
   claim @shows(saved)
 
-  @bookmarked = Frozen.of(papers_named(@library, saved.bookmarked))
-  @read = Frozen.of(papers_named(@library, saved.read))
+  @bookmarked = Frozen.of(saved.papers_with(:bookmarked, @library))
+  @read = Frozen.of(saved.papers_with(:read, @library))
   @suggestions =
     Frozen.of(ranking.suggest(@library.citations, @library.entry_count(), @bookmarked, @read))
   @refresh()
-}
-
-fn papers_named(library: Library, names: Set<Text>) -> Set<Size> {
-  claim are_named(library, names, result)
-
-  Set.of(names.filter_map(name => library.find(name)))
 }
 
 fn App.move_to(edit self, place: Place) {

@@ -48,7 +48,7 @@ pub fn clues_of(entries: [Entry]) -> List<Clues> {
 
 // Case, accents, spaces and punctuation differ from one export to the next.
 fn signature(entry: Entry) -> Text? {
-  title = plain_title(entry)
+  title = plain_title(entry.title)
   name = try plain_name(try entry.authors.named.first())
   if title.is_empty() { none } else { "{title} {name}" }
 }
@@ -71,11 +71,13 @@ table is_group_word(word: Str) -> Bool {
 }
 
 pub fn titles_differ(a: Entry, b: Entry) -> Bool {
-  (first, second) = (plain_title(a), plain_title(b))
+  (first, second) = (plain_title(a.title), plain_title(b.title))
   not first.is_empty() and not second.is_empty() and first != second
 }
 
-fn plain_title(entry: Entry) -> Text { greek.spell_out(plain_words(entry.title).join("")) }
+pub fn is_same_title(a: Str, b: Str) -> Bool { a == b or plain_title(a) == plain_title(b) }
+
+fn plain_title(title: Str) -> Text { greek.spell_out(plain_words(title).join("")) }
 
 // A raised or lowered digit, as in CO₂, counts as that digit.
 fn plain_words(text: Str) -> List<Text> {

@@ -52,6 +52,18 @@ pub fn Paper.names(self) -> List<Text> {
   @versions.flat_map(version => names_of(version)).map(name => name.text())
 }
 
+// Returns the version whose key is this one of the paper's `names`, or none if it's an identifier.
+pub fn Paper.entry_under(self, name: Text) -> read Entry? {
+  claim if result is some(entry) { @versions.has(entry) and is_key_of(entry, name) }
+  claim (result is none) == every version in @versions { not is_key_of(version, name) }
+
+  @versions.first_where(version => Name.key(normal_key(version.key)).text() == name)
+}
+
+spec fn is_key_of(version: Entry, name: Text) -> Bool {
+  name.bytes == "key:".bytes + normal_key(version.key).bytes
+}
+
 // Whether this is how one of the paper's keys or identifiers is written.
 pub spec fn is_called(paper: Paper, text: Text) -> Bool {
   opaque

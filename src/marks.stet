@@ -1,50 +1,179 @@
 // Which papers the user has bookmarked or read, and the file that keeps that.
 //
-// A mark is kept under all of a paper's keys and identifiers, so that it stays with the paper when
-// the bibliography is edited. Names that the bibliography no longer has are kept too.
+// A mark is kept with all of a paper's identifiers, and with each of its keys and that key's title.
+// So it stays with the paper when the bibliography is edited, and doesn't pass to another that gets
+// the key. Marks that fit no paper in the bibliography are kept too.
 import io
 import json { Json }
+import ./bibtex { Problem }
+import ./folding { is_same_title }
+import ./library { Library, Paper, is_called }
 
-pub type Mark = bookmarked | read
+pub table Mark | participle: Str {
+  bookmarked   | "bookmarked"
+  read         | "marked as read"
+}
 
-pub data Marks { bookmarked: Set<Text> = Set(), read: Set<Text> = Set() }
+// A key or an identifier, as `Paper.names` writes it. A key has the title that its entry had when
+// the mark was made, unless that was before titles were saved.
+pub data SavedName { name: Text, title: Text? = none }
 
-pub Marks is Json { is_saved = true }
+// It belongs to each paper that one of its names fits.
+pub data SavedMark { mark: Mark, names: List<SavedName> }
 
-// Sets or clears one mark of the paper that has these names.
-pub data Change { mark: Mark, names: List<Text>, is_set: Bool }
+pub data Marks { marks: List<SavedMark> = [] }
+
+pub Marks is Json {
+  is_saved = true
+  version = 2
+
+  // Nothing says which of the old names were one paper's, so each is a mark of its own.
+  fn upgrade(take old: MarksV1) -> Marks {
+    Marks {
+      marks: old.bookmarked.map(name => untitled(:bookmarked, name))
+        + old.read.map(name => untitled(:read, name)),
+    }
+  }
+}
+
+data MarksV1 { bookmarked: Set<Text> = Set(), read: Set<Text> = Set() }
+
+pub MarksV1 is Json
+
+fn untitled(mark: Mark, name: Text) -> SavedMark { SavedMark { mark, names: [SavedName { name }] } }
+
+// Sets or clears one mark of the library's paper with this number.
+pub data Change { paper: Size, mark: Mark, is_set: Bool }
 
 // The screen is frozen while a save waits for another copy of the program.
 const longest_wait = 3s
 
-pub fn Marks.has(self, mark: Mark, name: Str) -> Bool {
-  match mark {
-    :bookmarked => @bookmarked.has(name)
-    :read => @read.has(name)
+spec fn fits(saved: SavedName, paper: Paper) -> Bool {
+  is_called(paper, saved.name) and match saved.title {
+    none => true
+    some(title) =>
+      paper.entry_under(saved.name) is some(entry) and is_same_title(entry.title, title)
   }
 }
 
-fn Marks.apply(edit self, change: Change) {
-  claim every name in change.names { @has(change.mark, name) == change.is_set }
+spec fn SavedMark.belongs_to(self, paper: Paper) -> Bool {
+  any name in @names { fits(name, paper) }
+}
 
-  // No other mark is lost, and none appears by itself.
-  claim every mark: Mark {
-    every name: Text {
-      (mark == change.mark and change.names.has(name))
-        or @has(mark, name) == (old self).has(mark, name)
+pub spec fn Marks.has(self, mark: Mark, paper: Paper) -> Bool {
+  any saved in @marks { saved.mark == mark and saved.belongs_to(paper) }
+}
+
+// Returns the paper that this name fits.
+fn SavedName.paper_in(self, library: Library) -> Size? {
+  claim if result is some(number) { number < library.papers.size }
+  claim every number, paper in library.papers { (result == number) == fits(self, paper) }
+
+  number = try library.find(@name)
+  title = @title else return number
+  entry = try library.papers[number].entry_under(@name)
+  if is_same_title(entry.title, title) { number } else { none }
+}
+
+fn SavedMark.papers_in(self, library: Library) -> List<Size> {
+  claim every number: Size {
+    result.has(number) == (library.papers.get(number) is some(paper) and @belongs_to(paper))
+  }
+
+  @names.filter_map(name => name.paper_in(library))
+}
+
+pub fn Marks.papers_with(self, mark: Mark, library: Library) -> Set<Size> {
+  claim every number: Size {
+    result.has(number) == (library.papers.get(number) is some(paper) and @has(mark, paper))
+  }
+
+  var papers = Set<Size>()
+  for saved in @marks {
+    if saved.mark == mark { papers.extend(saved.papers_in(library)) }
+  }
+
+  papers
+}
+
+// Reports the marks that fit no paper though their keys are in the bibliography, unless the paper
+// that has the key now has the same mark anyway.
+pub fn Marks.problems(self, library: Library) -> List<Problem> {
+  marked = Mark.all.map(mark => @papers_with(mark, library))
+  var problems = List<Problem>()
+  for saved in @marks {
+    if not saved.papers_in(library).is_empty() { continue }
+    for each in saved.names {
+      (some(title), some(number)) = (each.title, library.find(each.name)) else continue
+      if marked[Int(saved.mark)].has(number) { continue }
+      entry = library.papers[number].entry_under(each.name) else continue
+      message = "{entry.key} was \"{title}\" when it was {saved.mark.participle}. "
+        + "That mark is kept until the paper is back."
+      problems.push(Problem { line: entry.line, message })
     }
   }
 
-  edit names = match change.mark {
-    :bookmarked => @bookmarked
-    :read => @read
+  problems
+}
+
+fn names_to_save(paper: Paper) -> List<SavedName> {
+  claim result.is_empty() == not paper.has_entry()
+  claim every each in result { fits(each, paper) }
+
+  // Each of the paper's names is saved, and no key without its title.
+  claim every name: Text {
+    if is_called(paper, name) {
+      any each in result { each.name == name }
+    }
+  }
+
+  claim every each in result { each.title == paper.entry_under(each.name)?.title }
+
+  paper.names().map(name => SavedName { name, title: paper.entry_under(name)?.title })
+}
+
+fn Marks.apply(edit self, change: Change, library: Library) {
+  require library.papers[change.paper].has_entry()
+
+  claim @has(change.mark, library.papers[change.paper]) == change.is_set
+
+  // No other paper's marks change, and nor does this paper's other one.
+  claim every mark: Mark {
+    every number, paper in library.papers {
+      (mark == change.mark and number == change.paper)
+        or @has(mark, paper) == (old self).has(mark, paper)
+    }
+  }
+
+  // Every other mark stays saved as it was, whether or not its paper is in this bibliography.
+  claim every saved in old @marks {
+    @marks.has(saved)
+      or (not change.is_set
+        and saved.mark == change.mark
+        and saved.belongs_to(library.papers[change.paper]))
+  }
+
+  // A new mark has just this paper's names.
+  claim if change.is_set {
+    every saved in @marks {
+      (old @marks).has(saved) or saved.names == names_to_save(library.papers[change.paper])
+    }
   }
 
   if change.is_set {
-    names.extend(change.names)
+    names = names_to_save(library.papers[change.paper])
+    @marks.push_unique(SavedMark { mark: change.mark, names })
   } else {
-    names.retain(name => not change.names.has(name))
+    @marks = @marks.filter_map(saved => saved.after_removal(change, library))
   }
+}
+
+// A mark is removed with all of its names, so that an old key can't bring it back. But a paper may
+// have been split since it was marked, and then the other part keeps the names that fit it.
+fn SavedMark.after_removal(self, change: Change, library: Library) -> SavedMark? {
+  if @mark != change.mark or not @papers_in(library).has(change.paper) { return self }
+  names = @names.filter(name => name.paper_in(library) is some(other) and other != change.paper)
+  if names.is_empty() { none } else { SavedMark { ..self, names } }
 }
 
 pub fn load(path: Path) -> Marks {
@@ -54,16 +183,17 @@ pub fn load(path: Path) -> Marks {
 
 // Makes the change to what the file holds now, which another copy of the program may have added to,
 // and returns the result. A file that can't be understood is left as it is.
-pub fn save_change(path: Path, change: Change) -> Marks {
+pub fn save_change(path: Path, change: Change, library: Library) -> Marks {
+  require library.papers[change.paper].has_entry()
+
   claim if succeeds {
-    io.update returned _
-      and every name in change.names { result.has(change.mark, name) == change.is_set }
+    io.update returned _ and result.has(change.mark, library.papers[change.paper]) == change.is_set
   }
 
   var marks = Marks {}
   io.update(path, wait: longest_wait, contents => {
     marks = if contents is some(saved) { json.decode_saved<Marks>(saved) } else { Marks {} }
-    marks.apply(change)
+    marks.apply(change, library)
     concat([json.pretty(json.encode(marks)), "\n"])
   })
 

@@ -4,22 +4,68 @@ import tasks
 
 with Fs, Disk, FileInfo, FileControl = FakeDisk.new()
 
-fn bookmark(name: Str) -> Change { Change { mark: :bookmarked, names: [name], is_set: true } }
+// Paper 3 has two versions.
+fn lab() -> Library {
+  library.read(
+    `@book{a} @book{b} @book{c} @book{d, title = {D}, doi = {10.5555/d}} @book{e, doi = {10.5555/d}}`
+  )
+}
+
+fn save(change: Change) -> Marks { save_change("marks.json", change, lab()) }
+
+fn bookmark(paper: Size) -> Change { Change { paper, mark: :bookmarked, is_set: true } }
+
+// Returns the papers that are bookmarked, and those that are read.
+fn Marks.papers(self) -> (List<Size>, List<Size>) {
+  (@papers_with(:bookmarked, lab()).keys().sorted(), @papers_with(:read, lab()).keys().sorted())
+}
 
 test "marks are saved, and one is cleared without the others" {
   expect load("marks.json") == Marks {}
-  _ = save_change("marks.json", Change { mark: :read, names: ["a", "b"], is_set: true })
-  _ = save_change("marks.json", bookmark("a"))
-  marks = save_change("marks.json", Change { mark: :read, names: ["a"], is_set: false })
-  expect marks == Marks { bookmarked: Set.of(["a"]), read: Set.of(["b"]) }
+  for paper in [0, 1] { _ = save(Change { paper, mark: :read, is_set: true }) }
+  _ = save(bookmark(0))
+  marks = save(Change { paper: 0, mark: :read, is_set: false })
+  expect marks.papers() == ([0], [1]) and marks.marks.size == 2
   expect load("marks.json") == marks
+}
+
+// The lab's paper 3 with just one of its versions, or as two papers.
+const only_d = `@book{d, title = {D}}`
+const only_e = `@book{e}`
+const split = `@book{d, title = {D}} @book{e}`
+
+fn bookmarks_in(bibliography: Str) -> List<Size> {
+  load("marks.json").papers_with(:bookmarked, library.read(bibliography)).keys().sorted()
+}
+
+fn remove_first_bookmark(bibliography: Str) {
+  _ = save_change("marks.json", Change { ..bookmark(0), is_set: false }, library.read(bibliography))
+}
+
+test "each key is saved with the title of its own entry" {
+  _ = save(bookmark(3))
+  expect bookmarks_in(only_d) == [0] and bookmarks_in(only_e) == [0]
+  expect bookmarks_in(`@book{e, title = {D}} @book{d}`).is_empty()
+}
+
+test "a version that comes back doesn't bring back a mark that was removed" {
+  _ = save(bookmark(3))
+  remove_first_bookmark(only_d)
+  expect load("marks.json") == Marks {}
+}
+
+test "each part of a paper that was split has its mark until it's removed there" {
+  _ = save(bookmark(3))
+  expect bookmarks_in(split) == [0, 1]
+  remove_first_bookmark(split)
+  expect bookmarks_in(split) == [1]
 }
 
 test "a file that isn't understood is never overwritten" {
   contents = each(`{"bookmarked": ["a"`, `{"from_a_later_version": 1}`)
   Fs.write_file("marks.json", contents)
   expect load("marks.json") fails json.Error { .. }
-  expect save_change("marks.json", bookmark("b")) fails json.Error { .. }
+  expect save(bookmark(1)) fails json.Error { .. }
   expect Fs.files["marks.json"] == contents
 }
 
@@ -34,20 +80,20 @@ fn after_power_cuts() -> List<Marks> {
   })
 }
 
-const savers: List<Text> = ["a", "b", "c"]
+const savers: List<Size> = [0, 1, 2]
 
 // Saves three bookmarks at once, and returns those whose saves succeeded.
-fn save_at_once() -> List<Text> {
-  outcomes = tasks.map(savers, name => {
-    _ = save_change("marks.json", bookmark(name)) catch _ { return none }
-    some(Text(name))
+fn save_at_once() -> List<Size> {
+  outcomes = tasks.map(savers, paper => {
+    _ = save(bookmark(paper)) catch _ { return none }
+    some(paper)
   })
 
   outcomes.filter_map(each => each)
 }
 
 test "with no faults, saves at the same time all succeed" {
-  expect save_at_once() == savers and load("marks.json") == Marks { bookmarked: Set.of(savers) }
+  expect save_at_once() == savers and load("marks.json").papers() == (savers, [])
 }
 
 // A simulation of every kind at once would only try a sample of the faults. These are all the kinds
@@ -63,31 +109,40 @@ const disk_faults: List<sim.FaultKind> = [
 ]
 
 test "a save that succeeded outlasts others at the same time, disk faults and a power cut" {
-  _ = save_change("marks.json", bookmark("earlier"))
+  earlier = save(bookmark(3)).marks[0]
   confirmed = simulate(only: [each(disk_faults)], () => save_at_once())
   for marks in after_power_cuts() {
-    expect marks.bookmarked.has("earlier") and marks.bookmarked.has_all(Set.of(confirmed))
-    expect marks.bookmarked.all(name => name == "earlier" or savers.has(name))
-      and marks.read.is_empty()
+    (bookmarked, read) = marks.papers()
+    expect marks.marks.has(earlier) and confirmed.all(paper => bookmarked.has(paper))
+    expect marks.marks.size == bookmarked.size and read.is_empty()
   }
 }
 
 // Returns a change, and the marks before and after it, with those before already saved.
 fn each_change() -> (Change, Marks, Marks) {
-  both = Change { mark: :read, names: ["a", "b"], is_set: true }
-  if each(false, true) { return (both, Marks {}, Marks { read: Set.of(["a", "b"]) }) }
+  both = Change { paper: 3, mark: :read, is_set: true }
+  doi = SavedName { name: "doi:10.5555/d" }
+  names = [
+    SavedName { name: "key:d", title: "D" },
+    doi,
+    SavedName { name: "key:e", title: "" },
+    doi,
+  ]
+  if each(false, true) {
+    return (both, Marks {}, Marks { marks: [SavedMark { mark: :read, names }] })
+  }
 
-  _ = save_change("marks.json", bookmark("a"))
+  _ = save(bookmark(3))
   (
     Change { ..both, is_set: false },
-    save_change("marks.json", both),
-    Marks { bookmarked: Set.of(["a"]) },
+    save(both),
+    Marks { marks: [SavedMark { mark: :bookmarked, names }] },
   )
 }
 
 test "whatever fails, a first save or a removal happens whole or not at all" {
   (change, before, after) = each_change()
-  saved = simulate(() => some(save_change("marks.json", change)) catch _ { none })
+  saved = simulate(() => some(save(change)) catch _ { none })
   expect saved is none or saved == after
   for marks in after_power_cuts() { expect marks == after or (saved is none and marks == before) }
 }
@@ -97,7 +152,7 @@ test "a power cut at any point of a save leaves the old marks or the new" {
   most_steps = 20
   steps = each(0..=most_steps)
   Disk.snapshot_at = steps
-  _ = save_change("marks.json", change)
+  _ = save(change)
   if steps == 0 { expect Disk.has_snapshot() }
   if steps == most_steps { expect not Disk.has_snapshot() }
   for marks in after_power_cuts() {

@@ -61,7 +61,7 @@ fn section_bar(edit app: App) {
         :papers => app.library.entry_count()
         :bookmarks => app.bookmarked.size
         :reading_list => app.suggestions.size
-        :problems => app.library.problems.size
+        :problems => app.problems.size
       }
 
       ui.row(gap: 1, () => {
@@ -120,7 +120,7 @@ fn bookmarks_page(edit app: App) {
 }
 
 fn problems_page(app: App) {
-  problems = app.library.problems
+  problems = app.problems
   if problems.is_empty() {
     return placeholder("Nothing in the bibliography needs mending.")
   }
