@@ -159,3 +159,12 @@ test "a power cut at any point of a save leaves the old marks or the new" {
     expect marks == after or (Disk.has_snapshot() and marks == before)
   }
 }
+
+test "an old mark still fits a key or a DOI that was read as Latin-1" {
+  Fs.write_file("marks.json", `{"read": ["key:\u008aimek", "doi:10.5555/\u008a\u00961"]}`)
+
+  // The same characters could also have been in a file in UTF-8.
+  written = "@book\{\u{8a}imek} @book\{b, doi = \{10.5555/\u{8a}\u{96}1}}"
+  contents = each(copy written.bytes, written.char_list().map(char => u8(Int(char))))
+  expect load("marks.json").papers_with(:read, library.read(contents)) == Set.of([0, 1])
+}
