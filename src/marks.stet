@@ -3,9 +3,11 @@
 // A mark is kept with all of a paper's identifiers, and with each of its keys and that key's title.
 // So it stays with the paper when the bibliography is edited, and doesn't pass to another that gets
 // the key. Marks that fit no paper in the bibliography are kept too.
+import charset
 import io
 import json { Json }
 import ./bibtex { Problem }
+import ./entry { normal_key }
 import ./folding { is_same_title }
 import ./library { Library, Paper, is_called }
 
@@ -40,7 +42,21 @@ data MarksV1 { bookmarked: Set<Text> = Set(), read: Set<Text> = Set() }
 
 pub MarksV1 is Json
 
-fn untitled(mark: Mark, name: Text) -> SavedMark { SavedMark { mark, names: [SavedName { name }] } }
+fn untitled(mark: Mark, name: Text) -> SavedMark {
+  var names: List<SavedName> = [SavedName { name }]
+  if as_windows_1252(name) is some(other) { names.push_unique(SavedName { name: other }) }
+  SavedMark { mark, names }
+}
+
+// The versions that saved no titles read a line that isn't UTF-8 as Latin-1. If this name may have
+// come from such a line, returns how it's read now.
+fn as_windows_1252(name: Str) -> Text? {
+  var bytes = List<u8>()
+  for char in name.chars { bytes.push(try u8.of(Int(char))) }
+
+  text = charset.table_for(:windows_1252).decode_lossy(bytes)
+  if text.starts_with("key:") { normal_key(text) } else { text }
+}
 
 // Sets or clears one mark of the library's paper with this number.
 pub data Change { paper: Size, mark: Mark, is_set: Bool }
