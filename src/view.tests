@@ -877,3 +877,25 @@ test "changing one paper's mark changes no other, and lasts, however papers fold
     }
   }
 }
+
+const two_papers = `@book{a, author = {A}, cites = {b}} @book{b, author = {B}}`
+
+// A save syncs the new file, puts it in the old one's place, and then syncs the folder.
+test "when only a save's last step fails, the screen shows what the file holds" {
+  var desk = start_with([two_papers])
+  expect desk.press("b").contains("Reading list (1)")
+  Fs.syncs_before_failure = 1
+  screen = desk.press("b")
+  expect start_with([two_papers]).press("").contains("Bookmarks (0)")
+  expect screen.contains("Bookmarks (0)") and screen.contains("Reading list (0)")
+  expect screen.contains("may not have been saved")
+}
+
+test "when the disk fails before the file is replaced, the bookmark stays" {
+  var desk = start_with([two_papers])
+  _ = desk.press("b")
+  Fs.syncs_before_failure = 0
+  screen = desk.press("b")
+  expect screen.contains("Bookmarks (1)") and screen.contains("couldn't be saved")
+  expect start_with([two_papers]).press("").contains("Bookmarks (1)")
+}
