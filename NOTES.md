@@ -1,7 +1,6 @@
 # Notes
 
 ## Open questions about the spec
-- What should the screen say when the disk fails at the very end of a save, after the new file has taken the old one's place? Today it says that the change couldn't be saved and keeps the old marks, though the file may have the change. So a mark that I tried to remove can stay on the screen while it's gone from the file, which falls short of rule 7. Undoing the change would need the same failing disk. The alternative is to say "may not have been saved".
 - Should a mark follow a key and a title when the DOI has changed? Today it does, as the rule for marks says, so mending a DOI keeps the mark. But if the key goes to another paper of the same title, such as "Editorial", or to another that has no title, that one shows the mark, which falls short of rule 11. The alternative is to let a different DOI overrule the key and the title.
 - Should two entries with different DOIs be one paper because they name the same preprint? Today they are, as with a conference paper and its longer journal version, and it's listed under Problems only if their titles differ. The alternative is to keep them apart, and to leave the preprint undecided.
 - Should a line inside a field that begins like an entry end the entry that it's in? Today it does, so that an unclosed brace can't swallow the rest of the file. But a valid entry whose note quotes some BibTeX, or whose abstract has a line beginning "@home (FAH)", is left out and listed under Problems, and the quoted entry is read as a paper. The alternative is to go by the braces first, as BibTeX does.
@@ -47,5 +46,5 @@
 - If a marked paper is later split, each part has the mark until I remove it there. Otherwise removing a mark removes it under all of its names, even those that the bibliography no longer has.
 - Problems lists the marks that fit no paper as they were at the start, at the line of the entry that has the key now, with a bookmark and a read mark listed apart.
 - A mark that was saved with no title, by an earlier version, is one mark for every paper that has its key, in any bibliography that shares the marks file. Removing it from one removes it from all. It's never listed under Problems.
-- A mark that can't be saved isn't made, and the screen says why. If only the save's last step failed, the whole change may still appear at the next change or restart. If the marks file is damaged, the program leaves it alone and doesn't start.
+- After a failed save the screen shows the marks that the file then holds, or the old ones if it can't be read, and says why it failed. If the file was read and doesn't have the change, the message is "couldn't be saved". Otherwise it's "may not have been saved", and `u` undoes the change if the screen shows it. If the marks file is damaged, the program leaves it alone and doesn't start.
 - Marks made by another copy of the program appear at the next change or restart.

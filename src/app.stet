@@ -34,7 +34,7 @@ pub type Control = rows | title | search
 pub data Place { page: Page, selected: Size = 0, focus: Control = :rows }
 
 // What the last key did.
-pub type Notice = marked(Size, Mark, Bool) | no_entry | not_saved(Text)
+pub type Notice = marked(Size, Mark, Bool) | no_entry | not_saved(Text) | in_doubt(Text)
 
 // The state is copied for each key, so what's large is shared.
 pub type App {
@@ -46,7 +46,7 @@ pub type App {
   pub readonly bookmarked: Frozen<Set<Size>> = Frozen.of(Set()),
   pub readonly read: Frozen<Set<Size>> = Frozen.of(Set()),
   pub readonly suggestions: Frozen<List<Suggestion>> = Frozen.of([]),
-  last_toggled: (Size, Mark)? = none,
+  last_change: Change? = none,
   pub notice: Notice? = none,
   pub readonly query: Text = "",
   pub readonly place: Place = Place { page: :section(:papers) },
@@ -150,14 +150,23 @@ pub fn App.has_mark(self, paper: Size, mark: Mark) -> Bool {
   }
 }
 
-// The mark changes on the screen only once it's saved.
+// The mark changes on the screen only once the file has the change.
 pub fn App.toggle(edit self, paper: Size, mark: Mark) {
   claim (marks.save_change called) == (old self).library.papers[paper].has_entry()
   claim every marks.save_change(_, _, _) returned saved { @shows(saved) }
   claim if marks.save_change returned _ {
     @has_mark(paper, mark) != (old self).has_mark(paper, mark)
-  } else {
+  } else if not (marks.load returned _) {
     identical(@bookmarked, old @bookmarked) and identical(@read, old @read)
+  }
+
+  // A save that fails may have changed the file, so the screen then goes by what the file holds.
+  claim (marks.load called) == (marks.save_change called and not (marks.save_change returned _))
+  claim every marks.load(_) returned held { @shows(held) }
+
+  // It only says that nothing was saved if it has read the file, and the change isn't there.
+  claim if @notice is some(:not_saved(_)) {
+    marks.load returned _ and @has_mark(paper, mark) == (old self).has_mark(paper, mark)
   }
 
   // It asks to change just this mark of just this paper.
@@ -170,19 +179,33 @@ pub fn App.toggle(edit self, paper: Size, mark: Mark) {
 
   change = Change { paper, mark, is_set: not @has_mark(paper, mark) }
   saved = marks.save_change(@marks_path, change, @library) catch e {
-    @notice = :not_saved("{e}")
-    return
+    return @recover(change, "{e}")
   }
 
   @adopt(saved)
-  @last_toggled = (paper, mark)
+  @last_change = change
   @notice = :marked(paper, mark, change.is_set)
+}
+
+// Shows what a failed save has left in the file. A change that's there may still be lost in a power
+// cut.
+fn App.recover(edit self, change: Change, reason: Str) {
+  @notice = :in_doubt(reason)
+  held = marks.load(@marks_path) catch _ { return }
+  @adopt(held)
+  if @shows_change(change) { @last_change = change } else { @notice = :not_saved(reason) }
+}
+
+fn App.shows_change(self, change: Change) -> Bool {
+  @has_mark(change.paper, change.mark) == change.is_set
 }
 
 // A marked paper may vanish from its list, so this is the way to mend a slip of the finger.
 pub fn App.undo(edit self) {
-  (paper, mark) = @last_toggled else return
-  @toggle(paper, mark)
+  change = @last_change else return
+
+  // A failed save may have shown that another copy of the program has undone it already.
+  if @shows_change(change) { @toggle(change.paper, change.mark) }
 }
 
 fn App.adopt(edit self, saved: Marks) {

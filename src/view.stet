@@ -83,6 +83,9 @@ fn notice_line(app: App, notice: Notice) {
     }
     :no_entry => ui.label("Only a paper that has an entry can be marked.", style: alarming)
     :not_saved(reason) => ui.text("That couldn't be saved: {reason}", style: alarming, width: :fill)
+    :in_doubt(reason) => {
+      ui.text("That change may not have been saved: {reason}", style: alarming, width: :fill)
+    }
   }
 }
 

@@ -948,3 +948,22 @@ test "whatever the disk does, a change that's said to be saved or not saved stay
     expect desk.has_bookmark() == (had_bookmark != is_changed)
   }
 }
+
+test "u undoes a change that a failed save left in the file, and not the one before" {
+  var desk = start_with([two_papers])
+  _ = desk.press("r")
+  Fs.syncs_before_failure = 1
+  expect table_on(desk.press("b")) == ["★✓ B (1)", "A (0)"]
+  Fs.syncs_before_failure = none
+  expect table_on(desk.press("u")) == ["✓ B (1)", "A (0)"]
+}
+
+test "u doesn't remove a mark that another copy has put back" {
+  var desk = start_with([two_papers])
+  _ = desk.press("bb")
+  _ = start_with([two_papers]).press("b")
+  Fs.syncs_before_failure = 0
+  expect desk.press("r").contains("Bookmarks (1)")
+  Fs.syncs_before_failure = none
+  expect desk.press("u").contains("Bookmarks (1)")
+}
