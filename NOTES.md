@@ -2,8 +2,6 @@
 
 ## Open questions about the spec
 - Should a mark follow a key and a title when the DOI has changed? Today it does, as the rule for marks says, so mending a DOI keeps the mark. But if the key goes to another paper of the same title, such as "Editorial", or to another that has no title, that one shows the mark, which falls short of rule 11. The alternative is to let a different DOI overrule the key and the title.
-- Should two entries with different DOIs be one paper because they name the same preprint? Today they are, as with a conference paper and its longer journal version, and it's listed under Problems only if their titles differ. The alternative is to keep them apart, and to leave the preprint undecided.
-- Should a line inside a field that begins like an entry end the entry that it's in? Today it does, so that an unclosed brace can't swallow the rest of the file. But a valid entry whose note quotes some BibTeX, or whose abstract has a line beginning "@home (FAH)", is left out and listed under Problems, and the quoted entry is read as a paper. The alternative is to go by the braces first, as BibTeX does.
 
 ## Rules that must always hold
 1. Two published papers are never merged because their titles match.

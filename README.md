@@ -36,9 +36,11 @@ It's a BibTeX file. A paper's reference list goes in `cites`, as keys, DOIs, arX
     @article{ito2010, author = {Ito, Ken}, title = {Flights over calm water}, year = 2010,
       doi = {10.5555/jin.2010.30}, cites = {haddad1999, 10.5555/jin.1984.12, arXiv:1800.00001}}
 
+A line that begins like an entry, as `@home (FAH)` does, ends the entry that it's in, even inside a field. That keeps an unclosed brace from swallowing the rest of the file. The entry that was cut short is left out and listed under Problems, so join such a line to the one before it.
+
 An item that's neither an entry's key nor an identifier counts as a reference only if it has both a letter and a digit, as `Tanaka 1975` does. Any other, such as `TODO` or either half of `Smith, 2004`, is in no tab, count or link. Problems says that it's ignored, for each entry that lists it.
 
-**Folding.** Entries that share a DOI, an arXiv number or a PubMed number are one paper. A preprint also folds into the published paper that has its title and first author, if only one does and the preprint isn't more than two years newer. If it is, or if the title changed, give both entries the same `doi`, or put the preprint's arXiv number, DOI or bioRxiv link in the `eprint` of both.
+**Folding.** Entries that share a DOI, an arXiv number or a PubMed number are one paper, even two with different DOIs that name one preprint. A preprint also folds into the published paper that has its title and first author, if only one does and the preprint isn't more than two years newer. If it is, or if the title changed, give both entries the same `doi`, or put the preprint's arXiv number, DOI or bioRxiv link in the `eprint` of both.
 
 **Ranking.** Each work has 1,000 points, divided among the papers that cite it and rounded up. A paper scores its share of each reference that a bookmark cites too. So a reference that only the two of them cite is worth 500, and a classic that 100 papers cite is worth 10.
 

@@ -38,6 +38,13 @@ test "an unclosed brace costs only its own entry" {
   ]
 }
 
+test "a line inside a field that begins like an entry ends the entry that it's in" {
+  lines = [`@book{a, note = {Cite it as`, `  @book{quoted, year = 1}}}`]
+  expect keys(lines.join("\n")) == ["quoted"]
+  expect parse(lines.join("\n")).problems.map(problem => problem.line) == [1]
+  expect keys(lines.join("")) == ["a"]
+}
+
 test "each kind of broken entry is reported" {
   text = each(`@book{, a = 1}`, `@book{a, b = }`, `@book{a, b = 1 c = 2}`, `@book a, b = 1}`)
   expect keys(text).is_empty() and parse(text).problems.size == 1

@@ -101,6 +101,12 @@ test "published entries that share a DOI but not a title are folded, and reporte
     == ["b is folded into a by an identifier, though their titles differ."]
 }
 
+test "two entries with different DOIs that name one preprint are one paper" {
+  eprint = `eprint = {1901.00001}`
+  library = read("@book\{a, doi = \{10.5555/a}, {eprint}} @book\{b, doi = \{10.5555/b}, {eprint}}")
+  expect library.papers.size == 1
+}
+
 test "a reference that may be a typo is reported once, and can still be shared" {
   library = read(`@book{a, cites = {Frisch67}} @book{b, cites = {frisch67}}`)
   expect library.citations.cited_by[2] == [0, 1]
