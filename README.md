@@ -71,4 +71,4 @@ These hold for any marks:
 - **Saving marks.** Every single disk fault that the simulator offers is tried on three saves at once, on a first save and on a removal, and each run ends in nine different power cuts. The power is also cut at each step of a save. What the screen then shows and says is compared with the file, as each call of a save fails in turn. Several faults together are only sampled.
 - **Keys and clicks.** Every arrow and click between tabs is tried on every paper in the example, and generated walks look for one that stops with a bug.
 - What's cited beside a paper (against a slow model), searching, and the list of problems.
-- **Size.** A script checks the top of the reading list for 20,000 papers with 40 references each, which load in about a second.
+- **Size.** A script checks the top of the reading list for 20,000 papers with 40 references, a placeholder and a saved mark each, which load in about a second.

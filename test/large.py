@@ -2,6 +2,7 @@
 """Runs the built program, $PROGRAM, on a large bibliography, and checks its reading list against
 one that's worked out here. An argument sets the number of papers."""
 import fcntl
+import json
 import os
 import pty
 import random
@@ -33,10 +34,20 @@ with open("large.bib", "w") as file:
     for paper, works in enumerate(listed):
         common = f"title = {{Study n{paper}x of bees}}, author = {{Li{paper}, Bo}}, year = 2000"
         common += f", abstract = {{{'Bees fly a long way home. ' * 30}}}"
-        names = ", ".join(name_for(work) for work in works)
+        names = ", ".join(["TODO"] + [name_for(work) for work in works])
         file.write(f"@article{{p{paper}, {common}, doi = {{10.5555/{paper}}}, cites = {{{names}}}}}\n")
         if paper % 5 == 0:
             file.write(f"@misc{{pre{paper}, {common}, doi = {{10.1101/{paper}}}}}\n")
+
+# Each key has a read mark. Every third is for its own paper, and the rest are for other titles.
+read = set(range(0, PAPERS, 3))
+with open("marks.json", "w") as file:
+    titles = [f"STUDY N{paper}X OF {'BEES' if paper in read else 'ANTS'}" for paper in range(PAPERS)]
+    marks = [
+        {"mark": "read", "names": [{"name": f"key:p{paper}", "title": title}]}
+        for paper, title in enumerate(titles)
+    ]
+    json.dump({"stet_version": 2, "marks": marks}, file)
 
 cites = [set(works) - {paper} for paper, works in enumerate(listed)]
 times_cited = Counter(work for works in cites for work in works)
@@ -45,7 +56,8 @@ wanted = set().union(*(cites[paper] for paper in bookmarks))
 scores = {
     paper: sum(-(-1000 // times_cited[work]) for work in works & wanted)
     for paper, works in enumerate(cites)
-    if paper not in bookmarks and (paper in wanted or works & (wanted | bookmarks))
+    if paper not in bookmarks and paper not in read
+    if paper in wanted or works & (wanted | bookmarks)
 }
 
 keyboard, terminal = pty.openpty()
@@ -79,6 +91,7 @@ try:
         press("\x1b[C", "Title +Cited by")
         press("\x1b[D", rf"Score {score:,}\.")
         press("\x7f\x1b[B", "Title +Score")
+    press("4", rf"(?s)Problems \({2 * PAPERS - len(read):,}\).*TODO")
     os.write(keyboard, b"q")
     try:
         while select.select([keyboard], [], [], 60)[0] and os.read(keyboard, 1 << 16):
