@@ -1,8 +1,8 @@
 // Reads the syntax of a BibTeX file. What the fields mean is left to other modules.
 //
 // An inherited file is rarely spotless, so a record that can't be read is reported and skipped.
-import charset
 import scan { Scanner }
+import ./windows_1252
 
 // `kind` and the names of the fields are in lower case. The values still have their TeX markup.
 pub data Record { kind: Text, key: Text, line: Int, fields: Map<Text, Text> }
@@ -61,7 +61,7 @@ fn split_lines(contents: [u8]) -> List<[u8]> {
 // Old files are in Windows-1252, and one that many people have edited may mix that with UTF-8.
 fn decode_line(bytes: [u8]) -> Text {
   if bytes.utf8() is some(text) { return text }
-  charset.table_for(:windows_1252).decode_lossy(bytes)
+  windows_1252.decode(bytes)
 }
 
 fn starts_record(text: Str) -> Bool {

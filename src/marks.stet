@@ -3,13 +3,13 @@
 // A mark is kept with all of a paper's identifiers, and with each of its keys and that key's title.
 // So it stays with the paper when the bibliography is edited, and doesn't pass to another that gets
 // the key. Marks that fit no paper in the bibliography are kept too.
-import charset
 import io
 import json { Json }
 import ./bibtex { Problem }
 import ./entry { normal_key }
 import ./folding { is_same_title }
 import ./library { Library, Paper, is_called }
+import ./windows_1252
 
 pub table Mark | participle: Str {
   bookmarked   | "bookmarked"
@@ -54,7 +54,7 @@ fn as_windows_1252(name: Str) -> Text? {
   var bytes = List<u8>()
   for char in name.chars { bytes.push(try u8.of(Int(char))) }
 
-  text = charset.table_for(:windows_1252).decode_lossy(bytes)
+  text = windows_1252.decode(bytes)
   if text.starts_with("key:") { normal_key(text) } else { text }
 }
 
