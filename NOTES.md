@@ -28,7 +28,7 @@
 - An entry with a publisher's DOI, an ISBN, or a journal that isn't a preprint server is published. So is one that shows no sign of being a preprint. A journal or a conference with "Preprints" in its name isn't a server, apart from a few known ones such as PeerJ Preprints.
 - An arXiv number in `journal`, `note` or `howpublished` is the entry's own only in a phrase like "arXiv preprint arXiv:1706.03762". After other words, as in "arXiv admin note: text overlap with …", it's another paper's.
 - A link in `url`, `howpublished` or `eprint` identifies an entry if it leads to doi.org, arXiv, bioRxiv or medRxiv, and so does a `volume` like `abs/1706.03762`. Any other link or `eprint` is ignored, and isn't listed under Problems.
-- Titles are compared without case, accents, spaces or punctuation, apart from + and #. TeX, HTML's style tags and entities, and raised or lowered digits count as what they show. A Greek letter counts as its English name, and so does a TeX symbol that isn't known.
+- Titles are compared without case, accents, spaces or punctuation, apart from + and #. TeX, HTML's style tags and entities, and raised or lowered digits count as what they show. A Greek letter counts as its English name, and a TeX symbol that isn't known as the name of its command.
 - A folded paper has the references of all its versions, and never cites itself.
 - A letter or a digit of any script counts toward making an item a reference. An entry that lists an ignored item twice has one problem for it.
 - A cited work that has no entry still counts as a shared reference. It can be opened, but isn't searched, marked or suggested. Its versions can't be folded.

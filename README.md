@@ -60,13 +60,13 @@ These hold for any marks:
 - Toggling the mark of a paper that has an entry always tries to save, and changes the mark if the save reports success. The papers that are marked are then just those that a mark in what the save returned belongs to.
 - After a failed save the file is read again, and the marks are those that it holds, or the old ones if that fails too. The change is only reported as not saved if the file was read and doesn't have it.
 - A new mark has all of its paper's keys and identifiers and no others, and each key has its own entry's title.
-- Changing one paper's mark changes no other paper's in the bibliography. Every saved mark that doesn't belong to that paper stays as it was, even one that fits no paper.
+- Applying a change to one paper's mark changes no other paper's in the bibliography. Every saved mark that doesn't belong to that paper stays as it was, even one that fits no paper.
 
-**Where the proofs stop.** They start from the entries as they were read. They take as given how a key, an identifier, a title and a surname are reduced to one spelling, which DOIs belong to preprint servers, and whether an entry with no publisher's DOI is a preprint. They end at the program's state, before it's made into rows and drawn, and they say nothing of what reaches the disk. Nor do they rule out a panic: indexes, arithmetic and `require` lines that the compiler can't prove are checked at run time.
+**Where the proofs stop.** They start from the entries as they were read. They take as given how a key, an identifier, a title and a surname are reduced to one spelling, Greek letters included, how a year is read, which DOIs belong to preprint servers, and whether an entry with no publisher's DOI is a preprint. They end at the program's state, before it's made into rows and drawn, and they say nothing of what reaches the disk. Nor do they rule out a panic: indexes, arithmetic and `require` lines that the compiler can't prove are checked at run time.
 
 ## What's only tested
-- **What the proofs take as given,** by examples, and by generated titles, groups of authors, journals' names, preprint numbers and text between entries. So a wrong fold, or a missed one, can still come from how an entry is read.
-- **From the file to the screen.** Generated labs, whose true citations are known, are written as BibTeX with references in many spellings. The papers, both directions of citations, the marks, the reading list in the order of the file, and each link's words are then read off the screen, before and after a restart.
+- **What the proofs take as given,** by examples, and by generated titles, groups of authors, journals' names, preprint numbers and text between entries, and by the whole Greek alphabet. So a wrong fold, or a missed one, can still come from how an entry is read.
+- **From the file to the screen.** Generated labs, whose true citations are known, are written as BibTeX with references in many spellings and placeholders among them. The papers, both directions of citations, the marks, the reading list in the order of the file, and each link's words are then read off the screen, before and after a restart.
 - **Marks after edits.** Generated files give keys to other papers, retitle them, and fold and split them between starts. That also checks which marks Problems lists. Opening an earlier version's marks is tested by examples.
 - **Saving marks.** Every single disk fault that the simulator offers is tried on three saves at once, on a first save and on a removal, and each run ends in nine different power cuts. The power is also cut at each step of a save. What the screen then shows and says is compared with the file, as each call of a save fails in turn. Several faults together are only sampled.
 - **Keys and clicks.** Every arrow and click between tabs is tried on every paper in the example, and generated walks look for one that stops with a bug.
