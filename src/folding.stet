@@ -374,6 +374,8 @@ fn settle_preprints(entries: [Clues], groups: [Size]) -> List<Fit> {
   }
 
   var fits = fit_preprints(entries, groups)
+
+  // What `refuse_rivals` looks for is just what the rule calls a rival.
   prove every group in 0..fits.size {
     if fits[group] is :one(home) {
       is_contested(entries, groups, fits, entries.size, group)
