@@ -17,6 +17,8 @@ const starred = Style { color: :yellow }
 const ticked = Style { color: :green }
 const alarming = Style { bold: true, color: :red }
 
+const section_gap = 3
+
 // This runs again after every key, so the state may change only inside a handler.
 pub fn show(edit app: App) {
   // A notice lasts until the next key.
@@ -53,27 +55,48 @@ pub fn show(edit app: App) {
 
 fn section_bar(edit app: App) {
   current = (app.trail.first() else app.place).page
-  ui.row(
-    gap: 3,
-    padding: (1, 0),
-    () => for section in Section.all {
-      count = match section {
-        :papers => app.library.entry_count()
-        :bookmarks => app.bookmarked.size
-        :reading_list => app.suggestions.size
-        :problems => app.problems.size
-      }
+  ui.column(padding: (1, 0), () => ui.with_size(height: :fit, (columns, _) => {
+    for line in section_lines(app, columns) {
+      ui.row(
+        gap: section_gap,
+        () => for section in line {
+          ui.row(gap: 1, () => {
+            ui.label("{section.key}", style: Style { bold: true })
+            ui.label(section_label(app, section), style: tab_style(current == :section(section)))
+            if ui.is_clicked() or ui.is_pressed(:char(section.key)) { app.show_section(section) }
+          })
+        },
+      )
+    }
+  }))
+}
 
-      ui.row(gap: 1, () => {
-        ui.label("{section.key}", style: Style { bold: true })
-        ui.label(
-          "{section.title} ({count.with_commas()})",
-          style: tab_style(current == :section(section)),
-        )
-        if ui.is_clicked() or ui.is_pressed(:char(section.key)) { app.show_section(section) }
-      })
-    },
-  )
+// Breaks the bar into lines of this width, so that no count is cut off.
+fn section_lines(app: App, columns: Size) -> List<List<Section>> {
+  var lines = List<List<Section>>(), room = 0
+  for section in Section.all {
+    width = "{section.key} {section_label(app, section)}".char_count()
+    if width > room {
+      lines.push([])
+      room = columns
+    }
+
+    lines[lines.size - 1].push(section)
+    room -= width + section_gap
+  }
+
+  lines
+}
+
+fn section_label(app: App, section: Section) -> Text {
+  count = match section {
+    :papers => app.library.entry_count()
+    :bookmarks => app.bookmarked.size
+    :reading_list => app.suggestions.size
+    :problems => app.problems.size
+  }
+
+  "{section.title} ({count.with_commas()})"
 }
 
 fn notice_line(app: App, notice: Notice) {

@@ -967,3 +967,16 @@ test "u doesn't remove a mark that another copy has put back" {
   Fs.syncs_before_failure = none
   expect desk.press("u").contains("Bookmarks (1)")
 }
+
+test "the section bar takes as many lines as it needs to show each section whole" {
+  columns = each(30..=100)
+  var desk = Desk((columns, 24))
+  _ = desk.press("/hedgerows\rb")
+  for label in ["1 Papers (20)", "2 Bookmarks (1)", "3 Reading list (19)", "4 Problems (1)"] {
+    _ = desk.click(label)
+    expect desk.app.place.page is :section(shown) and label.contains(shown.title)
+  }
+
+  lines = desk.press("").lines().find_where(line => line.starts_with("──"))
+  expect (lines == 1) == (columns >= 72)
+}
