@@ -1,5 +1,6 @@
 // The state of the interface, and what the user can do to it. It knows nothing about the screen.
 import ./bibtex { Problem }
+import ./foundations { Foundation }
 import ./library { Library }
 import ./marks { Change, Mark, Marks }
 import ./ranking { Link, Suggestion, Tie }
@@ -19,6 +20,7 @@ pub table Section | title: Str     | key: Char {
   bookmarks       | "Bookmarks"    | '2'
   reading_list    | "Reading list" | '3'
   problems        | "Problems"     | '4'
+  foundations     | "Foundations"  | '5'
 }
 
 pub type Page = section(Section) | paper(Size, Tab)
@@ -46,6 +48,7 @@ pub type App {
   pub readonly bookmarked: Frozen<Set<Size>> = Frozen.of(Set()),
   pub readonly read: Frozen<Set<Size>> = Frozen.of(Set()),
   pub readonly suggestions: Frozen<List<Suggestion>> = Frozen.of([]),
+  pub readonly foundations: Frozen<List<Foundation>> = Frozen.of([]),
   last_change: Change? = none,
   pub notice: Notice? = none,
   pub readonly query: Text = "",
@@ -65,6 +68,9 @@ pub type App {
       and not @read.has(each.paper)
       and @library.papers.get(each.paper)?.has_entry() == true
   }
+  // Foundations is never out of date either, and never offers a work that's marked.
+  claim @foundations == foundations.rank(@library.citations, @bookmarked, @read)
+  claim every each in @foundations { not @bookmarked.has(each.work) and not @read.has(each.work) }
 
 // Whether a paper has a mark on the screen just when it has that mark in `saved`.
 spec fn App.shows(self, saved: Marks) -> Bool {
@@ -215,6 +221,7 @@ fn App.adopt(edit self, saved: Marks) {
   @read = Frozen.of(saved.papers_with(:read, @library))
   @suggestions =
     Frozen.of(ranking.suggest(@library.citations, @library.entry_count(), @bookmarked, @read))
+  @foundations = Frozen.of(foundations.rank(@library.citations, @bookmarked, @read))
   @refresh()
 }
 
@@ -236,8 +243,9 @@ fn App.rows_of(self, page: Page) -> List<Row> {
     }
     :section(:reading_list) =>
       @suggestions.map(each => Row { paper: each.paper, figure: each.score })
+    :section(:foundations) => @foundations.map(each => Row { paper: each.work, figure: each.score })
     :section(:problems) | :paper(_, :details) => []
-    :paper(paper, :why) => @explanation(paper)
+    :paper(paper, :why) => @reading_links(paper)
     :paper(paper, :cites) => @most_cited_first(citations.cites[paper])
     :paper(paper, :cited_by) => @most_cited_first(citations.cited_by[paper])
     :paper(paper, :cited_beside) => {
@@ -247,10 +255,19 @@ fn App.rows_of(self, page: Page) -> List<Row> {
 }
 
 // Returns a row for each link that has put this paper on the reading list.
-pub fn App.explanation(self, paper: Size) -> List<Row> {
+pub fn App.reading_links(self, paper: Size) -> List<Row> {
   suggestion = @suggestions.first_where(each => each.paper == paper) else return []
-  links = suggestion.links(@library.citations)
-  links.map(link => Row { paper: link.paper, figure: link.points, tie: link.tie })
+  suggestion.links(@library.citations).map(row_for)
+}
+
+// Returns a row for each link that has put this work in Foundations.
+pub fn App.foundation_links(self, work: Size) -> List<Row> {
+  found = @foundations.first_where(each => each.work == work) else return []
+  found.links().map(row_for)
+}
+
+fn row_for(link: Link) -> Row {
+  Row { paper: link.paper, figure: link.points, tie: link.tie }
 }
 
 pub fn App.bookmarks_citing(self, work: Size) -> List<Size> {

@@ -1,6 +1,6 @@
 // Ranks the works that several bookmarks cite, whether or not they have entries.
 import ./citations { Citations, is_rising }
-import ./ranking { points }
+import ./ranking { Link, points }
 
 // Each of the `bookmarks` cites the work, and is a link that earns `link_points`.
 pub data Foundation { work: Size, score: Int, bookmarks: List<Size>, link_points: Int }
@@ -84,6 +84,30 @@ fn links_of(citations: Citations, bookmarks: Set<Size>, work: Size) -> Foundatio
   if citing.size < 2 { return none }
   link_points = points(citations.cited_by[work].size) * (citing.size - 1)
   Foundation { work, score: link_points * citing.size, bookmarks: citing, link_points }
+}
+
+pub fn Foundation.links(self) -> List<Link> {
+  claim result.size == @bookmarks.size
+  claim every at, link in result {
+    link == Link { tie: :builds_on, paper: @bookmarks[at], points: @link_points }
+  }
+
+  claim result.sum(link => link.points) == @link_points * @bookmarks.size
+
+  @bookmarks.map(paper => Link { tie: :builds_on, paper, points: @link_points })
+}
+
+// Whether any work is cited by two bookmarks, marked or not.
+pub fn share_a_reference(citations: Citations, bookmarks: Set<Size>) -> Bool {
+  var cited = Set<Size>()
+  for paper in bookmarks {
+    for work in citations.cites[paper] {
+      if cited.has(work) { return true }
+      cited.add(work)
+    }
+  }
+
+  false
 }
 
 pub proof fn classics_count_for_less(

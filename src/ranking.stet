@@ -143,8 +143,9 @@ fn links_of(
   }
 }
 
-// How a link ties a suggestion to the bookmarks. `paper` is the shared reference, or the bookmark.
-pub type Tie = shared | cites | cited_by
+// How a link ties a work to the bookmarks. `paper` is the shared reference, or the bookmark. The
+// links of Foundations are all `builds_on`, and the others are the reading list's.
+pub type Tie = shared | cites | cited_by | builds_on
 pub data Link { tie: Tie, paper: Size, points: Int }
 
 // Whether the suggestion has this link, and the link has the points that it earned by itself.
@@ -155,6 +156,7 @@ spec fn is_link_of(citations: Citations, suggestion: Suggestion, link: Link) -> 
       and link.points == points(citations.cited_by[link.paper].size)
     :cites => suggestion.cites.has(link.paper) and link.points == 0
     :cited_by => suggestion.cited_by.has(link.paper) and link.points == 0
+    :builds_on => false
   }
 }
 

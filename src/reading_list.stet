@@ -1,7 +1,7 @@
-// The reading list, and the links that explain each suggestion.
+// The reading list and Foundations, and the links that explain each suggestion.
 part of view
 
-// How many lines below the reading list are for the highlighted paper's links.
+// How many lines below a list are for the highlighted paper's links.
 const link_lines = 6
 
 // Naming every bookmark that cites a classic could overflow the screen. Its own page has them all.
@@ -18,17 +18,49 @@ fn reading_list_page(edit app: App) {
 
   paper_table(edit app, "Score")
   paper = app.selected_paper() else return
-  links = app.explanation(paper)
-  fits = links.size <= link_lines
   ui.separator()
   ui.label(app.library.papers[paper].title, style: heading)
+  first_links(app, app.reading_links(paper))
+}
+
+fn foundations_page(edit app: App) {
+  if app.rows.is_empty() { return placeholder(why_no_foundations(app)) }
+
+  paper_table(edit app, "Score")
+  work = app.selected_paper() else return
+  links = app.foundation_links(work)
+  ui.separator()
+  ui.label(app.library.papers[work].title, style: heading)
+  ui.label(citing_papers(app, work, links.size), style: muted)
+  first_links(app, links)
+}
+
+fn why_no_foundations(app: App) -> Str {
+  if app.bookmarked.size < 2 {
+    "You have fewer than two bookmarks. The works that two or more of them cite will be ranked here."
+  } else if foundations.share_a_reference(app.library.citations, app.bookmarked) {
+    "You've bookmarked or read every work that two or more of your bookmarks cite."
+  } else {
+    "No work is cited by two or more of your bookmarks."
+  }
+}
+
+fn citing_papers(app: App, work: Size, bookmarks: Size) -> Text {
+  times = app.library.times_cited(work)
+  "Cited by {times.with_commas()} papers, {bookmarks.with_commas()} of them bookmarks."
+}
+
+// Shows as many of the highlighted work's links as fit below a list.
+fn first_links(app: App, links: [Row]) {
+  fits = links.size <= link_lines
+  width = points_width(links)
   ui.column(height: :fixed(link_lines), () => {
     for link in links.first_items(if fits { link_lines } else { link_lines - 1 }) {
-      beside_points(link, () => ui.label(describe_link(app, link)))
+      beside_points(link, width, () => ui.label(describe_link(app, link)))
     }
 
     if not fits {
-      ui.label("      … Enter shows all {links.size} links.", style: muted)
+      ui.label("{" ".repeat(width)}  … Enter shows all {links.size} links.", style: muted)
     }
   })
 }
@@ -39,9 +71,10 @@ fn link_list(edit app: App) {
   ui.label(
     "Score {score.with_commas()}. The fewer papers cite a shared reference, the more it counts."
   )
+  width = points_width(app.rows)
   app.select(ui.list("rows", app.rows.size, app.place.selected, at => {
     link = app.rows[at]
-    beside_points(link, () => {
+    beside_points(link, width, () => {
       ui.text(describe_link(app, link))
       paper = app.library.papers[link.paper]
       if paper.has_entry() { ui.label(paper.title, style: muted) }
@@ -49,10 +82,12 @@ fn link_list(edit app: App) {
   }))
 }
 
-fn beside_points(link: Row, children: fn()) {
+fn points_width(links: [Row]) -> Size { "+".size + max(3, widest_figure(links)) }
+
+fn beside_points(link: Row, width: Size, children: fn()) {
   ui.row(gap: 2, () => {
-    points = if link.figure == 0 { Text() } else { "+{link.figure}" }
-    ui.label(points, style: ticked, align: :right, width: :fixed(4))
+    points = if link.figure == 0 { Text() } else { "+{link.figure.with_commas()}" }
+    ui.label(points, style: ticked, align: :right, width: :fixed(width))
     ui.column(width: :fill, children)
   })
 }
@@ -62,6 +97,7 @@ fn describe_link(app: App, link: Row) -> Text {
   match link.tie else panic("an explanation's rows have ties") {
     :cites => "Cites ★ {name}"
     :cited_by => "Is cited by ★ {name}"
+    :builds_on => "★ {name} cites it"
     :shared => {
       times = app.library.times_cited(link.paper).with_commas()
       bookmarks = app.bookmarks_citing(link.paper)

@@ -3,6 +3,7 @@ import extra/term_ui as ui
 import extra/tui { Style }
 import ./app { App, Control, Notice, Row, Section, Tab }
 import ./entry { Entry }
+import ./foundations
 import ./library { Paper }
 import ./marks { Mark }
 
@@ -38,6 +39,7 @@ pub fn show(edit app: App) {
       :section(:bookmarks) => bookmarks_page(edit app)
       :section(:reading_list) => reading_list_page(edit app)
       :section(:problems) => problems_page(app)
+      :section(:foundations) => foundations_page(edit app)
       :paper(paper, tab) => paper_page(edit app, paper, tab)
     }
 
@@ -94,6 +96,7 @@ fn section_label(app: App, section: Section) -> Text {
     :bookmarks => app.bookmarked.size
     :reading_list => app.suggestions.size
     :problems => app.problems.size
+    :foundations => app.foundations.size
   }
 
   "{section.title} ({count.with_commas()})"
@@ -193,7 +196,11 @@ fn paper_table(edit app: App, figure_title: Str) {
     ui.TableColumn { title: "", width: :fixed(2) },
     ui.TableColumn { title: "Paper", width: :percent(30) },
     ui.TableColumn { title: "Title" },
-    ui.TableColumn { title: figure_title, width: :fixed(8), align: :right },
+    ui.TableColumn {
+      title: figure_title,
+      width: :fixed(max(8, widest_figure(app.rows))),
+      align: :right,
+    },
   ]
   app.select(ui.table_list("rows", columns, app.rows.size, app.place.selected, (at, column) => {
     row = app.rows[at]
@@ -206,6 +213,11 @@ fn paper_table(edit app: App, figure_title: Str) {
       else => ui.label(row.figure.with_commas(), align: :right)
     }
   }))
+}
+
+fn widest_figure(rows: [Row]) -> Size {
+  widest = rows.max_by(row => row.figure) else return 0
+  widest.figure.with_commas().size
 }
 
 fn row_keys(edit app: App) {

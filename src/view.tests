@@ -315,7 +315,8 @@ fn Desk.page(edit self) -> Text { @render().text().lines()[..23].join("\n") }
 
 // Returns the position of the tab that's underlined.
 fn Desk.tab(edit self) -> Size? {
-  run = try @render().runs()[1..].flat_map(runs => runs).first_where(run => run.style.underline)
+  // At 80 columns, the section bar has the first two lines.
+  run = try @render().runs()[2..].flat_map(runs => runs).first_where(run => run.style.underline)
   tab_titles.find_where(title => run.text.starts_with(title))
 }
 
@@ -972,11 +973,160 @@ test "the section bar takes as many lines as it needs to show each section whole
   columns = each(30..=100)
   var desk = Desk((columns, 24))
   _ = desk.press("/hedgerows\rb")
-  for label in ["1 Papers (20)", "2 Bookmarks (1)", "3 Reading list (19)", "4 Problems (1)"] {
+  labels = [
+    "1 Papers (20)",
+    "2 Bookmarks (1)",
+    "3 Reading list (19)",
+    "4 Problems (1)",
+    "5 Foundations (0)",
+  ]
+  for label in labels {
     _ = desk.click(label)
     expect desk.app.place.page is :section(shown) and label.contains(shown.title)
   }
 
   lines = desk.press("").lines().find_where(line => line.starts_with("──"))
-  expect (lines == 1) == (columns >= 72)
+  expect (lines == 1) == (columns >= 92)
+}
+
+// An article with no title, whose author is its key.
+fn article(key: Str, cites: Str = "") -> Text {
+  "@article\{{key}, author = \{{key}}, keywords = \{find-{key}-}, cites = \{{cites}}}\n"
+}
+
+fn articles(prefix: Str, count: Size, cites: Str) -> Text {
+  List.filled_by(count, n => article("{prefix}{n}", cites)).join("")
+}
+
+// Twenty papers cite `classic`, three each `old1990` and 10.5555/x, and two tanaka1975.
+const citing_articles = [
+  article("a", "classic, 10.5555/x, old1990, tanaka1975, TODO, 10.5555/solo"),
+  article("b", "classic, 10.5555/x, old1990, Tanaka1975, TODO"),
+  article("c", "classic, old1990"),
+  article("d", "classic, 10.5555/x"),
+  articles("p", 16, "classic"),
+].join("")
+
+const small_lab = citing_articles + article("old1990") + article("classic")
+
+// Highlights each of these articles in turn, and presses the keys.
+fn Desk.press_on(edit self, articles: [Str], keys: Str) {
+  for key in articles { _ = @press("/find-{key}-\r{keys}") }
+}
+
+fn with_bookmarks(bibliography: Str, articles: [Str]) -> Desk {
+  var desk = Desk((80, 40), bibliography)
+  desk.press_on(articles, "b")
+  desk
+}
+
+// Returns the lines that are between the screen's last two rules.
+fn last_part(screen: Str) -> List<Text> {
+  parts = screen.lines().split_where(line => line.contains("────"))
+  parts[parts.size - 2].filter(line => not line.is_blank()).map(line => Text(line.trim()))
+}
+
+const built_on_by_a_and_b: List<Text> = [
+  "tanaka1975 (1,000)",
+  "old1990 (668)",
+  "doi:10.5555/x (668)",
+  "classic (100)",
+]
+
+test "Foundations has the works that two bookmarks cite, even if a bookmark has been read" {
+  var desk = with_bookmarks(small_lab, ["a"])
+  screen = desk.press("5")
+  expect screen.contains("Foundations (0)") and screen.contains("fewer than two bookmarks")
+  for keys in ["b", "r"] {
+    desk.press_on(["b"], keys)
+    expect table_on(desk.press("5")) == built_on_by_a_and_b
+    expect desk.press("").contains("Foundations (4)")
+  }
+}
+
+test "a third bookmark raises what it cites, and the reading list keeps its own rules" {
+  var desk = with_bookmarks(small_lab, ["a", "b", "c"])
+  expect table_on(desk.press("5"))
+    == ["old1990 (2,004)", "tanaka1975 (1,000)", "doi:10.5555/x (668)", "classic (300)"]
+  expect table_on(desk.press("3"))
+    == [Text("d (384)")]
+      + List.filled_by(16, n => Text("p{n} (50)"))
+      + ["old1990 (0)", "classic (0)"]
+}
+
+test "below Foundations are the highlighted work's citing papers and its links" {
+  var desk = with_bookmarks(small_lab, ["a", "b", "c"])
+  expect last_part(desk.press("5{down}{down}")) == [
+    "doi:10.5555/x",
+    "Cited by 3 papers, 2 of them bookmarks.",
+    "+334  ★ a cites it",
+    "+334  ★ b cites it",
+  ]
+}
+
+test "Foundations follows each change of marks, and says why it's empty" {
+  var desk = with_bookmarks(small_lab, ["c", "d"])
+  expect table_on(desk.press("5")) == ["classic (100)"]
+  expect desk.press(each("r", "b")).contains("You've bookmarked or read every work")
+  expect table_on(desk.press("u")) == ["classic (100)"]
+  desk.press_on(["d", "old1990"], "b")
+  expect desk.press("5").contains("No work is cited by two or more of your bookmarks.")
+}
+
+test "a folded paper counts once in Foundations, as the work and as a bookmark" {
+  file = [
+    `@misc{p, author = {j}, title = {Maps}, eprint = {1901.00001}}`,
+    `@article{j, author = {j}, title = {Maps}}`,
+    article("f", "p, j"),
+    `@article{g, author = {g}, title = {Hives}, keywords = {find-g-}, cites = {arXiv:1901.00001}}`,
+    `@unpublished{g0, author = {g}, title = {Hives}, cites = {j}}`,
+  ].join("\n")
+  (first, second) = each(("f", "g"), ("g", "f"))
+  var desk = with_bookmarks(file, [first])
+  expect desk.press("5").contains("Foundations (0)")
+  desk.press_on([second], "b")
+  screen = desk.press("5")
+  expect table_on(screen) == ["j (1,000)"]
+  expect last_part(screen)[2..] == ["+500  ★ f cites it", "+500  ★ g cites it"]
+}
+
+test "of two works with one score, the one that more bookmarks cite comes first" {
+  file = article("w1") + article("w2") + articles("m", 12, "w1") + articles("n", 36, "w2")
+  var desk = with_bookmarks(file, ["m0", "m1", "n0", "n1", "n2"])
+  expect table_on(desk.press("5")) == ["w2 (168)", "w1 (168)"]
+}
+
+// Starts at 80 columns, with a bookmark on each of the first `bookmarks` keys from n0 on.
+fn with_many_bookmarks(bibliography: Str, bookmarks: Size) -> Desk {
+  keys = List.filled_by(bookmarks, n => Text("\"key:n{n}\""))
+  Fs.write_file("marks.json", "\{\"bookmarked\": [{keys.join(", ")}]}")
+  Desk(bibliography: bibliography)
+}
+
+test "large scores and points are shown with all their digits" {
+  (count, score, points) = each((37, "37,296", "+1,008"), (1001, "1,001,000", "+1,000"))
+  var desk = with_many_bookmarks(article("w3") + articles("n", count, "w3"), count)
+  screen = desk.press("5")
+  expect table_on(screen) == ["w3 ({score})"]
+  expect last_part(screen)[2..]
+    == List.filled_by(5, n => Text("{points}  ★ n{n} cites it"))
+      + ["… Enter shows all {count} links."]
+}
+
+test "at 80 columns, each section's key and large count can be read, and clicked" {
+  // Each of 1,200 DOIs is cited by two of the 100 bookmarks, and 5,990 other papers cite the first.
+  dois = List.filled_by(1200, n => Text("10.5555/{n}")).chunks(24).map(chunk => chunk.join(", "))
+  file = List.filled_by(100, n => article("n{n}", dois[n / 2])).join("")
+    + articles("s", 5990, "10.5555/0, TODO")
+    + articles("t", 10, "TODO")
+    + articles("u", 5900, "")
+  var desk = with_many_bookmarks(file, 100)
+  sections = [
+    ("5 Foundations (1,200)", "2 of them bookmarks"),
+    ("4 Problems (6,000)", "cites TODO"),
+    ("3 Reading list (5,990)", "Cites doi:10.5555/0"),
+    ("2 Bookmarks (100)", "★  n0"),
+    ("1 Papers (12,000)", "12,000 papers"),
+  ]
+  for (label, content) in sections { expect desk.click(label).contains(content) }
 }
