@@ -97,7 +97,7 @@ pub fn App.select(edit self, row: Size) { @place.selected = row }
 pub fn App.selected_paper(self) -> Size? { @rows.get(@place.selected)?.paper }
 
 pub fn App.open(edit self, paper: Size) {
-  tab: Tab = if @place.page == :section(:reading_list) {
+  tab: Tab = if @place.page is :section(:reading_list | :foundations) {
     :why
   } else if @library.papers[paper].has_entry() {
     :cites
@@ -245,7 +245,7 @@ fn App.rows_of(self, page: Page) -> List<Row> {
       @suggestions.map(each => Row { paper: each.paper, figure: each.score })
     :section(:foundations) => @foundations.map(each => Row { paper: each.work, figure: each.score })
     :section(:problems) | :paper(_, :details) => []
-    :paper(paper, :why) => @reading_links(paper)
+    :paper(paper, :why) => @foundation_links(paper) + @reading_links(paper)
     :paper(paper, :cites) => @most_cited_first(citations.cites[paper])
     :paper(paper, :cited_by) => @most_cited_first(citations.cited_by[paper])
     :paper(paper, :cited_beside) => {

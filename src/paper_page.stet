@@ -26,7 +26,7 @@ fn paper_page(edit app: App, number: Size, tab: Tab) {
     :details if paper.has_entry() => details(paper)
     _ if app.rows.is_empty() => placeholder(why_empty(app, number, tab))
     :cited_beside => paper_table(edit app, "Together")
-    :why => link_list(edit app)
+    :why => link_list(edit app, number)
     else => paper_table(edit app, "Cited by")
   }
 
@@ -117,7 +117,8 @@ fn why_empty(app: App, paper: Size, tab: Tab) -> Text {
     :cited_by => "No paper in the bibliography cites this one."
     :cited_beside => "No paper in the bibliography cites this one along with another."
     :details => "This work has no entry, so nothing more is known of it."
-    :why if not has_entry => "This work isn't suggested, since it has no entry."
+    :why if not has_entry => "This work isn't suggested, since it has no entry.\n"
+      + "It would be in Foundations if two of your bookmarks cited it."
     :why if app.has_mark(paper, :bookmarked) =>
       "This paper isn't suggested, since you've bookmarked it."
     :why if app.has_mark(paper, :read) => "This paper isn't suggested, since you've read it."

@@ -65,21 +65,52 @@ fn first_links(app: App, links: [Row]) {
   })
 }
 
-// Lists all of the open paper's links in full. Each can be followed.
-fn link_list(edit app: App) {
-  score = app.rows.sum(link => link.figure)
-  ui.label(
-    "Score {score.with_commas()}. The fewer papers cite a shared reference, the more it counts."
-  )
-  width = points_width(app.rows)
-  app.select(ui.list("rows", app.rows.size, app.place.selected, at => {
-    link = app.rows[at]
+// Lists all of the open work's links in full. Each can be followed. If it's on both lists, each has
+// its heading above its own links, and one line keeps both scores in sight.
+fn link_list(edit app: App, work: Size) {
+  rows = copy app.rows
+  split = rows.partition_point(link => link.tie == :builds_on)
+  (built_on, tied) = (rows[..split], rows[split..])
+  is_on_both = not built_on.is_empty() and not tied.is_empty()
+  if is_on_both {
+    ui.label(
+      "On two lists: Foundations with {score(built_on)}, and the reading list with {score(tied)}."
+    )
+  } else if tied.is_empty() {
+    foundations_heading(app, work, built_on)
+  } else {
+    reading_list_heading(tied)
+  }
+
+  width = points_width(rows)
+  app.select(ui.list("rows", rows.size, app.place.selected, at => {
+    link = rows[at]
+    if is_on_both and at == 0 { foundations_heading(app, work, built_on) }
+    if is_on_both and at == split { reading_list_heading(tied) }
     beside_points(link, width, () => {
       ui.text(describe_link(app, link))
       paper = app.library.papers[link.paper]
       if paper.has_entry() { ui.label(paper.title, style: muted) }
     })
   }))
+}
+
+fn score(links: [Row]) -> Text { links.sum(link => link.figure).with_commas() }
+
+fn foundations_heading(app: App, work: Size, links: [Row]) {
+  list_heading(:foundations, "Score {score(links)}. {citing_papers(app, work, links.size)}")
+}
+
+fn reading_list_heading(links: [Row]) {
+  list_heading(
+    :reading_list,
+    "Score {score(links)}. The fewer papers cite a shared reference, the more it counts.",
+  )
+}
+
+fn list_heading(list: Section, summary: Str) {
+  ui.label(list.title, style: heading)
+  ui.label(summary)
 }
 
 fn points_width(links: [Row]) -> Size { "+".size + max(3, widest_figure(links)) }

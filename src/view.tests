@@ -1064,6 +1064,43 @@ test "below Foundations are the highlighted work's citing papers and its links" 
   ]
 }
 
+test "a work that's on both lists has each one's score and links, however it's reached" {
+  var desk = with_bookmarks(small_lab, ["a", "b", "c"])
+  keys = each("5\r", "3{end}{up}\r", "/find-old1990-\r\r{left}")
+  expect last_part(desk.press(keys))
+    == [
+      "On two lists: Foundations with 2,004, and the reading list with 0.",
+      "Foundations",
+      "Score 2,004. Cited by 3 papers, 3 of them bookmarks.",
+    ]
+      + ["a", "b", "c"].flat_map(key => [Text("+668  ★ {key} cites it"), key])
+      + ["Reading list", "Score 0. The fewer papers cite a shared reference, the more it counts."]
+      + ["a", "b", "c"].flat_map(key => [Text("Is cited by ★ {key}"), key])
+
+  // Each link can be followed, and going back finds it again.
+  link = each(0..6)
+  _ = desk.press(down.repeat(link + 1))
+  before = desk.highlighted()
+  expect desk.press("\r").contains("› old1990 › {["a", "b", "c"][link % 3]}  ")
+  _ = desk.press(escape)
+  expect desk.highlighted() == before
+}
+
+test "a work with no entry opens from Foundations on its links" {
+  var desk = with_bookmarks(small_lab, ["a", "b", "c"])
+  expect last_part(desk.press("5{down}{down}\r")) == [
+    "Foundations",
+    "Score 668. Cited by 3 papers, 2 of them bookmarks.",
+    "+334  ★ a cites it",
+    "a",
+    "+334  ★ b cites it",
+    "b",
+  ]
+
+  // With one of them gone, it has no links at all.
+  expect desk.press("{down}b").contains("would be in Foundations if two")
+}
+
 test "Foundations follows each change of marks, and says why it's empty" {
   var desk = with_bookmarks(small_lab, ["c", "d"])
   expect table_on(desk.press("5")) == ["classic (100)"]
@@ -1111,6 +1148,9 @@ test "large scores and points are shown with all their digits" {
   expect last_part(screen)[2..]
     == List.filled_by(5, n => Text("{points}  ★ n{n} cites it"))
       + ["… Enter shows all {count} links."]
+  expect desk.press("\r").contains("Score {score}.")
+  expect desk.press(down.repeat(37)).contains("{points}  ★ n36 cites it")
+  expect desk.press(end).contains("Is cited by ★ n{count - 1}")
 }
 
 test "at 80 columns, each section's key and large count can be read, and clicked" {
