@@ -36,7 +36,7 @@ pub type Control = rows | title | search
 pub data Place { page: Page, selected: Size = 0, focus: Control = :rows }
 
 // What the last key did.
-pub type Notice = marked(Size, Mark, Bool) | no_entry | not_saved(Text) | in_doubt(Text)
+pub type Notice = marked(Size, Mark, Bool) | not_saved(Text) | in_doubt(Text)
 
 // The state is copied for each key, so what's large is shared.
 pub type App {
@@ -158,7 +158,7 @@ pub fn App.has_mark(self, paper: Size, mark: Mark) -> Bool {
 
 // The mark changes on the screen only once the file has the change.
 pub fn App.toggle(edit self, paper: Size, mark: Mark) {
-  claim (marks.save_change called) == (old self).library.papers[paper].has_entry()
+  claim marks.save_change called
   claim every marks.save_change(_, _, _) returned saved { @shows(saved) }
   claim if marks.save_change returned _ {
     @has_mark(paper, mark) != (old self).has_mark(paper, mark)
@@ -167,7 +167,7 @@ pub fn App.toggle(edit self, paper: Size, mark: Mark) {
   }
 
   // A save that fails may have changed the file, so the screen then goes by what the file holds.
-  claim (marks.load called) == (marks.save_change called and not (marks.save_change returned _))
+  claim (marks.load called) == not (marks.save_change returned _)
   claim every marks.load(_) returned held { @shows(held) }
 
   // It only says that nothing was saved if it has read the file, and the change isn't there.
@@ -177,11 +177,6 @@ pub fn App.toggle(edit self, paper: Size, mark: Mark) {
 
   // It asks to change just this mark of just this paper.
   claim before marks.save_change(_, asked, _) { asked.paper == paper and asked.mark == mark }
-
-  if not @library.papers[paper].has_entry() {
-    @notice = :no_entry
-    return
-  }
 
   change = Change { paper, mark, is_set: not @has_mark(paper, mark) }
   saved = marks.save_change(@marks_path, change, @library) catch e {

@@ -8,14 +8,16 @@ import ./identifier { Identifier }
 
 part references, proofs/library
 
-// What a reference calls a work, in the spelling by which names are compared.
-pub type Name = key(Text) | identifier(Identifier)
+// What a reference calls a work, in the spelling by which names are compared. Only an entry has a
+// `key`, and only a work with no entry is cited by `other_text`.
+pub type Name = key(Text) | identifier(Identifier) | other_text(Text)
 
 // How a name is written in the file of marks.
 spec fn Name.spelling(self) -> [u8] {
   match self {
     :key(key) => "key:".bytes + key.bytes
     :identifier(id) => id.scheme.prefix.bytes + id.value.bytes
+    :other_text(text) => "text:".bytes + text.bytes
   }
 }
 
@@ -25,6 +27,7 @@ fn Name.text(self) -> Text {
   match self {
     :key(key) => "key:{key}"
     :identifier(id) => id.text()
+    :other_text(text) => "text:{text}"
   }
 }
 
@@ -35,7 +38,12 @@ pub data Paper {
   byline: Text = "",
   versions: List<Entry> = [],
   // The name by which a work that has no entry is cited.
-  cited_as: ProofOnly<Name?> = proof_only(none),
+  cited_as: Name? = none,
+}
+
+// Whether the work has either entries, or else a name that isn't a key.
+spec fn is_entry_or_cited(paper: Paper) -> Bool {
+  paper.has_entry() == (paper.cited_as is none) and paper.cited_as is not some(:key(_))
 }
 
 pub fn Paper.has_entry(self) -> Bool { not @versions.is_empty() }
@@ -44,12 +52,15 @@ pub fn Paper.short_name(self) -> Text {
   if @has_entry() { @byline } else { @title }
 }
 
-// Returns the key and the identifiers of each version, in the spelling by which they're compared.
+// Returns the key and the identifiers of each version, or else the name by which the work is cited,
+// in the spelling by which they're compared.
 pub fn Paper.names(self) -> List<Text> {
   claim every text: Text { result.has(text) == is_called(self, text) }
-  claim result.is_empty() == not @has_entry()
+  claim result.is_empty() == (not @has_entry() and @cited_as is none)
 
-  @versions.flat_map(version => names_of(version)).map(name => name.text())
+  var names = @versions.flat_map(version => names_of(version))
+  if @cited_as is some(name) { names.push(name) }
+  names.map(name => name.text())
 }
 
 // Returns the version whose key is this one of the paper's `names`, or none if it's an identifier.
@@ -64,18 +75,17 @@ spec fn is_key_of(version: Entry, name: Text) -> Bool {
   name.bytes == "key:".bytes + normal_key(version.key).bytes
 }
 
-// Whether this is how one of the paper's keys or identifiers is written.
+// Whether this is how one of the paper's names is written.
 pub spec fn is_called(paper: Paper, text: Text) -> Bool {
   opaque
-  any version in paper.versions {
-    any name: Name { has_name(version, name) and name.spelling() == text.bytes }
-  }
+  any name: Name { answers_to(paper, name) and name.spelling() == text.bytes }
 }
 
 spec fn has_name(version: Entry, name: Name) -> Bool {
   match name {
     :key(key) => normal_key(version.key) == key
     :identifier(id) => version.identifiers.has(id)
+    :other_text(_) => false
   }
 }
 
@@ -95,6 +105,7 @@ pub type Library {
 }
   claim @citations.cites.size == @papers.size
   claim @papers.is_partitioned(paper => paper.has_entry())
+  claim every paper in @papers { is_entry_or_cited(paper) }
   claim is_index(@papers_by_name, @papers)
 
 // Whether the map leads from each paper's names to that paper, and from no other name.
@@ -132,16 +143,16 @@ spec fn is_reference(entries: [Entry], written: Text) -> Bool {
       and written.chars.any(char => unicode.is_digit(char)))
 }
 
-// A reference is an entry's key if it can be, or else an identifier, or else a key that no entry
-// has.
+// A reference is an entry's key if it can be, or else an identifier, or else other text.
 spec fn name_meant(entries: [Entry], written: Text) -> Name {
   opaque
   key = normal_key(written)
-  if not (any each in entries { normal_key(each.key) == key })
-      and identifier.parse(written) is some(id) {
+  if any each in entries { normal_key(each.key) == key } {
+    :key(key)
+  } else if identifier.parse(written) is some(id) {
     :identifier(id)
   } else {
-    :key(key)
+    :other_text(key)
   }
 }
 

@@ -2,7 +2,8 @@
 //
 // A mark is kept with all of a paper's identifiers, and with each of its keys and that key's title.
 // So it stays with the paper when the bibliography is edited, and doesn't pass to another that gets
-// the key. Marks that fit no paper in the bibliography are kept too.
+// the key. A work with no entry is known by the identifier or the other text that it's cited by.
+// Marks that fit no paper in the bibliography are kept too.
 import io
 import json { Json }
 import ./bibtex { Problem }
@@ -16,8 +17,8 @@ pub table Mark | participle: Str {
   read         | "marked as read"
 }
 
-// A key or an identifier, as `Paper.names` writes it. A key has the title that its entry had when
-// the mark was made, unless that was before titles were saved.
+// A key, an identifier or other text, as `Paper.names` writes it. A key has the title that its
+// entry had when the mark was made, unless that was before titles were saved.
 pub data SavedName { name: Text, title: Text? = none }
 
 // It belongs to each paper that one of its names fits.
@@ -133,7 +134,7 @@ pub fn Marks.problems(self, library: Library) -> List<Problem> {
 }
 
 fn names_to_save(paper: Paper) -> List<SavedName> {
-  claim result.is_empty() == not paper.has_entry()
+  claim result.is_empty() == (not paper.has_entry() and paper.cited_as is none)
   claim every each in result { fits(each, paper) }
 
   // Each of the paper's names is saved, and no key without its title.
@@ -149,7 +150,7 @@ fn names_to_save(paper: Paper) -> List<SavedName> {
 }
 
 fn Marks.apply(edit self, change: Change, library: Library) {
-  require library.papers[change.paper].has_entry()
+  require change.paper < library.papers.size
 
   claim @has(change.mark, library.papers[change.paper]) == change.is_set
 
@@ -200,7 +201,7 @@ pub fn load(path: Path) -> Marks {
 // Makes the change to what the file holds now, which another copy of the program may have added to,
 // and returns the result. A file that can't be understood is left as it is.
 pub fn save_change(path: Path, change: Change, library: Library) -> Marks {
-  require library.papers[change.paper].has_entry()
+  require change.paper < library.papers.size
 
   claim if succeeds {
     io.update returned _ and result.has(change.mark, library.papers[change.paper]) == change.is_set

@@ -168,3 +168,24 @@ test "an old mark still fits a key or a DOI that was read as Latin-1" {
   contents = each(copy written.bytes, written.char_list().map(char => u8(Int(char))))
   expect load("marks.json").papers_with(:read, library.read(contents)) == Set.of([0, 1])
 }
+
+test "each identifier of a deleted entry has its mark, until it's removed there" {
+  entry = library.read(`@book{k1, doi = {10.5555/a}, pmid = 7}`)
+  _ = save_change("marks.json", bookmark(0), entry)
+  cited = `@book{fan, cites = {k1, pmid:7, 10.5555/a}}`
+  expect bookmarks_in(cited) == [2, 3]
+  _ = save_change("marks.json", Change { ..bookmark(2), is_set: false }, library.read(cited))
+  expect bookmarks_in(cited) == [3]
+}
+
+test "a key keeps its mark from a work with no entry, whatever it looks like and whenever it was saved" {
+  key = each("k1", "10.5555/a", "doi:10.5555/a", "text:k1")
+  if each(false, true) {
+    Fs.write_file("marks.json", "\{\"bookmarked\": [\"key:{key}\"]}")
+  } else {
+    _ = save_change("marks.json", bookmark(0), library.read("@book\{{key}}"))
+  }
+
+  expect bookmarks_in("@book\{{key}}") == [0]
+  expect bookmarks_in("@book\{fan, cites = \{{key}, key:{key}, k1}}").is_empty()
+}

@@ -111,17 +111,18 @@ fn tab_style(is_current: Bool) -> Style {
 
 fn why_empty(app: App, paper: Size, tab: Tab) -> Text {
   has_entry = app.library.papers[paper].has_entry()
+  noun = if has_entry { "paper" } else { "work" }
   match tab {
     :cites if has_entry => "The bibliography lists no references for this paper."
     :cites => "This work has no entry, so its references aren't known."
     :cited_by => "No paper in the bibliography cites this one."
     :cited_beside => "No paper in the bibliography cites this one along with another."
     :details => "This work has no entry, so nothing more is known of it."
+    :why if app.has_mark(paper, :bookmarked) =>
+      "This {noun} isn't suggested, since you've bookmarked it."
+    :why if app.has_mark(paper, :read) => "This {noun} isn't suggested, since you've read it."
     :why if not has_entry => "This work isn't suggested, since it has no entry.\n"
       + "It would be in Foundations if two of your bookmarks cited it."
-    :why if app.has_mark(paper, :bookmarked) =>
-      "This paper isn't suggested, since you've bookmarked it."
-    :why if app.has_mark(paper, :read) => "This paper isn't suggested, since you've read it."
     :why => "This paper isn't suggested, since nothing ties it to a bookmark."
   }
 }

@@ -7,11 +7,13 @@ spec fn is_named(entries: [Entry], missing: [Paper], at: Int, name: Name) -> Boo
     or (missing.get(at - entries.size) is some(work) and work.cited_as == name)
 }
 
-// Whether each work has no versions, and a name that no entry or other work has.
+// Whether each work has no versions, and a name that isn't a key, and that no entry or other work
+// has.
 spec fn are_missing(entries: [Entry], missing: [Paper]) -> Bool {
   every at, work in missing {
     work.versions.is_empty()
       and work.cited_as is some(name)
+      and name is not :key(_)
       and (every version in entries { not has_name(version, name) })
       and every earlier in 0..at { missing[earlier].cited_as != name }
   }
@@ -116,16 +118,17 @@ fn resolve_references(
 
       invariant has_all(entries, missing, references, citing, each.references[..done])
 
-      key = Name.key(normal_key(written))
-      is_entry = by_name.get(key) is some(holder) and holder < entries.size
-      name = if not is_entry and identifier.parse(written) is some(id) {
+      key = normal_key(written)
+      name = if by_name.has(:key(key)) {
+        Name.key(key)
+      } else if identifier.parse(written) is some(id) {
         Name.identifier(id)
       } else {
-        key
+        Name.other_text(key)
       }
 
       prove name == name_meant(entries, written)
-      is_ignored = not is_entry and name is :key(_) and not has_letter_and_digit(written)
+      is_ignored = name is :other_text(_) and not has_letter_and_digit(written)
       prove is_ignored != is_reference(entries, written)
       if is_ignored {
         if not ignored.has(name) { problems.push(ignored_item(each, written)) }
@@ -136,8 +139,8 @@ fn resolve_references(
       if not by_name.has(name) {
         by_name[name] = entries.size + missing.size
         title = if name is :identifier(id) { id.text() } else { written }
-        missing.push(Paper { title, cited_as: proof_only(name) })
-        if name is :key(_) {
+        missing.push(Paper { title, cited_as: name })
+        if name is :other_text(_) {
           message = "{each.key} cites {written}, which is neither a key nor an identifier."
           problems.push(Problem { line: each.line, message })
         }

@@ -105,9 +105,10 @@ fn section_label(app: App, section: Section) -> Text {
 fn notice_line(app: App, notice: Notice) {
   match notice {
     :marked(paper, mark, is_set) => {
-      ui.label("{app.library.papers[paper].byline} {new_state(mark, is_set)}. Press u to undo.")
+      ui.label(
+        "{app.library.papers[paper].short_name()} {new_state(mark, is_set)}. Press u to undo."
+      )
     }
-    :no_entry => ui.label("Only a paper that has an entry can be marked.", style: alarming)
     :not_saved(reason) => ui.text("That couldn't be saved: {reason}", style: alarming, width: :fill)
     :in_doubt(reason) => {
       ui.text("That change may not have been saved: {reason}", style: alarming, width: :fill)

@@ -55,7 +55,7 @@ fn table_on(screen: Str) -> List<Text> {
     cells = line.split_text("  ").filter(cell => not cell.is_blank()).map(cell => Text(cell.trim()))
     [.., title, figure] = cells else break
     name = cells[..cells.size - 2].join(" ")
-    rows.push("{if name == "(no entry)" { title } else { name }} ({figure})")
+    rows.push("{name.replace("(no entry)", title)} ({figure})")
   }
 
   rows
@@ -151,10 +151,13 @@ test "a mark that can't be saved isn't shown" {
   expect not desk.press(down).contains("couldn't be saved")
 }
 
-test "a work that has no entry can be opened but not marked" {
+test "a work that has no entry can be opened and marked" {
   var desk = Desk(bibliography: `@book{a, cites = {10.5555/x}}`)
-  expect desk.press("\r{down}b").contains("Only a paper that has an entry")
+  expect desk.press("\r{down}b").contains("doi:10.5555/x is bookmarked. Press u")
   expect desk.press("\r").contains("not in the bibliography") and desk.listed() == ["Anon."]
+  expect desk.press("r").contains("★ bookmarked  ✓ read")
+  expect desk.press(left.repeat(2))
+    .contains("This work isn't suggested, since you've bookmarked it.")
 }
 
 test "the reading list ranks by shared references, and explains the highlighted paper" {
@@ -1169,4 +1172,54 @@ test "at 80 columns, each section's key and large count can be read, and clicked
     ("1 Papers (12,000)", "12,000 papers"),
   ]
   for (label, content) in sections { expect desk.click(label).contains(content) }
+}
+
+fn restart(bibliography: Str) -> Desk { Desk((160, 40), bibliography) }
+
+test "a mark passes from an identifier to the entry that's added with it, and back" {
+  var desk = with_bookmarks(small_lab, ["a", "b"])
+  expect table_on(desk.press("5{down}{down}r"))
+    == ["tanaka1975 (1,000)", "old1990 (668)", "classic (100)"]
+  expect table_on(desk.press("u")) == built_on_by_a_and_b
+  _ = desk.press("5{down}{down}r")
+  expect table_on(restart(small_lab).press("/find-d-\r\r"))
+    == ["classic (20)", "✓ doi:10.5555/x (3)"]
+
+  desk = restart("{small_lab}@article\{xu, author = \{Xu}, doi = \{10.5555/X}}")
+  expect table_on(desk.press("/xu\r")) == ["✓ Xu (3)"]
+  for section in ["3", "5"] { expect not desk.press(section).contains("Xu") }
+  expect table_on(desk.press("/xu\rrb")) == ["★ Xu (3)"]
+
+  desk = restart(small_lab)
+  expect table_on(desk.press("2")) == ["★ doi:10.5555/x (3)", "★ a (0)", "★ b (0)"]
+  expect table_on(desk.press("b")) == ["★ a (0)", "★ b (0)"]
+  expect table_on(restart(small_lab).press("5")) == built_on_by_a_and_b
+  expect table_on(restart("@article\{xu, author = \{Xu}, doi = \{10.5555/X}}").press(""))
+    == ["Xu (0)"]
+}
+
+test "a bookmark with no entry brings the papers that cite it onto the reading list" {
+  var desk = restart(small_lab)
+  screen = desk.press("/find-d-\r\r{down}{down}b")
+  for count in ["Papers (22)", "Bookmarks (1)", "Foundations (0)"] { expect screen.contains(count) }
+  expect table_on(desk.press("2")) == ["★ doi:10.5555/x (3)"]
+  expect table_on(desk.press("3")) == ["a (0)", "b (0)", "d (0)"]
+  for keys in ["", down, down] {
+    expect last_part(desk.press(keys))[1..] == ["Cites ★ doi:10.5555/x"]
+  }
+
+  expect desk.press("/10.5555/x").contains("No paper has all of those words")
+}
+
+test "no mark passes between an entry's key and a work that's cited by that text" {
+  _ = with_bookmarks(small_lab, ["a", "b"]).press("5rr")
+  var desk = restart(citing_articles + article("classic") + article("tanaka1975"))
+  expect table_on(desk.press("5"))
+    == ["tanaka1975 (1,000)", "doi:10.5555/x (668)", "old1990 (668)", "classic (100)"]
+  expect desk.app.read.is_empty()
+
+  // The text's case doesn't matter.
+  desk = restart(each(small_lab, small_lab.replace("tanaka", "TANAKA")))
+  expect table_on(desk.press("5")) == ["doi:10.5555/x (668)", "classic (100)"]
+  expect desk.app.read.size == 2
 }
