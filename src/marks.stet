@@ -113,24 +113,31 @@ pub fn Marks.papers_with(self, mark: Mark, library: Library) -> Set<Size> {
   papers
 }
 
-// Reports the marks that fit no paper though their keys are in the bibliography, unless the paper
-// that has the key now has the same mark anyway.
+// Reports the marks that fit no paper though their keys, or the text that they were cited by, are
+// keys in the bibliography, unless the paper that has the key now has the same mark anyway.
 pub fn Marks.problems(self, library: Library) -> List<Problem> {
   marked = Mark.all.map(mark => @papers_with(mark, library))
   var problems = List<Problem>()
   for saved in @marks {
     if not saved.papers_in(library).is_empty() { continue }
     for each in saved.names {
-      (some(title), some(number)) = (each.title, library.find(each.name)) else continue
+      (key, was) = each.as_key() else continue
+      number = library.find(key) else continue
       if marked[Int(saved.mark)].has(number) { continue }
-      entry = library.papers[number].entry_under(each.name) else continue
-      message = "{entry.key} was \"{title}\" when it was {saved.mark.participle}. "
+      entry = library.papers[number].entry_under(key) else continue
+      message = "{entry.key} was {was} when it was {saved.mark.participle}. "
         + "That mark is kept until the paper is back."
       problems.push(Problem { line: entry.line, message })
     }
   }
 
   problems
+}
+
+// Returns the key by which another paper can take this name's place, and what the name stood for.
+fn SavedName.as_key(self) -> (Text, Text)? {
+  if @name.strip_prefix("text:") is some(text) { return ("key:{text}", "a work with no entry") }
+  (@name, "\"{try @title}\"")
 }
 
 fn names_to_save(paper: Paper) -> List<SavedName> {

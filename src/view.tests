@@ -1211,15 +1211,33 @@ test "a bookmark with no entry brings the papers that cite it onto the reading l
   expect desk.press("/10.5555/x").contains("No paper has all of those words")
 }
 
+const kept_for_tanaka = "tanaka1975 was a work with no entry when it was marked as read. "
+  + "That mark is kept until the paper is back."
+
 test "no mark passes between an entry's key and a work that's cited by that text" {
   _ = with_bookmarks(small_lab, ["a", "b"]).press("5rr")
   var desk = restart(citing_articles + article("classic") + article("tanaka1975"))
   expect table_on(desk.press("5"))
     == ["tanaka1975 (1,000)", "doi:10.5555/x (668)", "old1990 (668)", "classic (100)"]
   expect desk.app.read.is_empty()
+  expect problems_on(desk.press("4")).filter(problem => problem.contains("is kept"))
+    == [kept_for_tanaka]
 
   // The text's case doesn't matter.
   desk = restart(each(small_lab, small_lab.replace("tanaka", "TANAKA")))
   expect table_on(desk.press("5")) == ["doi:10.5555/x (668)", "classic (100)"]
   expect desk.app.read.size == 2
+}
+
+test "a mark on text is kept but not reported, once the entry with that key has the same mark" {
+  _ = with_bookmarks(small_lab, ["a", "b"]).press("5r")
+  with_entry = small_lab + article("tanaka1975")
+  restart(with_entry).press_on(["tanaka1975"], "b")
+  expect problems_on(restart(with_entry).press("4")).has(kept_for_tanaka)
+  restart(with_entry).press_on(["tanaka1975"], "r")
+  expect not restart(with_entry).press("4").contains("is kept")
+
+  // Removing the entry's mark leaves the text's.
+  restart(with_entry).press_on(["tanaka1975"], "r")
+  expect table_on(restart(small_lab).press("/find-a-\r\r")).has("✓ tanaka1975 (2)")
 }
