@@ -405,7 +405,7 @@ fn Desk.take_step(edit self, step: Step) {
 fn desk_after(marked: [(u8, Mark)], start: Start, walk: Walk) -> Desk {
   var desk = Desk()
   for (paper, mark) in marked.first_items(6) {
-    desk.app.toggle(paper % desk.app.library.entry_count(), mark)
+    desk.app.toggle(paper % desk.app.library.papers.size, mark)
   }
 
   desk.go_to(start)
@@ -455,7 +455,7 @@ test "the arrows go round the tabs of whichever paper a walk has led to" (
 type Work = Int where 0 <= it < 5
 
 // How a work appears in the file. All editorials have one title and one author.
-type Form = article | editorial | preprint | both_by_title | both_by_eprint | no_entry
+type Form = article | editorial | preprint | both_by_title | both_by_eprint | only_doi | only_text
 
 data Mention { citing: Work, cited: Work, is_in_preprint: Bool, spelling: u8 }
 
@@ -476,7 +476,7 @@ data Lab {
   toggles: List<(Work, Mark)>,
 }
 
-fn Lab.has_article(self, work: Int) -> Bool { @forms[work] is not (:preprint | :no_entry) }
+fn Lab.has_article(self, work: Int) -> Bool { @has_entry(work) and @forms[work] != :preprint }
 
 fn Lab.has_preprint(self, work: Int) -> Bool {
   @forms[work] is :preprint | :both_by_title | :both_by_eprint
@@ -490,29 +490,43 @@ fn Lab.spell(self, mention: Mention) -> Text {
     names.append(["Pre{n}", "arXiv:1901.0000{n}v2", "10.48550/arXiv.1901.0000{n}"])
   }
 
-  if @forms[n] != :preprint {
+  if @forms[n] == :only_text {
+    names.append(["ito{n}", "ITO{n}"])
+  } else if @forms[n] != :preprint {
     names.append(["10.5555/w{n}", "https://doi.org/10.5555/W{n}"])
   }
 
   names[mention.spelling % names.size]
 }
 
-fn Lab.entry(self, n: Int, is_preprint: Bool, fields: Str) -> Text {
+// Returns what one version of a work lists, in order.
+fn Lab.listed(self, n: Int, is_preprint: Bool) -> List<Mention> {
+  if not (if is_preprint { @has_preprint(n) } else { @has_article(n) }) { return [] }
   has_both = @has_article(n) and @has_preprint(n)
-  listed = @mentions.filter(
+  @mentions.filter(
     each => each.citing == n and (not has_both or each.is_in_preprint == is_preprint)
   )
+}
+
+fn Lab.mentions_in_file(self) -> List<Mention> {
+  works_where(_ => true).flat_map(n => @listed(n, true) + @listed(n, false))
+}
+
+fn Lab.entry(self, n: Int, is_preprint: Bool, fields: Str) -> Text {
+  listed = @listed(n, is_preprint)
   placeholders = @placeholders.filter(each => each.0 == n).map(each => Text(each.1.text))
   cites = (placeholders + listed.map(each => @spell(each))).join(", ")
   key = if is_preprint { "pre" } else { "pub" }
   "@misc\{{key}{n}, author = \{Li}, keywords = \{find{n}}, {fields}, cites = \{{cites}}}\n"
 }
 
-// Each version of a work has all of its placeholders, and reports each of them once.
+// Each version of a work has all of its placeholders, and reports each of them once. A work that's
+// cited by other text is reported once too.
 fn Lab.problem_count(self) -> Int {
-  Set.of(@placeholders)
-    .keys()
-    .sum(((work, _)) => [@has_article(work), @has_preprint(work)].count(has => has))
+  works_where(work => @forms[work] == :only_text and @is_known(work)).size
+    + Set.of(@placeholders)
+      .keys()
+      .sum(((work, _)) => [@has_article(work), @has_preprint(work)].count(has => has))
 }
 
 fn Lab.bibtex(self) -> Text {
@@ -538,7 +552,9 @@ fn Lab.bibtex(self) -> Text {
 
 fn works_where(is_wanted: fn(Int) -> Bool) -> List<Int> { [0, 1, 2, 3, 4].filter(is_wanted) }
 
-fn Lab.has_entry(self, work: Int) -> Bool { @forms[work] != :no_entry }
+fn Lab.has_entry(self, work: Int) -> Bool { @forms[work] is not (:only_doi | :only_text) }
+
+fn Lab.is_known(self, work: Int) -> Bool { @has_entry(work) or @times_cited(work) > 0 }
 
 fn Lab.cites(self, a: Int, b: Int) -> Bool {
   a != b and @has_entry(a) and @mentions.any(each => each.citing == a and each.cited == b)
@@ -547,11 +563,15 @@ fn Lab.cites(self, a: Int, b: Int) -> Bool {
 fn Lab.times_cited(self, work: Int) -> Int { works_where(other => @cites(other, work)).size }
 
 fn Lab.has_mark(self, work: Int, mark: Mark) -> Bool {
-  @has_entry(work) and @toggles.count(each => each.0 == work and each.1 == mark) % 2 == 1
+  @is_known(work) and @toggles.count(each => each.0 == work and each.1 == mark) % 2 == 1
 }
 
 fn Lab.name(self, work: Int) -> Text {
-  if @has_entry(work) { "Li 200{work}" } else { "doi:10.5555/w{work}" }
+  match @forms[work] {
+    :only_doi => "doi:10.5555/w{work}"
+    :only_text => @spell(@mentions_in_file().filter(each => each.cited == work)[0])
+    else => "Li 200{work}"
+  }
 }
 
 // Returns the rows of a table of these works, as `table_on` reads them, in alphabetical order.
@@ -596,23 +616,55 @@ fn Lab.reading_list(self) -> List<Int> {
     .sorted_by(work => (-@score(work), -@links(work).count(link => link.0 == 0), work))
 }
 
-fn links_on(screen: Str) -> List<Text> {
-  lines = screen.lines().map(line => Text(line.trim()))
-  lines
-    .filter(
-      line => line.contains("★ Li") and (line.contains("Cites ") or line.contains("Is cited by"))
-    )
-    .sorted()
+// Returns the points and the words of each link that puts this work in Foundations.
+fn Lab.foundation_links(self, work: Int) -> List<(Int, Text)> {
+  citing = works_where(each => @has_mark(each, :bookmarked) and @cites(each, work))
+  if citing.size < 2 or Mark.all.any(mark => @has_mark(work, mark)) { return [] }
+  share = [1000, 500, 334, 250, 200][@times_cited(work) - 1]
+  citing.map(bookmark => {
+    points = citing.filter(other => other != bookmark).sum(_ => share)
+    (points, Text("+{points.with_commas()}  ★ {@name(bookmark)} cites it"))
+  })
+}
+
+fn Lab.foundation_score(self, work: Int) -> Int { @foundation_links(work).sum(link => link.0) }
+
+fn Lab.foundations(self) -> List<Int> {
+  works_where(work => not @foundation_links(work).is_empty()).sorted_by(work => {
+    first_cited =
+      @mentions_in_file().find_where(each => each.cited == work) else panic("it's cited")
+    place = if @has_entry(work) { work } else { 5 + first_cited }
+    (-@foundation_score(work), -@foundation_links(work).size, place)
+  })
+}
+
+// Reads what "Why suggested" has under a list's heading: the score, and then the links in
+// alphabetical order.
+fn reasons_on(screen: Str, list: Str) -> List<Text> {
+  lines = last_part(screen)
+  start = lines.find(list) else return []
+  own = lines[start + 1..].split_where(line => line is "Foundations" | "Reading list")[0]
+  [Text(own[0].cut('.').0)] + own.filter(line => line.contains("★")).sorted()
+}
+
+fn reasons(links: [(Int, Text)]) -> List<Text> {
+  if links.is_empty() { return [] }
+  [Text("Score {links.sum(link => link.0).with_commas()}")] + links.map(link => link.1).sorted()
 }
 
 fn Desk.expect_to_show(edit self, lab: Lab) {
-  ranked = lab.reading_list()
+  (ranked, built_on) = (lab.reading_list(), lab.foundations())
   expect table_on(@press("3"))
     == ranked.map(work => Text("{lab.name(work)} ({lab.score(work).with_commas()})"))
-  for position, work in ranked {
-    screen = @press("3{down.repeat(position)}\r")
-    expect screen.contains("Score {lab.score(work).with_commas()}.")
-    expect links_on(screen) == lab.links(work).map(link => link.1).sorted()
+  expect table_on(@press("5"))
+    == built_on.map(work => Text("{lab.name(work)} ({lab.foundation_score(work).with_commas()})"))
+  for (section, works) in [("3", ranked), ("5", built_on)] {
+    for position, work in works {
+      screen = @press("{section}{down.repeat(position)}\r")
+      expect reasons_on(screen, "Foundations") == reasons(lab.foundation_links(work))
+      expect reasons_on(screen, "Reading list")
+        == if ranked.has(work) { reasons(lab.links(work)) } else { [] }
+    }
   }
 
   expect table_on(@press("2")).sorted() == lab.rows(work => lab.has_mark(work, :bookmarked))
@@ -623,16 +675,46 @@ fn Desk.expect_to_show(edit self, lab: Lab) {
   }
 }
 
+// A work with no entry is reached through a paper that cites it.
+fn Desk.highlight(edit self, lab: Lab, work: Int) {
+  if lab.has_entry(work) {
+    _ = @press("/find{work}\r")
+    return
+  }
+
+  _ = @press("/find{works_where(other => lab.cites(other, work))[0]}\r\r")
+  row = @listed().find(lab.name(work)) else panic("a paper lists what it cites")
+  _ = @press(down.repeat(row + 1))
+}
+
 test "the screen shows a lab's true citations and suggestions, however its file spells them" (
   lab: Lab,
 ) {
-  if lab.forms.all(form => form == :no_entry) { return }  // main refuses such a file.
+  expect_lab(lab)
+}
+
+test "it does for a lab with many citations and bookmarks, where Foundations fills up" (
+  forms: [Form; 5],
+  mentions: [Mention; 20],
+  toggles: [(Work, Mark); 2],
+) {
+  bookmarks: List<(Work, Mark)> = [(0, :bookmarked), (2, :bookmarked), (4, :bookmarked)]
+  expect_lab(Lab {
+    forms,
+    mentions: copy mentions[..],
+    placeholders: [],
+    toggles: bookmarks + copy toggles[..],
+  })
+}
+
+fn expect_lab(lab: Lab) {
+  if works_where(work => lab.has_entry(work)).is_empty() { return }  // main refuses such a file.
 
   var desk = Desk((100, 50), lab.bibtex())
   for (work, mark) in lab.toggles {
-    if lab.has_entry(work) {
-      _ = desk.press("/find{work}\r{if mark == :read { "r" } else { "b" }}")
-    }
+    if not lab.is_known(work) { continue }
+    desk.highlight(lab, work)
+    _ = desk.press(if mark == :read { "r" } else { "b" })
   }
 
   // It's the same after a restart.
@@ -849,7 +931,8 @@ test "each mark is on just the paper that got it, or is listed, however the file
   }
 }
 
-// Entries like these fold and come apart in every way from one file to the next.
+// Entries like these fold and come apart in every way from one file to the next. What they cite has
+// an entry in some files, and none in others.
 data Version { title: Few, doi: Few?, is_preprint: Bool }
 
 fn Desk.marks(self) -> Set<(Size, Mark)> {
@@ -860,12 +943,12 @@ fn Desk.marks(self) -> Set<(Size, Mark)> {
 }
 
 test "changing one paper's mark changes no other, and lasts, however papers fold and split" (
-  visits: [([Version; 4], [(Few, Mark); 2]); 4],
+  visits: [([Version; 4], Few, [(u8, Mark); 2]); 4],
 ) {
   Fs.write_file("marks.json", each(`{}`, `{"bookmarked": ["key:k0", "key:k1", "doi:10.5555/0"]}`))
-  for (versions, toggles) in visits {
-    var file = ""
-    for key, version in versions {
+  for (versions, deleted, toggles) in visits {
+    var file = Text(`@book{fan, cites = {k2, k3, 10.5555/0, 10.5555/1, 10.5555/2}}`)
+    for key, version in versions[..4 - deleted] {
       kind = if version.is_preprint { "unpublished" } else { "article" }
       doi = if version.doi is some(n) { "doi = \{10.5555/{n}}" } else { Text() }
       file.add("@{kind}\{k{key}, author = \{Li}, title = \{Study {version.title}}, {doi}}\n")
@@ -874,7 +957,7 @@ test "changing one paper's mark changes no other, and lasts, however papers fold
     var desk = Desk(bibliography: file)
     for (choice, mark) in toggles {
       before = desk.marks()
-      paper: Size = choice % desk.app.library.entry_count()
+      paper: Size = choice % desk.app.library.papers.size
       desk.app.toggle(paper, mark)
       after = desk.marks()
       expect after.difference(before).union(before.difference(after)).keys() == [(paper, mark)]
@@ -1240,4 +1323,35 @@ test "a mark on text is kept but not reported, once the entry with that key has 
   // Removing the entry's mark leaves the text's.
   restart(with_entry).press_on(["tanaka1975"], "r")
   expect table_on(restart(small_lab).press("/find-a-\r\r")).has("✓ tanaka1975 (2)")
+}
+
+// A fan cites k1 and 10.5555/a, and the lab may have one other entry.
+table Edit   | entry: Str {
+  no_entry   | ""
+  key        | `@book{k1, author = {Key}}`
+  doi        | `@book{k2, author = {Doi}, doi = {10.5555/a}}`
+  both       | `@book{k1, author = {Both}, doi = {10.5555/a}}`
+  doi_as_key | `@book{10.5555/a, author = {Odd}}`
+}
+
+// Whether two rows of the fan's Cites tab, from any two of those files, are one work.
+fn is_same_work(a: Str, b: Str) -> Bool {
+  a == b
+    or [["Key", "Both"], ["Doi", "Both"], ["Doi", "doi:10.5555/a"], ["Both", "doi:10.5555/a"]].any(
+      pair => pair.has(a) and pair.has(b)
+    )
+}
+
+test "a mark shows on just the work that got it, whichever entry is added or deleted" {
+  fan = `@book{fan, keywords = {find-fan-}, cites = {k1, 10.5555/a}}`
+  var before = start_with([fan, each(Edit.all).entry])
+  _ = before.press("/find-fan-\r\r")
+  row = each(0..before.app.rows.size)
+  marked = before.listed()[row]
+  _ = before.press("{down.repeat(row + 1)}b")
+
+  var after = start_with([fan, each(Edit.all).entry])
+  screen = after.press("/find-fan-\r\r")
+  expect table_on(screen) == after.listed()
+    .map(work => Text("{if is_same_work(marked, work) { "★ " } else { "" }}{work} (1)"))
 }
