@@ -1,6 +1,6 @@
 #!/usr/bin/env python3
-"""Runs the built program, $PROGRAM, on a large bibliography, and checks its reading list against
-one that's worked out here. An argument sets the number of papers."""
+"""Runs the built program, $PROGRAM, on a large bibliography, and checks its reading list and
+Foundations against ones that are worked out here. An argument sets the number of papers."""
 import fcntl
 import json
 import os
@@ -15,7 +15,7 @@ import termios
 import time
 from collections import Counter
 
-PAPERS = int(sys.argv[1]) if len(sys.argv) > 1 else 20_000
+PAPERS = int(sys.argv[1]) if len(sys.argv) > 1 else 50_000
 REFERENCES = 40
 rng = random.Random(1)
 
@@ -28,13 +28,18 @@ def name_for(paper):
     return rng.choice(names)
 
 
+def outside(paper):
+    """Two works that have no entry. The first is this paper's alone, and the second is a classic."""
+    return [f"10.5555/only{paper}", "10.5555/classic"]
+
+
 # Cubing the draw makes classics of the first few papers.
 listed = [[int(PAPERS * rng.random() ** 3) for _ in range(REFERENCES)] for _ in range(PAPERS)]
 with open("large.bib", "w") as file:
     for paper, works in enumerate(listed):
         common = f"title = {{Study n{paper}x of bees}}, author = {{Li{paper}, Bo}}, year = 2000"
         common += f", abstract = {{{'Bees fly a long way home. ' * 30}}}"
-        names = ", ".join(["TODO"] + [name_for(work) for work in works])
+        names = ", ".join(["TODO"] + [name_for(work) for work in works] + outside(paper))
         file.write(f"@article{{p{paper}, {common}, doi = {{10.5555/{paper}}}, cites = {{{names}}}}}\n")
         if paper % 5 == 0:
             file.write(f"@misc{{pre{paper}, {common}, doi = {{10.1101/{paper}}}}}\n")
@@ -49,7 +54,7 @@ with open("marks.json", "w") as file:
     ]
     json.dump({"stet_version": 2, "marks": marks}, file)
 
-cites = [set(works) - {paper} for paper, works in enumerate(listed)]
+cites = [set(works) - {paper} | set(outside(paper)) for paper, works in enumerate(listed)]
 times_cited = Counter(work for works in cites for work in works)
 bookmarks = {7, PAPERS // 2, PAPERS - 1}
 wanted = set().union(*(cites[paper] for paper in bookmarks))
@@ -58,6 +63,11 @@ scores = {
     for paper, works in enumerate(cites)
     if paper not in bookmarks and paper not in read
     if paper in wanted or works & (wanted | bookmarks)
+}
+foundations = {
+    work: links * (links - 1) * -(-1000 // times_cited[work])
+    for work, links in Counter(work for paper in bookmarks for work in cites[paper]).items()
+    if links >= 2 and work not in bookmarks and work not in read
 }
 
 keyboard, terminal = pty.openpty()
@@ -91,6 +101,13 @@ try:
         press("\x1b[C", "Title +Cited by")
         press("\x1b[D", rf"Score {score:,}\.")
         press("\x7f\x1b[B", "Title +Score")
+    press("5", rf"Foundations \({len(foundations):,}\)")
+    for score in sorted(foundations.values(), reverse=True):
+        press("\r", rf"Score {score:,}\. +Cited by")
+        press("\x7f\x1b[B", "Title +Score")
+    # This finds the classic as the most cited work that paper 1 cites, and marks it.
+    press("/n1x\r\r\x1b[Br", rf"(?s)Foundations \({len(foundations) - 1:,}\).*✓ +\(no entry\) +doi:10.5555/classic")
+    press("u", rf"Foundations \({len(foundations):,}\)")
     press("4", rf"(?s)Problems \({2 * PAPERS - len(read):,}\).*TODO")
     os.write(keyboard, b"q")
     try:
