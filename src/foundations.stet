@@ -5,14 +5,24 @@ import ./ranking { Link, points }
 // Each of the `bookmarks` cites the work, and is a link that earns `link_points`.
 pub data Foundation { work: Size, score: Int, bookmarks: List<Size>, link_points: Int }
 
+// Whether this paper is a bookmark that cites the work.
+spec fn is_link(citations: Citations, bookmarks: Set<Size>, paper: Size, work: Size) -> Bool {
+  paper < citations.cites.size and bookmarks.has(paper) and citations.cites[paper].has(work)
+}
+
+spec fn is_cited_before(
+  citations: Citations,
+  bookmarks: Set<Size>,
+  work: Size,
+  paper: Size,
+) -> Bool {
+  any earlier in 0..paper { is_link(citations, bookmarks, earlier, work) }
+}
+
 spec fn is_cited_by_two(citations: Citations, bookmarks: Set<Size>, work: Size) -> Bool {
-  any first in 0..citations.cites.size {
-    any second in 0..first {
-      bookmarks.has(first)
-        and bookmarks.has(second)
-        and citations.cites[first].has(work)
-        and citations.cites[second].has(work)
-    }
+  any paper in 0..citations.cites.size {
+    is_link(citations, bookmarks, paper, work)
+      and is_cited_before(citations, bookmarks, work, paper)
   }
 }
 
@@ -22,10 +32,7 @@ spec fn is_explained(citations: Citations, bookmarks: Set<Size>, found: Foundati
   found.work < citations.cited_by.size
     and is_rising(found.bookmarks)
     and (every paper: Size {
-      found.bookmarks.has(paper)
-        == (paper < citations.cites.size
-          and bookmarks.has(paper)
-          and citations.cites[paper].has(found.work))
+      found.bookmarks.has(paper) == is_link(citations, bookmarks, paper, found.work)
     })
     and citations.cited_by[found.work].size > 0
     and found.link_points
@@ -59,29 +66,46 @@ pub fn rank(citations: Citations, bookmarks: Set<Size>, read: Set<Size>) -> List
     every j in i + 1..result.size { outranks(result[i], result[j]) }
   }
 
-  var ranked = List<Foundation>()
-  for work in 0..citations.paper_count() {
-    invariant every each in ranked { each.work < work }
-    invariant every i in 0..ranked.size {
-      every j in i + 1..ranked.size { ranked[i].work < ranked[j].work }
-    }
-
-    if bookmarks.has(work) or read.has(work) { continue }
-    if links_of(citations, bookmarks, work) is some(found) { ranked.push(found) }
-  }
-
+  unmarked = shared_references(citations, bookmarks)
+    .filter(work => not bookmarks.has(work) and not read.has(work))
+  var ranked = unmarked.map(work => links_of(citations, bookmarks, work))
   ranked.sort_by(each => (-each.score, -each.bookmarks.size))
   ranked
 }
 
-fn links_of(citations: Citations, bookmarks: Set<Size>, work: Size) -> Foundation? {
-  claim (result is not none) == is_cited_by_two(citations, bookmarks, work)
-  claim if result is some(found) {
-    found.work == work and is_explained(citations, bookmarks, found)
+// Returns the works that two or more bookmarks cite, marked or not. It goes by the bookmarks' own
+// lists, which are a small part of a large bibliography.
+pub fn shared_references(citations: Citations, bookmarks: Set<Size>) -> List<Size> {
+  claim is_rising(result)
+  claim every work: Size {
+    result.has(work) == is_cited_by_two(citations, bookmarks, work)
   }
 
+  var once = Set<Size>(), twice = Set<Size>()
+  for paper, works in citations.cites {
+    invariant every work: Size {
+      once.has(work) == is_cited_before(citations, bookmarks, work, paper)
+    }
+
+    invariant every work: Size {
+      twice.has(work) == any later in 0..paper {
+        is_link(citations, bookmarks, later, work)
+          and is_cited_before(citations, bookmarks, work, later)
+      }
+    }
+
+    if not bookmarks.has(paper) { continue }
+    twice.extend(works.filter(work => once.has(work)))
+    once.extend(works)
+  }
+
+  twice.keys().sorted()
+}
+
+fn links_of(citations: Citations, bookmarks: Set<Size>, work: Size) -> Foundation {
+  claim result.work == work and is_explained(citations, bookmarks, result)
+
   citing = citations.cited_by[work].filter(paper => bookmarks.has(paper))
-  if citing.size < 2 { return none }
   link_points = points(citations.cited_by[work].size) * (citing.size - 1)
   Foundation { work, score: link_points * citing.size, bookmarks: citing, link_points }
 }
@@ -95,19 +119,6 @@ pub fn Foundation.links(self) -> List<Link> {
   claim result.sum(link => link.points) == @link_points * @bookmarks.size
 
   @bookmarks.map(paper => Link { tie: :builds_on, paper, points: @link_points })
-}
-
-// Whether any work is cited by two bookmarks, marked or not.
-pub fn share_a_reference(citations: Citations, bookmarks: Set<Size>) -> Bool {
-  var cited = Set<Size>()
-  for paper in bookmarks {
-    for work in citations.cites[paper] {
-      if cited.has(work) { return true }
-      cited.add(work)
-    }
-  }
-
-  false
 }
 
 pub proof fn classics_count_for_less(

@@ -38,7 +38,7 @@ fn foundations_page(edit app: App) {
 fn why_no_foundations(app: App) -> Str {
   if app.bookmarked.size < 2 {
     "You have fewer than two bookmarks. The works that two or more of them cite will be ranked here."
-  } else if foundations.share_a_reference(app.library.citations, app.bookmarked) {
+  } else if not foundations.shared_references(app.library.citations, app.bookmarked).is_empty() {
     "You've bookmarked or read every work that two or more of your bookmarks cite."
   } else {
     "No work is cited by two or more of your bookmarks."
