@@ -42,7 +42,7 @@ pub data Paper {
 }
 
 // Whether the work has either entries, or else a name that isn't a key.
-spec fn is_entry_or_cited(paper: Paper) -> Bool {
+pub spec fn is_entry_or_cited(paper: Paper) -> Bool {
   paper.has_entry() == (paper.cited_as is none) and paper.cited_as is not some(:key(_))
 }
 
@@ -56,10 +56,17 @@ pub fn Paper.short_name(self) -> Text {
 // in the spelling by which they're compared.
 pub fn Paper.names(self) -> List<Text> {
   claim every text: Text { result.has(text) == is_called(self, text) }
+  claim every name: Name {
+    if answers_to(self, name) {
+      any text in result { text.bytes == name.spelling() }
+    }
+  }
+
   claim result.is_empty() == (not @has_entry() and @cited_as is none)
 
   var names = @versions.flat_map(version => names_of(version))
   if @cited_as is some(name) { names.push(name) }
+  prove every name: Name { names.has(name) == answers_to(self, name) }
   names.map(name => name.text())
 }
 
@@ -158,6 +165,10 @@ spec fn name_meant(entries: [Entry], written: Text) -> Name {
 
 spec fn answers_to(paper: Paper, name: Name) -> Bool {
   paper.cited_as == name or any version in paper.versions { has_name(version, name) }
+}
+
+pub spec fn has_identifier(paper: Paper, id: Identifier) -> Bool {
+  answers_to(paper, :identifier(id))
 }
 
 spec fn are_named_apart(papers: [Paper]) -> Bool {

@@ -9,7 +9,8 @@ import json { Json }
 import ./bibtex { Problem }
 import ./entry { normal_key }
 import ./folding { is_same_title }
-import ./library { Library, Paper, is_called }
+import ./identifier { Identifier }
+import ./library { Library, Paper, has_identifier, is_called, is_entry_or_cited }
 import ./windows_1252
 
 pub table Mark | participle: Str {
@@ -154,6 +155,18 @@ fn names_to_save(paper: Paper) -> List<SavedName> {
   claim every each in result { each.title == paper.entry_under(each.name)?.title }
 
   paper.names().map(name => SavedName { name, title: paper.entry_under(name)?.title })
+}
+
+// Where a mark can go if the work that got it, or one in any later bibliography, has no entry. It
+// follows an identifier both ways, and otherwise stays with the same text and no entry. So it never
+// passes from a key to text, or from text to a key.
+pub proof fn marks_cross_only_by_identifier(marked: Paper, later: Paper) {
+  require is_entry_or_cited(marked), is_entry_or_cited(later)
+  require not marked.has_entry() or not later.has_entry()
+
+  claim (any name in names_to_save(marked) { fits(name, later) })
+    == (marked.cited_as == later.cited_as
+      or any id: Identifier { has_identifier(marked, id) and has_identifier(later, id) })
 }
 
 fn Marks.apply(edit self, change: Change, library: Library) {
