@@ -13,22 +13,31 @@ Type `/hedgerows` and Enter, press `b` to bookmark that paper, and then `3`:
      +56  Cites Aldous 1968 (cited by 18), as does ★ Rossi et al. 2022
           Is cited by ★ Rossi et al. 2022
 
+Bookmark that paper too, and press `5` for Foundations, the works that your bookmarks build on:
+
+    Learning flights, tracked by harmonic radar
+    Cited by 3 papers, 2 of them bookmarks.
+    +334  ★ Patel & Kowal 2014 cites it
+    +334  ★ Rossi et al. 2022 cites it
+
 | Key | What it does |
 |-|-|
-| `1` `2` `3` `4` | Shows the papers, your bookmarks, the reading list, or the problems found in the file |
+| `1` `2` `3` `4` `5` | Shows the papers, your bookmarks, the reading list, the problems found in the file, or Foundations |
 | `/` | Searches titles, authors, years, journals, keywords, keys, identifiers and abstracts. "alpha" and "α" find each other. The papers stay narrowed until you press Esc there |
 | ↑ ↓ PgUp PgDn | Moves the highlight |
 | Enter, Esc | Opens the highlighted paper, or goes back |
-| ← → | In an open paper, shows what it cites, what cites it, what's cited beside it, its details, or why it's suggested. A click on a tab does too |
-| `b`, `r` | Sets or clears the highlighted paper's bookmark (★) or read mark (✓) |
+| ← → | In an open paper, shows what it cites, what cites it, what's cited beside it, its details, or why it's suggested, for each list that it's on. A click on a tab does too |
+| `b`, `r` | Sets or clears the highlighted paper's bookmark (★) or read mark (✓), even if it has no entry |
 | `u` | Undoes the last `b` or `r` |
 | `q` | Quits |
 
 Marks are saved at once in `~/.local/state/papers/` (or under `$XDG_STATE_HOME`), in a file named after the bibliography. `--marks FILE` keeps them elsewhere. Two bibliographies with the same file name share that file, and so share the marks of the papers that both have. The bibliography is never changed.
 
-A mark belongs to a paper that has one of its identifiers, or one of its keys with the title that this key had when you marked it. Titles are compared as for folding. So a paper with no identifier must be marked again if it's retitled, or given a new key. A mark that fits no paper stays saved, and shows again when its paper is back. If its key is in the bibliography, Problems gives that key and the saved title, unless the paper under that key has the same mark when the program starts.
+A mark belongs to a paper that has one of its identifiers, or one of its keys with the title that this key had when you marked it. Titles are compared as for folding. So a paper with no identifier must be marked again if it's retitled, or given a new key. And the same key with the same title is the same paper even if its DOI has changed, so a key that passes from one "Editorial" to another takes its mark along. A mark that fits no paper stays saved, and shows again when its paper is back. If its key is in the bibliography, Problems gives that key and the saved title, unless the paper under that key has the same mark when the program starts.
 
-Marks from before titles were saved still follow their keys, whatever the title, until you remove them. Once this version has saved a change, earlier ones can't open the marks file.
+A work that's cited but has no entry can be marked wherever it shows. If it's cited by an identifier, its mark passes to an entry that's added with that identifier, and a deleted entry's mark passes back in the same way. Only the identifiers that a work had when you marked it count. If it's cited by other text, such as `tanaka1975`, the mark belongs only to a work with no entry that's cited by that text, ignoring case. An entry that takes the text as its key doesn't get the mark, and Problems says so as above. Nor does a deleted entry's key pass on its mark.
+
+Marks from before titles were saved still follow their keys, whatever the title, until you remove them. Once this version has saved a change, the versions from before then can't open the marks file.
 
 ## The bibliography
 It's a BibTeX file. A paper's reference list goes in `cites`, as keys, DOIs, arXiv numbers or `pmid:` numbers, with commas between them:
@@ -44,6 +53,8 @@ An item that's neither an entry's key nor an identifier counts as a reference on
 
 **Ranking.** Each work has 1,000 points, divided among the papers that cite it and rounded up. A paper scores its share of each reference that a bookmark cites too. So a reference that only the two of them cite is worth 500, and a classic that 100 papers cite is worth 10.
 
+**Foundations** has each work that two or more bookmarks cite, with an entry or without, unless you've bookmarked or read it. Each of those bookmarks earns the work's share once for every other one. So three bookmarks among five citing papers earn 400 each, and the score is 1,200.
+
 ## What's proved
 These hold for any file, of the library that the screen draws from:
 - Every entry that was read is a version of just one paper, and entries that share an identifier are always the same paper.
@@ -57,18 +68,21 @@ These hold for any marks:
 - It's in order of score, then of direct citations, and then of the papers' order in the library.
 - A suggestion's links are all of those ties and no others, each once, and the weightiest first. Each has its own points, as under Ranking, and they add up to the score.
 - A reference never counts for more than one that fewer papers cite.
-- Toggling the mark of a paper that has an entry always tries to save, and changes the mark if the save reports success. The papers that are marked are then just those that a mark in what the save returned belongs to.
+- Foundations is always the one for the current marks. It has just the works that two or more bookmarks cite and that aren't bookmarked or read, each once. It's in order of score, then of how many bookmarks cite the work, and then of the works' order in the library.
+- A work's links there are exactly the bookmarks that cite it, each once. Each has its points, as under Foundations, and they add up to the score. Of two works that equally many bookmarks cite, the one that more papers cite never scores more.
+- Toggling a mark, with an entry or without, always tries to save, and changes the mark if the save reports success. The papers that are marked are then just those that a mark in what the save returned belongs to.
 - After a failed save the file is read again, and the marks are those that it holds, or the old ones if that fails too. The change is only reported as not saved if the file was read and doesn't have it.
-- A new mark has all of its paper's keys and identifiers and no others, and each key has its own entry's title.
+- A new mark has all of its paper's keys and identifiers and no others, and each key has its own entry's title. For a work with no entry, it has just the name that the work is cited by.
+- A new mark on an entry fits a work with no entry, in any bibliography, exactly when that work is cited by one of the entry's identifiers. One on a work with no entry fits an entry exactly when the entry has that identifier, and fits a work with no entry exactly when it's cited by the same name.
 - Applying a change to one paper's mark changes no other paper's in the bibliography. Every saved mark that doesn't belong to that paper stays as it was, even one that fits no paper.
 
 **Where the proofs stop.** They start from the entries as they were read. They take as given how a key, an identifier, a title and a surname are reduced to one spelling, Greek letters included, how a year is read, which DOIs belong to preprint servers, and whether an entry with no publisher's DOI is a preprint. They end at the program's state, before it's made into rows and drawn, and they say nothing of what reaches the disk. Nor do they rule out a panic: indexes, arithmetic and `require` lines that the compiler can't prove are checked at run time.
 
 ## What's only tested
 - **What the proofs take as given,** by examples, and by generated titles, groups of authors, journals' names, preprint numbers and text between entries, and by the whole Greek alphabet. So a wrong fold, or a missed one, can still come from how an entry is read.
-- **From the file to the screen.** Generated labs, whose true citations are known, are written as BibTeX with references in many spellings and placeholders among them. The papers, both directions of citations, the marks, the reading list in the order of the file, and each link's words are then read off the screen, before and after a restart.
-- **Marks after edits.** Generated files give keys to other papers, retitle them, and fold and split them between starts. That also checks which marks Problems lists. Opening an earlier version's marks is tested by examples.
+- **From the file to the screen.** Generated labs, whose true citations are known, are written as BibTeX with references in many spellings and placeholders among them. The papers, both directions of citations, the marks, the reading list and Foundations with their ties in the order of the file, and each link's words under its own list's heading are then read off the screen, before and after a restart.
+- **Marks after edits.** Generated files give keys to other papers, retitle them, and fold, split and delete them between starts. A mark is also followed through each way of adding or deleting one entry. The generated files also check which marks on keys Problems lists. Its report of a mark on other text, and opening an earlier version's marks, are tested by examples.
 - **Saving marks.** Every single disk fault that the simulator offers is tried on three saves at once, on a first save and on a removal, and each run ends in nine different power cuts. The power is also cut at each step of a save. What the screen then shows and says is compared with the file, as each call of a save fails in turn. Several faults together are only sampled.
 - **Keys and clicks.** Every arrow and click between tabs is tried on every paper in the example, and generated walks look for one that stops with a bug.
-- What's cited beside a paper (against a slow model), searching, and the list of problems.
-- **Size.** A script checks the top of the reading list for 20,000 papers with 40 references, a placeholder and a saved mark each, which load in about a second.
+- What's cited beside a paper (against a slow model), searching, the list of problems, why Foundations is empty, and that the section bar and the scores show all their digits.
+- **Size.** A script checks the top of the reading list, and Foundations, for 50,000 papers with some 40 references, a placeholder and a saved mark each. They load in about two seconds, and a change of marks takes about a tenth of one.
