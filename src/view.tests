@@ -325,7 +325,7 @@ fn Desk.tab(edit self) -> Size? {
 
 test "every arrow and click, from every tab of every paper, shows the tab that it leads to" {
   var fresh = Desk()
-  _ = fresh.press(each("", "/hedgerows\rb/wildfire\rr{escape}"))
+  _ = fresh.press(each("", "/hedgerows\rb/wildfire\rr{escape}", "/hedgerows\rb/displaced\rb5"))
   paper = each(0..fresh.app.library.papers.size)
   var pages = List<Text>()
   for tab in 0..5 {
