@@ -184,6 +184,7 @@ pub fn App.toggle(edit self, paper: Size, mark: Mark) {
   }
 
   @adopt(saved)
+  prove @shows_change(change)
   @last_change = change
   @notice = :marked(paper, mark, change.is_set)
 }
@@ -210,7 +211,7 @@ pub fn App.undo(edit self) {
 }
 
 fn App.adopt(edit self, saved: Marks) {
-  claim @shows(saved)
+  claim @shows(saved) and identical(@library, old @library)
 
   @bookmarked = Frozen.of(saved.papers_with(:bookmarked, @library))
   @read = Frozen.of(saved.papers_with(:read, @library))
