@@ -1,7 +1,8 @@
 # Notes
 
 ## Open questions about the spec
-- Should a mark learn the names that its work gains later? Today it keeps those that the work had when I marked it, since the marks file only changes when I change a mark. So if an entry gains a PubMed number after that and is then deleted, a work that's cited by that number alone lacks the mark. The alternative is to add new names to the marks file at each start, which would make a mistake in the bibliography outlast its mending.
+- Where should a work go that joins the reading list or Foundations while I stay there? Rules 4 and 12 say that it can't be left out, so today it goes at the end, however high its score, until I rank the list again. The alternative is to slip it in by its score, which could put it above the highlight, where I'd miss it.
+- Should entering a section read the marks file again? Today it doesn't, so rule 15 goes by the marks on the screen, and a restart differs if another copy of the program has changed the file since my last change.
 
 ## Rules that must always hold
 1. Two published papers are never merged because their titles match.
@@ -17,6 +18,8 @@
 11. A mark shows only on the work that I marked, with an entry or without, and changing one work's mark never changes another's. For marks, the same key with the same title is the same paper, even if its DOI has changed.
 12. Foundations has every work that two or more of my bookmarks cite, once, unless I've bookmarked or read it, and nothing else.
 13. A work's links in Foundations are exactly the bookmarks that cite it, and add up to its score.
+14. While I stay in the reading list or Foundations, no two of its rows change places. Opening a paper from the list counts as staying, however many steps I go on from there.
+15. Entering a section shows the same ranking as a restart with the same marks would.
 
 ## Other rules
 - The bibliography is BibTeX, with each paper's reference list in a `cites` field.
@@ -37,6 +40,9 @@
 - A shared reference scores once, however many bookmarks cite it. Its link names up to four of them, and the reference's own page shows the rest.
 - Suggestions that are level on points and on direct citations keep the order of the file.
 - In Foundations, each bookmark that cites a work earns the work's share once for every other bookmark that cites it, even if I've read that bookmark too. Ties go to the work that more bookmarks cite, then to works with entries in the file's order, then to the others in the order that the file first cites them. A folded paper's place in the file is that of its first entry.
+- Works that join the reading list or Foundations while I stay there go at its end, ranked among themselves as they are when the list first shows them. A row that goes and comes back during one stay returns to its place, whatever took it away. One that was marked before I entered has no place, so `u` brings it back at the end, and highlights it there.
+- After a change of marks in either list, the highlight stays on its paper if that's still there, unless `u` has brought a row back. Otherwise it goes to the first row left of those that were below it, or else to the nearest that was above. So marking the last row moves it up, even if that brings new rows. But when I come back from a paper that has gone, a new row counts as below it.
+- The line about ranking again takes the place of the rule under the list, so no row moves when it appears. It isn't shown on an open paper. A search leaves the list, as another section does.
 - An empty Foundations says whether I have fewer than two bookmarks, they cite nothing in common, or I've marked all that they do.
 - "Why suggested" has Foundations first and then the reading list, each with its own score and links, whichever list it was opened from. A work's links in Foundations are in the order of the file.
 - The section bar keeps its names and counts whole, and goes on to another line where it has to.
@@ -47,6 +53,7 @@
 - A line that isn't UTF-8 is read as Windows-1252. `crossref` isn't followed. A line ends in LF, CR LF or CR.
 - As in BibTeX, an entry can begin anywhere on a line, and `@comment` doesn't hide one that begins a line of its own. A `%` hides the rest of its line, but `#` and `//` don't.
 - Each of a folded paper's keys is saved with its own entry's title. For marks, a missing title matches only another missing title, or one that's all punctuation.
+- A mark keeps the names that its work had when I marked it. So if an entry gains a PubMed number after that and is then deleted, a work that's cited by that number alone lacks the mark.
 - A mark goes with an identifier, from a work with no entry to an entry and back. A mark on a work that's cited by other text belongs only to a work with no entry that's cited by that text, ignoring case. An entry's key never passes its mark to a work with no entry, even a key that looks like an identifier.
 - If a marked paper is later split, each part has the mark until I remove it there. A part may have no entry, as when a deleted entry is still cited by two of its identifiers, or an entry's DOI is changed and the old one is still cited. Otherwise removing a mark removes it under all of its names, even those that the bibliography no longer has.
 - Problems lists the marks that fit no paper as they were at the start, at the line of the entry that has the key now, with a bookmark and a read mark listed apart. That includes a mark on text that an entry has taken as its key, unless that entry has the same mark.
