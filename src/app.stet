@@ -2,6 +2,7 @@
 import ./bibtex { Problem }
 import ./foundations { Foundation }
 import ./library { Library }
+import ./lineup { Lineup }
 import ./marks { Change, Mark, Marks }
 import ./ranking { Link, Suggestion, Tie }
 import ./search { Index }
@@ -24,6 +25,8 @@ pub table Section | title: Str     | key: Char {
 }
 
 pub type Page = section(Section) | paper(Size, Tab)
+
+fn Page.is_ranked(self) -> Bool { self is :section(:reading_list | :foundations) }
 
 // A paper in a page's list. What `figure` counts depends on the page. A row that
 // explains a suggestion has a `tie`.
@@ -57,6 +60,8 @@ pub type App {
   pub readonly trail: List<Place> = [],
   // This goes up at each move from one place to another.
   pub readonly moves: Int = 0,
+  // The order of the reading list or Foundations, since the user last entered a section.
+  lineup: Frozen<Lineup> = Frozen.of(Lineup()),
   pub readonly rows: Frozen<List<Row>> = Frozen.of([]),
 }
   // The reading list is never out of date.
@@ -97,7 +102,7 @@ pub fn App.select(edit self, row: Size) { @place.selected = row }
 pub fn App.selected_paper(self) -> Size? { @rows.get(@place.selected)?.paper }
 
 pub fn App.open(edit self, paper: Size) {
-  tab: Tab = if @place.page is :section(:reading_list | :foundations) {
+  tab: Tab = if @place.page.is_ranked() {
     :why
   } else if @library.papers[paper].has_entry() {
     :cites
@@ -129,6 +134,7 @@ pub fn App.go_back(edit self) {
 
 pub fn App.show_section(edit self, section: Section) {
   @trail.clear()
+  @lineup = Frozen.of(Lineup())
   @move_to(Place { page: :section(section) })
 }
 
@@ -227,8 +233,13 @@ fn App.move_to(edit self, place: Place) {
   @refresh()
 }
 
-fn App.refresh(edit self) { @rows = Frozen.of(@rows_of(@place.page)) }
+fn App.refresh(edit self) {
+  var rows = @rows_of(@place.page)
+  if @place.page.is_ranked() { rows = @lineup.edit_value(lineup => lineup.arrange(rows)) }
+  @rows = Frozen.of(rows)
+}
 
+// The reading list and Foundations come freshly ranked.
 fn App.rows_of(self, page: Page) -> List<Row> {
   citations = @library.citations
   match page {

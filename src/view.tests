@@ -1355,3 +1355,113 @@ test "a mark shows on just the work that got it, whichever entry is added or del
   expect table_on(screen) == after.listed()
     .map(work => Text("{if is_same_work(marked, work) { "★ " } else { "" }}{work} (1)"))
 }
+
+// The example's reading list, with only Rossi et al. 2022 bookmarked. The whole list is in sight.
+fn on_reading_list() -> Desk {
+  var desk = Desk((80, 40))
+  _ = desk.press("/hedgerows\rb3")
+  desk
+}
+
+const to_kowal = down.repeat(4)
+
+const held_without_kowal: List<Text> = [
+  "Patel & Kowal 2014 (1,074)",
+  "Fujita & Eze 2020 (490)",
+  "Osei & Ito 2024 (490)",
+  "da Silva 2025 (406)",
+  "Novák 2016 (640)",
+]
+
+test "a bookmark takes its row off the reading list, and the rest stay, with their new scores" {
+  var desk = on_reading_list()
+  before = table_on(desk.press(to_kowal))
+  expect before[..8] == [
+    "Patel & Kowal 2014 (824)",
+    "Fujita & Eze 2020 (490)",
+    "Osei & Ito 2024 (490)",
+    "da Silva 2025 (406)",
+    "Kowal & Quist 2012 (390)",
+    "Novák 2016 (390)",
+    "Okafor 2021 (306)",
+    "Moreau & Jensen 2021 (250)",
+  ]
+  expect before.last_items(2) == ["Okafor 2008 (56)", "Aldous 1968 (0)"]
+
+  screen = desk.press("b")
+  expect table_on(screen)[..5] == held_without_kowal
+  expect table_on(screen).last_items(2) == ["Okafor 2008 (306)", "Aldous 1968 (0)"]
+  expect desk.highlighted().contains("Novák 2016")
+  expect screen.words().filter_map(word => word.strip_prefix("+")?.to_int()).sum() == 640
+
+  expect table_on(desk.press("b"))[..6] == [
+    "Patel & Kowal 2014 (1,074)",
+    "Fujita & Eze 2020 (490)",
+    "Osei & Ito 2024 (657)",
+    "da Silva 2025 (406)",
+    "Okafor 2021 (306)",
+    "Moreau & Jensen 2021 (417)",
+  ]
+  expect desk.highlighted().contains("Okafor 2021")
+}
+
+type WayIn = key | click | by_another_section | restart
+
+test "entering the reading list ranks it afresh, even from within it" {
+  var desk = on_reading_list()
+  _ = desk.press("{to_kowal}b{each("", "\r")}")
+  match each(WayIn.all) {
+    :key => _ = desk.press("3")
+    :click => _ = desk.click("Reading list")
+    :by_another_section => _ = desk.press("23")
+    :restart => {
+      desk = Desk((80, 40))
+      _ = desk.press("3")
+    }
+  }
+
+  expect table_on(desk.press(""))[..6] == [
+    "Patel & Kowal 2014 (1,074)",
+    "Novák 2016 (640)",
+    "Fujita & Eze 2020 (490)",
+    "Osei & Ito 2024 (490)",
+    "da Silva 2025 (406)",
+    "Okafor 2008 (306)",
+  ]
+  expect desk.highlighted().contains("Patel & Kowal 2014")
+}
+
+const four_foundations = [
+  article("a", "w1, w2, w3, w4"),
+  article("b", "w1, w2, w3, w4"),
+  article("c", "w2, w3, w4"),
+  article("d", "w3, w4"),
+  article("w1", "w4"),
+  article("w2"),
+  article("w3"),
+  article("w4"),
+].join("")
+
+test "Foundations holds still too, until it's entered again" {
+  var desk = with_bookmarks(four_foundations, ["a", "b"])
+  expect table_on(desk.press("5")) == ["w1 (1,000)", "w2 (668)", "w3 (500)", "w4 (400)"]
+  expect table_on(desk.press("b")) == ["w2 (668)", "w3 (500)", "w4 (1,200)"]
+  expect desk.highlighted().contains("w2")
+  expect table_on(desk.press("5")) == ["w4 (1,200)", "w2 (668)", "w3 (500)"]
+}
+
+// With a bookmark on `a`, the reading list is p, q and r. One on r brings n and m, which outrank p.
+const growing_lab = [
+  article("a", "x1"),
+  article("p", "x1"),
+  article("q", "x1"),
+  article("r", "x1, y1, z1"),
+  article("m", "y1"),
+  article("n", "y1, z1"),
+].join("")
+
+test "papers that a new bookmark brings join the list at its end, the best first" {
+  var desk = with_bookmarks(growing_lab, ["a"])
+  expect table_on(desk.press("3{end}b")) == ["p (250)", "q (250)", "n (834)", "m (334)"]
+  expect table_on(desk.press("u")) == ["p (250)", "q (250)", "r (250)"]
+}
