@@ -2,7 +2,7 @@
 import ./bibtex { Problem }
 import ./foundations { Foundation }
 import ./library { Library }
-import ./lineup { Lineup }
+import ./lineup { Lineup, nearest_row }
 import ./marks { Change, Mark, Marks }
 import ./ranking { Link, Suggestion, Tie }
 import ./search { Index }
@@ -99,6 +99,10 @@ pub fn App.new(take library: Library, saved: Marks, take marks_path: Path) -> Ap
 
 pub fn App.select(edit self, row: Size) { @place.selected = row }
 
+fn App.select_paper(edit self, paper: Size) {
+  if @rows.find_where(row => row.paper == paper) is some(row) { @select(row) }
+}
+
 pub fn App.selected_paper(self) -> Size? { @rows.get(@place.selected)?.paper }
 
 pub fn App.open(edit self, paper: Size) {
@@ -125,10 +129,12 @@ pub fn App.go_back(edit self) {
   left = @place.page
   @move_to(place)
 
-  // New marks may have reordered the list.
+  // New marks may have changed the list.
   :paper(paper, _) = left else return
-  if @selected_paper() != paper and @rows.find_where(row => row.paper == paper) is some(row) {
-    @select(row)
+  if @place.page.is_ranked() {
+    @select(@lineup.row_near(@rows, paper))
+  } else if @selected_paper() != paper {
+    @select_paper(paper)
   }
 }
 
@@ -213,7 +219,10 @@ pub fn App.undo(edit self) {
   change = @last_change else return
 
   // A failed save may have shown that another copy of the program has undone it already.
-  if @shows_change(change) { @toggle(change.paper, change.mark) }
+  if not @shows_change(change) { return }
+
+  @toggle(change.paper, change.mark)
+  if @place.page.is_ranked() and not @shows_change(change) { @select_paper(change.paper) }
 }
 
 fn App.adopt(edit self, saved: Marks) {
@@ -224,7 +233,10 @@ fn App.adopt(edit self, saved: Marks) {
   @suggestions =
     Frozen.of(ranking.suggest(@library.citations, @library.entry_count(), @bookmarked, @read))
   @foundations = Frozen.of(foundations.rank(@library.citations, @bookmarked, @read))
+
+  before = @rows.map(row => row.paper)
   @refresh()
+  if @place.page.is_ranked() { @select(nearest_row(@rows, before, @place.selected)) }
 }
 
 fn App.move_to(edit self, place: Place) {

@@ -1465,3 +1465,84 @@ test "papers that a new bookmark brings join the list at its end, the best first
   expect table_on(desk.press("3{end}b")) == ["p (250)", "q (250)", "n (834)", "m (334)"]
   expect table_on(desk.press("u")) == ["p (250)", "q (250)", "r (250)"]
 }
+
+test "u puts a row back where it was and highlights it, and another u takes it away again" {
+  var desk = on_reading_list()
+  start = desk.press(to_kowal)
+  _ = desk.press("b{down}{down}")
+  expect table_on(desk.press("u")) == table_on(start)
+  expect desk.highlighted().contains("Kowal & Quist 2012")
+
+  expect table_on(desk.press("{down}{down}u"))[..5] == held_without_kowal
+  expect desk.highlighted().contains("Okafor 2021")
+}
+
+test "a row that was marked before I entered comes back at the end" {
+  var desk = with_bookmarks(growing_lab, ["a"])
+  expect table_on(desk.press("3r3u")) == ["q (250)", "r (250)", "p (250)"]
+  expect desk.highlighted().trim().starts_with("p ")
+}
+
+test "the list holds still while I follow links from it, and I come back to the paper I opened" {
+  var desk = on_reading_list()
+  expect desk.press("\r{down}\r").contains("› Patel & Kowal 2014 › Kowal & Quist 2012")
+  _ = desk.press("b{escape}")
+  expect table_on(desk.press(escape))[..5] == held_without_kowal
+  expect desk.highlighted().contains("Patel & Kowal 2014")
+}
+
+test "if the paper that I opened has gone, I come back to the row below it" {
+  var desk = on_reading_list()
+  expect table_on(desk.press("{to_kowal}\rb{escape}"))[..5] == held_without_kowal
+  expect desk.highlighted().contains("Novák 2016")
+}
+
+test "I come back to the first row left below, though rows above and below have gone too" {
+  var desk = on_reading_list()
+  _ = desk.press("{to_kowal}\rr{right}")
+
+  // Each of these cites the one before.
+  for name in ["Patel & Kowal 2014", "Novák 2016"] {
+    _ = desk.press(right)
+    _ = desk.click(name)
+    expect desk.press("\rr").contains("{name} is marked as read")
+  }
+
+  for _ in 0..3 { _ = desk.press(escape) }
+  expect desk.highlighted().contains("Okafor 2021")
+}
+
+test "marking a row moves the highlight to the one below, or above if it was last" {
+  var desk = on_reading_list()
+  keys = each("r", "\rr{escape}")
+  _ = desk.press("{down}{keys}")
+  expect desk.highlighted().contains("Osei & Ito 2024")
+  expect desk.press(end).contains("Aldous 1968")
+  _ = desk.press(keys)
+  expect desk.highlighted().contains("Okafor 2008")
+}
+
+test "new rows don't take the highlight from a last row that I mark, unless I had opened it" {
+  var desk = with_bookmarks(growing_lab, ["a"])
+  (keys, highlighted) = each(("b", "q "), ("\rb{escape}", "n "))
+  _ = desk.press("3{end}{keys}")
+  expect desk.highlighted().trim().starts_with(highlighted)
+}
+
+test "another copy's marks take their rows, and the highlight stays if my own can't be saved" {
+  var desk = on_reading_list()
+  _ = desk.press(to_kowal)
+  _ = Desk().press("3r")
+  Fs.syncs_before_failure = 0
+  screen = desk.press("b")
+  expect screen.contains("couldn't be saved") and table_on(screen)[0] == "Fujita & Eze 2020 (490)"
+  expect desk.highlighted().contains("Kowal & Quist 2012")
+}
+
+test "a u that can't be saved leaves the highlight where it is" {
+  var desk = on_reading_list()
+  _ = desk.press("{each("b", "bu")}{end}")
+  Fs.free_bytes = 0
+  expect desk.press("u").contains("couldn't be saved")
+  expect desk.highlighted().contains("Aldous 1968")
+}
