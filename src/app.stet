@@ -273,6 +273,17 @@ fn App.rows_of(self, page: Page) -> List<Row> {
   }
 }
 
+// Whether the page is a list whose order isn't that of a fresh ranking.
+pub fn App.is_out_of_order(self) -> Bool {
+  ranked = match @place.page {
+    :section(:reading_list) => @suggestions.map(each => each.paper)
+    :section(:foundations) => @foundations.map(each => each.work)
+    else => return false
+  }
+
+  @rows.map(row => row.paper) != ranked
+}
+
 // Returns a row for each link that has put this paper on the reading list.
 pub fn App.reading_links(self, paper: Size) -> List<Row> {
   suggestion = @suggestions.first_where(each => each.paper == paper) else return []

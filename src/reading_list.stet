@@ -18,7 +18,7 @@ fn reading_list_page(edit app: App) {
 
   paper_table(edit app, "Score")
   paper = app.selected_paper() else return
-  ui.separator()
+  rule_below(app, :reading_list)
   ui.label(app.library.papers[paper].title, style: heading)
   first_links(app, app.reading_links(paper))
 }
@@ -29,10 +29,20 @@ fn foundations_page(edit app: App) {
   paper_table(edit app, "Score")
   work = app.selected_paper() else return
   links = app.foundation_links(work)
-  ui.separator()
+  rule_below(app, :foundations)
   ui.label(app.library.papers[work].title, style: heading)
   ui.label(citing_papers(app, work, links.size), style: muted)
   first_links(app, links)
+}
+
+// The offer to rank a list again is in this line, so that no row has to move to make room for it.
+fn rule_below(app: App, list: Section) {
+  if not app.is_out_of_order() { return ui.separator() }
+
+  ui.row(gap: 1, () => {
+    ui.label("This order is out of date. Press {list.key} to rank it again.", style: advice)
+    ui.column(width: :fill, () => ui.separator())
+  })
 }
 
 fn why_no_foundations(app: App) -> Str {

@@ -16,6 +16,7 @@ const muted = Style { dim: true }
 const heading = Style { bold: true, color: :cyan }
 const starred = Style { color: :yellow }
 const ticked = Style { color: :green }
+const advice = Style { color: :yellow }
 const alarming = Style { bold: true, color: :red }
 
 const section_gap = 3

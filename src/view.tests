@@ -1429,6 +1429,7 @@ test "entering the reading list ranks it afresh, even from within it" {
     "Okafor 2008 (306)",
   ]
   expect desk.highlighted().contains("Patel & Kowal 2014")
+  expect not desk.press("").contains("rank it again")
 }
 
 const four_foundations = [
@@ -1446,8 +1447,9 @@ test "Foundations holds still too, until it's entered again" {
   var desk = with_bookmarks(four_foundations, ["a", "b"])
   expect table_on(desk.press("5")) == ["w1 (1,000)", "w2 (668)", "w3 (500)", "w4 (400)"]
   expect table_on(desk.press("b")) == ["w2 (668)", "w3 (500)", "w4 (1,200)"]
-  expect desk.highlighted().contains("w2")
+  expect desk.highlighted().contains("w2") and desk.press("").contains(offer_to_rank("5"))
   expect table_on(desk.press("5")) == ["w4 (1,200)", "w2 (668)", "w3 (500)"]
+  expect not desk.press("").contains("rank it again")
 }
 
 // With a bookmark on `a`, the reading list is p, q and r. One on r brings n and m, which outrank p.
@@ -1472,6 +1474,7 @@ test "u puts a row back where it was and highlights it, and another u takes it a
   _ = desk.press("b{down}{down}")
   expect table_on(desk.press("u")) == table_on(start)
   expect desk.highlighted().contains("Kowal & Quist 2012")
+  expect not desk.press("").contains("rank it again")
 
   expect table_on(desk.press("{down}{down}u"))[..5] == held_without_kowal
   expect desk.highlighted().contains("Okafor 2021")
@@ -1517,8 +1520,9 @@ test "marking a row moves the highlight to the one below, or above if it was las
   keys = each("r", "\rr{escape}")
   _ = desk.press("{down}{keys}")
   expect desk.highlighted().contains("Osei & Ito 2024")
-  expect desk.press(end).contains("Aldous 1968")
-  _ = desk.press(keys)
+  expect not desk.press(end).contains("rank it again")
+  expect desk.highlighted().contains("Aldous 1968")
+  expect not desk.press(keys).contains("rank it again")
   expect desk.highlighted().contains("Okafor 2008")
 }
 
@@ -1545,4 +1549,21 @@ test "a u that can't be saved leaves the highlight where it is" {
   Fs.free_bytes = 0
   expect desk.press("u").contains("couldn't be saved")
   expect desk.highlighted().contains("Aldous 1968")
+}
+
+fn offer_to_rank(key: Str) -> Text { "This order is out of date. Press {key} to rank it again." }
+
+test "at 80 by 24, a line offers to rank the list again for as long as it's out of order" {
+  var desk = Desk()
+  before = desk.press("/hedgerows\rb3{to_kowal}")
+  expect not before.contains("rank it again")
+
+  screen = desk.press("b")
+  expect screen.contains(offer_to_rank("3")) and screen.contains("Kowal & Quist 2012 is bookmarked")
+  expect desk.press(down).contains(offer_to_rank("3"))
+  expect not desk.press("\r").contains("rank it again")
+  expect desk.press(escape).contains(offer_to_rank("3"))
+
+  // It takes no room from the rows.
+  expect table_on(screen).size == table_on(before).size
 }
