@@ -1567,3 +1567,120 @@ test "at 80 by 24, a line offers to rank the list again for as long as it's out 
   // It takes no room from the rows.
   expect table_on(screen).size == table_on(before).size
 }
+
+// Nine articles and a work with no entry, which are called k0 to k9.
+type Numbered = Int where 0 <= it < 10
+
+fn numbered_lab(citations: [(Numbered, Numbered)]) -> Text {
+  List
+    .filled_by(9, n => {
+      article(
+        "k{n}",
+        citations.filter(each => each.0 == n).map(each => Text("k{each.1}")).join(", "),
+      )
+    })
+    .join("")
+}
+
+// What I can do in a list. Where another copy of the program makes a mark, it's just before mine.
+type Move =
+  | go_to_row(u8)
+  | mark(Mark)
+  | mark_after_other_copy(Mark, Numbered, Mark)
+  | undo
+  | open_and_mark([Mark?; 3])
+  | enter_again
+
+fn key_for(mark: Mark) -> Str {
+  if mark == :read { "r" } else { "b" }
+}
+
+fn names_in(table: [Text]) -> List<Text> { table.map(row => Text(row.cut(' ').0)) }
+
+fn Desk.highlighted_name(edit self) -> Text? {
+  Text(try @highlighted().replace("(no entry)", "").words().first())
+}
+
+// Opens the highlighted paper and then follows first links, with these marks on the way, and
+// returns the last paper that got one.
+fn Desk.wander(edit self, marks: [Mark?]) -> Text? {
+  var last: Text? = none
+  for mark in marks {
+    _ = @press("\r")
+    :paper(paper, _) = @app.place.page else panic("Enter opens a paper")
+    if mark is some(chosen) {
+      _ = @press(key_for(chosen))
+      last = @app.library.papers[paper].short_name()
+    }
+
+    _ = @press(down)
+  }
+
+  while not @app.trail.is_empty() { _ = @press(escape) }
+  last
+}
+
+test "whatever I do in a list, its rows keep their order, are a restart's, and I keep my place" (
+  citations: [(Numbered, Numbered); 30],
+  is_foundations: Bool,
+  moves: [Move; 12],
+) {
+  file = numbered_lab(citations)
+  key = if is_foundations { "5" } else { "3" }
+  var desk = with_bookmarks(file, ["k0", "k1", "k2"][..if is_foundations { 3 } else { 1 }])
+  var last_marked: Text? = if is_foundations { "k2" } else { "k0" }
+
+  // Each work that the list has shown since I entered it, from the top.
+  var seen = names_in(table_on(desk.press(key)))
+  for move in moves {
+    before = names_in(table_on(desk.press("")))
+    current = desk.highlighted_name()
+    if before.is_empty() and move is not (:undo | :enter_again) { continue }
+
+    var wanted: Text? = none
+    match move {
+      :go_to_row(row) => {
+        _ = desk.press(up.repeat(10) + down.repeat(row % before.size))
+        wanted = before[row % before.size]
+      }
+      :mark(mark) => {
+        _ = desk.press(key_for(mark))
+        last_marked = current
+      }
+      :mark_after_other_copy(mark, other, other_mark) => {
+        var other_copy = Desk(bibliography: file)
+        other_copy.app.toggle(other % 9, other_mark)
+        _ = desk.press(key_for(mark))
+        last_marked = current
+      }
+      :undo => {
+        _ = desk.press("u")
+        wanted = last_marked
+      }
+      :open_and_mark(marks) => last_marked = desk.wander(marks) else last_marked
+      :enter_again => {
+        _ = desk.press(key)
+        seen.clear()
+      }
+    }
+
+    screen = desk.press("")
+    fresh = table_on(Desk((80, 40), file).press(key))
+    expect table_on(screen).sorted() == fresh.sorted()
+    expect screen.contains(offer_to_rank(key)) == (table_on(screen) != fresh)
+
+    now = names_in(table_on(screen))
+    for name in names_in(fresh) { seen.push_unique(name) }
+    expect now == seen.filter(name => now.has(name))
+
+    // The highlight is on the first of these that's in the list.
+    var choices = [wanted].filter_map(name => name)
+    if current is some(name) and move is not :enter_again {
+      around = if move is :open_and_mark(_) { seen } else { before }
+      at = try around.find(name)
+      choices += around[at..] + around[..at].reversed()
+    }
+
+    expect desk.highlighted_name() == (choices + now).filter(name => now.has(name)).first()
+  }
+}
