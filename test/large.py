@@ -57,13 +57,22 @@ with open("marks.json", "w") as file:
 cites = [set(works) - {paper} | set(outside(paper)) for paper, works in enumerate(listed)]
 times_cited = Counter(work for works in cites for work in works)
 bookmarks = {7, PAPERS // 2, PAPERS - 1}
-wanted = set().union(*(cites[paper] for paper in bookmarks))
-scores = {
-    paper: sum(-(-1000 // times_cited[work]) for work in works & wanted)
-    for paper, works in enumerate(cites)
-    if paper not in bookmarks and paper not in read
-    if paper in wanted or works & (wanted | bookmarks)
-}
+
+
+def reading_list(bookmarks):
+    wanted = set().union(*(cites[paper] for paper in bookmarks))
+    tied = wanted | bookmarks
+    return {
+        paper: sum(-(-1000 // times_cited[work]) for work in works & wanted)
+        for paper, works in enumerate(cites)
+        if paper not in bookmarks and paper not in read
+        if paper in wanted or works & tied
+    }
+
+
+scores = reading_list(bookmarks)
+first, second, third = sorted(scores, key=lambda paper: -scores[paper])[:3]
+later_scores = reading_list(bookmarks | {second})
 foundations = {
     work: links * (links - 1) * -(-1000 // times_cited[work])
     for work, links in Counter(work for paper in bookmarks for work in cites[paper]).items()
@@ -101,6 +110,13 @@ try:
         press("\x1b[C", "Title +Cited by")
         press("\x1b[D", rf"Score {score:,}\.")
         press("\x7f\x1b[B", "Title +Score")
+    # A bookmark on the second row leaves the highlight on what was the third, with its new score.
+    press("3\x1b[B", rf"Li{second} ")
+    press("b", rf"(?s)Bookmarks \(4\).*Li{first} .*Li{third} .*Press 3 to rank it again")
+    press("\r", rf"(?s)› Li{third} .*Score {later_scores[third]:,}\.")
+    press("\x7f\x1b[B", "Press 3 to rank it again")
+    press("u", r"Bookmarks \(3\)")
+    press("\r", rf"(?s)› Li{second} .*Score {scores[second]:,}\.")
     press("5", rf"Foundations \({len(foundations):,}\)")
     for score in sorted(foundations.values(), reverse=True):
         press("\r", rf"Score {score:,}\. +Cited by")
