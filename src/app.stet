@@ -53,7 +53,7 @@ pub type App {
   pub readonly suggestions: Frozen<List<Suggestion>> = Frozen.of([]),
   pub readonly foundations: Frozen<List<Foundation>> = Frozen.of([]),
   last_change: Change? = none,
-  pub notice: Notice? = none,
+  pub readonly notice: Notice? = none,
   pub readonly query: Text = "",
   pub readonly place: Place = Place { page: :section(:papers) },
   // The places to go back to, the latest last.
@@ -76,6 +76,25 @@ pub type App {
   // Foundations is never out of date either, and never offers a work that's marked.
   claim @foundations == foundations.rank(@library.citations, @bookmarked, @read)
   claim every each in @foundations { not @bookmarked.has(each.work) and not @read.has(each.work) }
+  // Until the user enters a section, every paper keeps its place, and a list's rows go by those.
+  claim every pub method except [show_section] { @lineup.keeps(old @lineup) }
+  claim every pub method {
+    if (old self).is_lined_up() { @is_lined_up() }
+  }
+
+// The rows that a restart with these marks would have in the reading list or Foundations.
+spec fn App.fresh_rows(self) -> [Row] {
+  if @place.page == :section(:reading_list) {
+    @suggestions.map(each => Row { paper: each.paper, figure: each.score })
+  } else {
+    @foundations.map(each => Row { paper: each.work, figure: each.score })
+  }
+}
+
+// Whether a ranked list has just those rows, with their current scores, each in its place.
+spec fn App.is_lined_up(self) -> Bool {
+  not @place.page.is_ranked() or (is_permutation(@rows, @fresh_rows()) and @lineup.orders(@rows))
+}
 
 // Whether a paper has a mark on the screen just when it has that mark in `saved`.
 spec fn App.shows(self, saved: Marks) -> Bool {
@@ -88,7 +107,7 @@ spec fn App.shows(self, saved: Marks) -> Bool {
 }
 
 pub fn App.new(take library: Library, saved: Marks, take marks_path: Path) -> App {
-  claim result.shows(saved)
+  claim result.shows(saved) and result.is_lined_up()
 
   index = Frozen.of(Index.new(library))
   problems = Frozen.of((library.problems + saved.problems(library)).sorted_by(each => each.line))
@@ -96,6 +115,8 @@ pub fn App.new(take library: Library, saved: Marks, take marks_path: Path) -> Ap
   app.adopt(saved)
   app
 }
+
+pub fn App.clear_notice(edit self) { @notice = none }
 
 pub fn App.select(edit self, row: Size) { @place.selected = row }
 
@@ -139,6 +160,9 @@ pub fn App.go_back(edit self) {
 }
 
 pub fn App.show_section(edit self, section: Section) {
+  claim @place.page == :section(section)
+  claim if section is :reading_list | :foundations { @rows == @fresh_rows() }
+
   @trail.clear()
   @lineup = Frozen.of(Lineup())
   @move_to(Place { page: :section(section) })
@@ -227,6 +251,7 @@ pub fn App.undo(edit self) {
 
 fn App.adopt(edit self, saved: Marks) {
   claim @shows(saved) and identical(@library, old @library)
+  claim @is_lined_up() and @lineup.keeps(old @lineup) and @place.page == old @place.page
 
   @bookmarked = Frozen.of(saved.papers_with(:bookmarked, @library))
   @read = Frozen.of(saved.papers_with(:read, @library))
@@ -246,6 +271,9 @@ fn App.move_to(edit self, place: Place) {
 }
 
 fn App.refresh(edit self) {
+  claim @is_lined_up() and @lineup.keeps(old @lineup)
+  claim if @place.page.is_ranked() and (old @lineup).is_new() { @rows == @fresh_rows() }
+
   var rows = @rows_of(@place.page)
   if @place.page.is_ranked() { rows = @lineup.edit_value(lineup => lineup.arrange(rows)) }
   @rows = Frozen.of(rows)
@@ -275,6 +303,10 @@ fn App.rows_of(self, page: Page) -> List<Row> {
 
 // Whether the page is a list whose order isn't that of a fresh ranking.
 pub fn App.is_out_of_order(self) -> Bool {
+  claim result
+    == (@place.page.is_ranked()
+      and @rows.map(row => row.paper) != @fresh_rows().map(row => row.paper))
+
   ranked = match @place.page {
     :section(:reading_list) => @suggestions.map(each => each.paper)
     :section(:foundations) => @foundations.map(each => each.work)

@@ -25,7 +25,7 @@ const section_gap = 3
 pub fn show(edit app: App) {
   // A notice lasts until the next key.
   ui.intercept_keys(_ => {
-    app.notice = none
+    app.clear_notice()
     false
   })
 
