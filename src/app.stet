@@ -93,7 +93,8 @@ spec fn App.fresh_rows(self) -> [Row] {
 
 // Whether a ranked list has just those rows, with their current scores, each in its place.
 spec fn App.is_lined_up(self) -> Bool {
-  not @place.page.is_ranked() or (is_permutation(@rows, @fresh_rows()) and @lineup.orders(@rows))
+  @place.page is not :section(:reading_list | :foundations)
+    or (is_permutation(@rows, @fresh_rows()) and @lineup.orders(@rows))
 }
 
 // Whether a paper has a mark on the screen just when it has that mark in `saved`.
@@ -304,7 +305,7 @@ fn App.rows_of(self, page: Page) -> List<Row> {
 // Whether the page is a list whose order isn't that of a fresh ranking.
 pub fn App.is_out_of_order(self) -> Bool {
   claim result
-    == (@place.page.is_ranked()
+    == (@place.page is :section(:reading_list | :foundations)
       and @rows.map(row => row.paper) != @fresh_rows().map(row => row.paper))
 
   ranked = match @place.page {
