@@ -22,7 +22,7 @@ Bookmark that paper too, and press `5` for Foundations, the works that your book
 
 | Key | What it does |
 |-|-|
-| `1` `2` `3` `4` `5` | Shows the papers, your bookmarks, the reading list, the problems found in the file, or Foundations |
+| `1` `2` `3` `4` `5` | Shows the papers, your bookmarks, the reading list, the problems found in the file, or Foundations. `3` and `5` rank their lists afresh, even if you're already there |
 | `/` | Searches titles, authors, years, journals, keywords, keys, identifiers and abstracts. "alpha" and "α" find each other. The papers stay narrowed until you press Esc there |
 | ↑ ↓ PgUp PgDn | Moves the highlight |
 | Enter, Esc | Opens the highlighted paper, or goes back |
@@ -30,6 +30,8 @@ Bookmark that paper too, and press `5` for Foundations, the works that your book
 | `b`, `r` | Sets or clears the highlighted paper's bookmark (★) or read mark (✓), even if it has no entry |
 | `u` | Undoes the last `b` or `r` |
 | `q` | Quits |
+
+The reading list and Foundations hold still while you work down them, even if you open a paper and follow its links. The row that you mark goes, the rest keep their order with their new scores, and the highlight moves to the next row. `u` puts the row back. Works that a new bookmark brings join the list at its end. While the order isn't that of a fresh ranking, a line below the list says which key ranks it again.
 
 Marks are saved at once in `~/.local/state/papers/` (or under `$XDG_STATE_HOME`), in a file named after the bibliography. `--marks FILE` keeps them elsewhere. Two bibliographies with the same file name share that file, and so share the marks of the papers that both have. The bibliography is never changed.
 
@@ -65,24 +67,26 @@ These hold for any file, of the library that the screen draws from:
 
 These hold for any marks:
 - The reading list is always the one for the current marks. It has just the papers that have entries, aren't bookmarked or read, and share a reference with a bookmark, cite one or are cited by one. Each is there once.
-- It's in order of score, then of direct citations, and then of the papers' order in the library.
+- A fresh ranking of it is in order of score, then of direct citations, and then of the papers' order in the library.
 - A suggestion's links are all of those ties and no others, each once, and the weightiest first. Each has its own points, as under Ranking, and they add up to the score.
 - A reference never counts for more than one that fewer papers cite.
-- Foundations is always the one for the current marks. It has just the works that two or more bookmarks cite and that aren't bookmarked or read, each once. It's in order of score, then of how many bookmarks cite the work, and then of the works' order in the library.
+- Foundations is always the one for the current marks. It has just the works that two or more bookmarks cite and that aren't bookmarked or read, each once. A fresh ranking of it is in order of score, then of how many bookmarks cite the work, and then of the works' order in the library.
 - A work's links there are exactly the bookmarks that cite it, each once. Each has its points, as under Foundations, and they add up to the score. Of two works that equally many bookmarks cite, the one that more papers cite never scores more.
+- Entering the reading list or Foundations gives the rows of a fresh ranking for the current marks. Until you next enter a section, no two of its rows change places, whatever you open, mark or undo, and it always has just the rows of a fresh ranking, with their scores. The program counts its order as out of date exactly when it differs from that ranking's.
 - Toggling a mark, with an entry or without, always tries to save, and changes the mark if the save reports success. The papers that are marked are then just those that a mark in what the save returned belongs to.
 - After a failed save the file is read again, and the marks are those that it holds, or the old ones if that fails too. The change is only reported as not saved if the file was read and doesn't have it.
 - A new mark has all of its paper's keys and identifiers and no others, and each key has its own entry's title. For a work with no entry, it has just the name that the work is cited by.
 - A new mark on an entry fits a work with no entry, in any bibliography, exactly when that work is cited by one of the entry's identifiers. One on a work with no entry fits an entry exactly when the entry has that identifier, and fits a work with no entry exactly when it's cited by the same name.
 - Applying a change to one paper's mark changes no other paper's in the bibliography. Every saved mark that doesn't belong to that paper stays as it was, even one that fits no paper.
 
-**Where the proofs stop.** They start from the entries as they were read. They take as given how a key, an identifier, a title and a surname are reduced to one spelling, Greek letters included, how a year is read, which DOIs belong to preprint servers, and whether an entry with no publisher's DOI is a preprint. They end at the program's state, before it's made into rows and drawn, and they say nothing of what reaches the disk. Nor do they rule out a panic: indexes, arithmetic and `require` lines that the compiler can't prove are checked at run time.
+**Where the proofs stop.** They start from the entries as they were read. They take as given how a key, an identifier, a title and a surname are reduced to one spelling, Greek letters included, how a year is read, which DOIs belong to preprint servers, and whether an entry with no publisher's DOI is a preprint. They end at the program's state, before it's drawn. Of that state's rows, they cover only those of the reading list and Foundations. They say nothing of what reaches the disk. Nor do they rule out a panic: indexes, arithmetic and `require` lines that the compiler can't prove are checked at run time.
 
 ## What's only tested
 - **What the proofs take as given,** by examples, and by generated titles, groups of authors, journals' names, preprint numbers and text between entries, and by the whole Greek alphabet. So a wrong fold, or a missed one, can still come from how an entry is read.
 - **From the file to the screen.** Generated labs, whose true citations are known, are written as BibTeX with references in many spellings and placeholders among them. The papers, both directions of citations, the marks, the reading list and Foundations with their ties in the order of the file, and each link's words under its own list's heading are then read off the screen, before and after a restart.
+- **Keeping your place.** Where the highlight goes, that new rows join at the end, and the line about ranking again are tested by examples, and by generated marks, undos and trips through open papers, with another copy's marks among them. After each, the screen is compared with a restart's.
 - **Marks after edits.** Generated files give keys to other papers, retitle them, and fold, split and delete them between starts. A mark is also followed through each way of adding or deleting one entry. The generated files also check which marks on keys Problems lists. Its report of a mark on other text, and opening an earlier version's marks, are tested by examples.
 - **Saving marks.** Every single disk fault that the simulator offers is tried on three saves at once, on a first save and on a removal, and each run ends in nine different power cuts. The power is also cut at each step of a save. What the screen then shows and says is compared with the file, as each call of a save fails in turn. Several faults together are only sampled.
 - **Keys and clicks.** Every arrow and click between tabs is tried on every paper in the example, and generated walks look for one that stops with a bug.
 - What's cited beside a paper (against a slow model), searching, the list of problems, why Foundations is empty, and that the section bar and the scores show all their digits.
-- **Size.** A script checks the top of the reading list, and Foundations, for 50,000 papers with some 40 references, a placeholder and a saved mark each. They load in about two seconds, and a change of marks takes about a tenth of one.
+- **Size.** A script checks the top of the reading list, before and after a bookmark there, and Foundations, for 50,000 papers with some 40 references, a placeholder and a saved mark each. They load in about two seconds, and a change of marks takes about a tenth of one.
