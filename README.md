@@ -58,31 +58,39 @@ An item that's neither an entry's key nor an identifier counts as a reference on
 **Foundations** has each work that two or more bookmarks cite, with an entry or without, unless you've bookmarked or read it. Each of those bookmarks earns the work's share once for every other one. So three bookmarks among five citing papers earn 400 each, and the score is 1,200.
 
 ## What's proved
-These hold for any file, of the library that the screen draws from:
-- Every entry that was read is a version of just one paper, and entries that share an identifier are always the same paper.
-- Two published entries are folded only if a chain of shared identifiers connects them, whatever their titles. An entry with a publisher's DOI always counts as published.
-- Otherwise a preprint folds exactly when just one published paper has its title and first author, that wouldn't bring together two numbers from one preprint server, and the preprint isn't dated more than two years after that paper. Entries that identifiers connect count as one here, with all of their titles and years.
-- One paper cites another exactly when a version of it lists a key or an identifier of the other. That counts once, and shows in both directions. No reference is dropped, apart from a paper's to itself, and no name leads to two papers.
-- An item that's ignored, by the rule above, makes no citation, and so never ties two papers together. Every other item is a reference.
+**Folding and citations,** for any bibliography, once its entries have been read:
+- Every entry belongs to just one paper, and entries that share an identifier are always the same paper.
+- Two published entries are folded only if a chain of shared identifiers connects them, whatever their titles.
+- A preprint folds by title exactly when just one published paper has its title and its first author's surname, the preprint is at most two years newer or either has no year, and the fold wouldn't bring together two numbers from one preprint server. Entries that identifiers connect count as one here, with all of their titles and years.
+- One paper cites another exactly when a version of it lists a key or an identifier of the other. That counts once, and holds in both directions. No reference is dropped, apart from a paper's to itself, and no key or identifier leads to two papers.
+- An item of `cites` that's ignored, like `TODO`, never ties two papers together. Every other item is a reference.
 
-These hold for any marks:
-- The reading list is always the one for the current marks. It has just the papers that have entries, aren't bookmarked or read, and share a reference with a bookmark, cite one or are cited by one. Each is there once.
-- A fresh ranking of it is in order of score, then of direct citations, and then of the papers' order in the library.
-- A suggestion's links are all of those ties and no others, each once, and the weightiest first. Each has its own points, as under Ranking, and they add up to the score.
-- A reference never counts for more than one that fewer papers cite.
-- Foundations is always the one for the current marks. It has just the works that two or more bookmarks cite and that aren't bookmarked or read, each once. A fresh ranking of it is in order of score, then of how many bookmarks cite the work, and then of the works' order in the library.
-- A work's links there are exactly the bookmarks that cite it, each once. Each has its points, as under Foundations, and they add up to the score. Of two works that equally many bookmarks cite, the one that more papers cite never scores more.
-- Entering the reading list or Foundations gives the rows of a fresh ranking for the current marks. Until you next enter a section, no two of its rows change places, whatever you open, mark or undo, and it always has just the rows of a fresh ranking, with their scores. The program counts its order as out of date exactly when it differs from that ranking's.
-- Toggling a mark, with an entry or without, always tries to save, and changes the mark if the save reports success. The papers that are marked are then just those that a mark in what the save returned belongs to.
-- After a failed save the file is read again, and the marks are those that it holds, or the old ones if that fails too. The change is only reported as not saved if the file was read and doesn't have it.
-- A new mark has all of its paper's keys and identifiers and no others, and each key has its own entry's title. For a work with no entry, it has just the name that the work is cited by.
-- A new mark on an entry fits a work with no entry, in any bibliography, exactly when that work is cited by one of the entry's identifiers. One on a work with no entry fits an entry exactly when the entry has that identifier, and fits a work with no entry exactly when it's cited by the same name.
-- Applying a change to one paper's mark changes no other paper's in the bibliography. Every saved mark that doesn't belong to that paper stays as it was, even one that fits no paper.
+**The two lists,** for any marks:
+- Both always follow the current marks, and neither has a work twice, or one that's bookmarked or read.
+- The reading list has just the other papers with entries that share a reference with a bookmark, cite one or are cited by one. It's ranked by score, and then by how many citations run directly between the paper and your bookmarks.
+- A suggestion's links are all of those ties and no others, each once, and the weightiest first. Their points are as under Ranking, and add up to the score.
+- A shared reference never earns more points than a rarer one.
+- Foundations has just the other works that two or more bookmarks cite. It's ranked by score, and then by how many bookmarks cite the work.
+- A work's links there are exactly the bookmarks that cite it, each once. Their points are as under Foundations, and add up to the score. Of two works that equally many bookmarks cite, the more widely cited never scores more.
+- Entering either list ranks it afresh. Until you next enter a section, no two of its rows change places, whatever you open, mark or undo, and it always has the same works and scores as a fresh ranking. The program takes its order to be out of date exactly when a fresh ranking's would differ.
 
-**Where the proofs stop.** They start from the entries as they were read. They take as given how a key, an identifier, a title and a surname are reduced to one spelling, Greek letters included, how a year is read, which DOIs belong to preprint servers, and whether an entry with no publisher's DOI is a preprint. They end at the program's state, before it's drawn. Of that state's rows, they cover only those of the reading list and Foundations. They say nothing of what reaches the disk. Nor do they rule out a panic: indexes, arithmetic and `require` lines that the compiler can't prove are checked at run time.
+**Marks,** on works with an entry or without:
+- Setting or clearing a mark always tries to save it. If the save reports success, the mark changes.
+- After a failed save the file is read again, and you have the marks that it holds, or the old ones if it can't be read. A change is reported as not saved only if the file was read and doesn't have it.
+- A new mark records all of its paper's identifiers and keys, each key with its own entry's title, and nothing else. For a work with no entry, it records just the name that the work is cited by.
+- That mark passes between an entry and a work with no entry exactly when they share an identifier that it records. It passes between two works with no entry exactly when they're cited by the same name.
+- Changing one work's mark leaves every other work's marks as they were, and keeps the marks that fit no paper. That's proved of the change itself. That a save makes it to what the file holds, and writes it all back, is only tested.
+
+**Where the proofs stop.** These jobs are only tested, so a slip in one can give a wrong answer though everything above holds:
+- **Reading an entry.** That includes finding its identifiers, year and first author, and deciding when two titles, surnames, keys or identifiers are the same. A year that isn't understood, such as `2008a`, counts as no year.
+- **Telling a preprint from a published paper,** and one preprint server from another. One part is proved: an entry counts as published if its DOI isn't from a server on the program's short list. So a preprint with any other server's DOI counts as published too.
+- **The keyboard and the screen.** That includes what each key does, which change `u` undoes, where the highlight goes, that ties keep the order of the file, and showing the right citations and links in a tab or below a list.
+- **What reaches the disk.**
+
+Nor is it proved that the program never stops on a bug. REVIEWS.md lists the wrong and missed folds that are known.
 
 ## What's only tested
-- **What the proofs take as given,** by examples, and by generated titles, groups of authors, journals' names, preprint numbers and text between entries, and by the whole Greek alphabet. So a wrong fold, or a missed one, can still come from how an entry is read.
+- **Reading entries and recognizing preprints,** by examples, and by generated titles, groups of authors, journals' names, preprint numbers and text between entries, and by the whole Greek alphabet. So a wrong fold, or a missed one, can still come from how an entry is read.
 - **From the file to the screen.** Generated labs, whose true citations are known, are written as BibTeX with references in many spellings and placeholders among them. The papers, both directions of citations, the marks, the reading list and Foundations with their ties in the order of the file, and each link's words under its own list's heading are then read off the screen, before and after a restart.
 - **Keeping your place.** Where the highlight goes, that new rows join at the end, and the line about ranking again are tested by examples, and by generated marks, undos and trips through open papers, with another copy's marks among them. After each, the screen is compared with a restart's.
 - **Marks after edits.** Generated files give keys to other papers, retitle them, and fold, split and delete them between starts. A mark is also followed through each way of adding or deleting one entry. The generated files also check which marks on keys Problems lists. Its report of a mark on other text, and opening an earlier version's marks, are tested by examples.
