@@ -1,8 +1,7 @@
 # Notes
 
 ## Open questions about the spec
-- Where should a work go that joins the reading list or Foundations while I stay there? Rules 4 and 12 say that it can't be left out, so today it goes at the end, however high its score, until I rank the list again. The alternative is to slip it in by its score, which could put it above the highlight, where I'd miss it.
-- Should entering a section read the marks file again? Today it doesn't, so rule 15 goes by the marks on the screen, and a restart differs if another copy of the program has changed the file since my last change.
+None.
 
 ## Rules that must always hold
 1. Two published papers are never merged because their titles match.
@@ -59,4 +58,4 @@
 - Problems lists the marks that fit no paper as they were at the start, at the line of the entry that has the key now, with a bookmark and a read mark listed apart. That includes a mark on text that an entry has taken as its key, unless that entry has the same mark.
 - A mark that was saved with no title, by an earlier version, is one mark for every paper that has its key, in any bibliography that shares the marks file. Removing it from one removes it from all. It's never listed under Problems.
 - After a failed save the screen shows the marks that the file then holds, or the old ones if it can't be read, and says why it failed. If the file was read and doesn't have the change, the message is "couldn't be saved". Otherwise it's "may not have been saved", and `u` undoes the change if the screen shows it. If the marks file is damaged, the program leaves it alone and doesn't start.
-- Marks made by another copy of the program appear at the next change or restart.
+- Marks made by another copy of the program appear at the next change or restart. Entering a section doesn't read the marks file again, so rule 15 goes by the marks on the screen.
