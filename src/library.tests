@@ -163,3 +163,13 @@ test "the example folds two preprints, and keeps two reviews with one title" {
   expect library.papers.count(paper => paper.title == "Recent advances in bee navigation") == 2
   expect library.papers.count(paper => paper.has_entry()) == 20
 }
+
+test "two preprints whose OSF codes are a v and four digits stay apart" {
+  library = read(
+    [
+      `@misc{a, title = {Bee maps}, doi = {10.31234/osf.io/v2345}}`,
+      `@misc{b, title = {Ant trails}, doi = {10.31234/osf.io/v6789}}`,
+    ].join("\n")
+  )
+  expect library.papers.map(paper => paper.title) == ["Bee maps", "Ant trails"]
+}
