@@ -52,3 +52,19 @@ test "an identifier reads back from its own text" (suffix: Text) {
     expect parse(found.text()) == found
   }
 }
+
+// These few make codes that look like revisions, in whole or in part.
+table CodeChar | text: Str {
+  vee          | "v"
+  letter       | "a"
+  two          | "2"
+  nine         | "9"
+}
+
+test "a DOI keeps all of its OSF code, and loses just the revision after it" (
+  chars: [CodeChar; 4],
+) {
+  code = "{each("v", "a", "2")}{chars.map(char => Text(char.text)).join("")}"
+  base = "{each("10.31219", "10.31234", "10.31235")}/osf.io/{code}"
+  expect spelling("{base}{each("", "_v1", "_v12")}") == "doi:{base}"
+}
