@@ -110,7 +110,8 @@ fn without_revision(doi: Str) -> Str {
     }
 
     is_revision = base != rest and (trimmed != base or is_biorxiv(doi))
-    if not is_revision { return rest }
+    is_osf_code = base.ends_with("/osf.io/")  // as in osf.io/v2345
+    if not is_revision or is_osf_code { return rest }
     rest = trimmed
   }
 }
