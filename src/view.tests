@@ -1684,3 +1684,46 @@ test "whatever I do in a list, its rows keep their order, are a restart's, and I
     expect desk.highlighted_name() == (choices + now).filter(name => now.has(name)).first()
   }
 }
+
+const fox = `author = {Fox, Ann}, title = {Bee maps}`
+const in_nature = "@article\{j, {fox}, year = 2025, journal = \{Nature}, doi = \{10.5555/j}}"
+
+// Adds articles by Li and Ito that both cite `names`, bookmarks Li's and shows the reading list.
+fn citing(entries: [Str], names: Str) -> Desk {
+  file = [
+    entries.join("\n"),
+    "@article\{a, author = \{Li, Bo}, title = \{Aaa}, cites = \{{names}}}",
+    "@article\{b, author = \{Ito, K}, title = \{Bbb}, cites = \{{names}}}",
+  ]
+  var desk = Desk((160, 24), file.join("\n"))
+  _ = desk.press("/aaa\rb3")
+  desk
+}
+
+// Returns the number of papers, and the top row of the reading list.
+fn Desk.count_and_top(edit self) -> (Size, Text) {
+  (@app.library.entry_count(), table_on(@press("3"))[0])
+}
+
+test "a preprint and its published version count once, however an export names the server" {
+  fields = each(
+    `journal = {Res Sq}, doi = {10.21203/rs.3.rs-123456/v1}`,
+    `journal = {Available at SSRN 3456789}`,
+    `journal = {Computing Research Repository}, url = {https://arxiv.org/abs/2401.00001}`,
+    `journal = {JMIR Preprints}, doi = {10.2196/preprints.12345}`,
+    `journal = {SciELO Preprints}, doi = {10.1590/SciELOPreprints.1234}`,
+    `journal = {engrXiv}, doi = {10.31224/osf.io/abcde}`,
+  )
+  var desk = citing([in_nature, "@article\{p, {fox}, year = 2024, {fields}}"], "p, j")
+  expect desk.count_and_top() == (3, "Ito (500)")
+}
+
+test "a journal's paper stays apart, though a server has its prefix or its DOI is its eprint" {
+  fields = each(
+    `journal = {J Med Internet Res}, doi = {10.2196/12345}`,
+    `journal = {Scientia Agricola}, doi = {10.1590/1678-992X-2024-0001}`,
+    `journal = {Langmuir}, doi = {10.5555/k}, eprint = {https://doi.org/10.5555/k}`,
+  )
+  var desk = citing([in_nature, "@article\{p, {fox}, year = 2024, {fields}}"], "p, j")
+  expect desk.count_and_top() == (4, "Ito (1,000)")
+}
