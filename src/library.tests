@@ -173,3 +173,69 @@ test "two preprints whose OSF codes are a v and four digits stay apart" {
   )
   expect library.papers.map(paper => paper.title) == ["Bee maps", "Ant trails"]
 }
+
+// The names that exports give each server, and what comes before the number in its DOIs, with a |
+// between them. A # in a name stands for the number.
+table Server      | names: Str                                 | dois: Str {
+  arxiv           | "arXiv|CoRR|Computing Research Repository" | "10.48550/arXiv.2401."
+  authorea        | "Authorea Preprints"                       | "10.22541/au."
+  biorxiv         | "bioRxiv|medRxiv"                          | "10.1101/|10.1101/2024.03.01.|10.64898/2026.03.01."
+  chemrxiv        | "ChemRxiv"                                 | "10.26434/chemrxiv-2024-"
+  eartharxiv      | "EarthArXiv"                               | "10.31223/X"
+  ecoevorxiv      | "EcoEvoRxiv"                               | "10.32942/X"
+  engrxiv         | "engrXiv"                                  | "10.31224/|10.31224/osf.io/"
+  jmir            | "JMIR Preprints"                           | "10.2196/preprints."
+  osf             | "OSF Preprints"                            | "10.31219/osf.io/"
+  peerj           | "PeerJ Preprints"                          | "10.7287/peerj.preprints."
+  preprints_org   | "Preprints|Preprints.org"                  | "10.20944/preprints202401."
+  psyarxiv        | "PsyArXiv"                                 | "10.31234/osf.io/"
+  research_square | "Research Square|Res Sq"                   | "10.21203/rs.3.rs-"
+  scielo          | "SciELO Preprints"                         | "10.1590/SciELOPreprints."
+  socarxiv        | "SocArXiv"                                 | "10.31235/osf.io/"
+  ssrn            | "SSRN|SSRN Electronic Journal|Available at SSRN #" | "10.2139/ssrn."
+  techrxiv        | "TechRxiv"                                 | "10.36227/techrxiv."
+}
+
+type Serial = Int where 10_000 <= it <= 99_999
+
+// Returns how many papers are cited by one that cites an article, and an entry with its title and
+// author and these fields.
+fn citations_with(fields: Str) -> Size {
+  same = `title = {Bees}, author = {Li}`
+  library = read(
+    [
+      `@book{fan, cites = {a, b}}`,
+      "@article\{a, {same}, doi = \{10.5555/a}}",
+      "@article\{b, {same}, {fields}}",
+    ].join("\n")
+  )
+  library.citations.cites[0].size
+}
+
+test "a known server's preprint counts once, by any of its names, any of its DOIs or both" (
+  serial: Serial,
+  is_in_lower_case: Bool,
+) {
+  server = each(Server.all)
+  names = server.names.split('|').map(name => name.replace("#", "{serial}"))
+  venues = names.flat_map(
+    name => ["journal", "journaltitle", "publisher"].map(field => Text("{field} = \{{name}},"))
+  )
+  dois = server.dois.split('|').map(start => Text("doi = \{{start}{serial}}"))
+  for fields in venues + dois + venues.flat_map(venue => dois.map(doi => venue + doi)) {
+    expect citations_with(if is_in_lower_case { fields.lower_ascii() } else { fields }) == 1
+  }
+}
+
+test "a journal's paper isn't folded, however like a server's its DOI or its name is" (
+  serial: Serial,
+) {
+  fields = each<Text>(
+    "doi = \{10.2196/{each("", "jmir.", "preprints")}{serial}}",
+    "doi = \{10.1590/{each("S0103-", "scielo.", "SciELOPreprints")}{serial}}",
+    "doi = \{10.31224{serial}/1}",
+    "journal = \{Available at {each("SSRN and", "Hive")} {serial}}",
+    "journal = \{{each("Res Sq", "Computing Research Repository")} Letters {serial}}",
+  )
+  expect citations_with("{fields}, {each("", "eprint = 1706.03762")}") == 2
+}
