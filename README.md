@@ -53,6 +53,29 @@ An item that's neither an entry's key nor an identifier counts as a reference on
 
 **Folding.** Entries that share a DOI, an arXiv number or a PubMed number are one paper, even two with different DOIs that name one preprint. A preprint also folds into the published paper that has its title and first author, if only one does and the preprint isn't more than two years newer. If it is, or if the title changed, give both entries the same `doi`, or put the preprint's arXiv number, DOI or bioRxiv link in the `eprint` of both.
 
+**Preprint servers.** No list of them is ever complete, so these are the ones that are known. A preprint with any other server's DOI counts as published, and has to be folded by hand. Case doesn't matter, except that CORR in capitals is a journal.
+
+| Server's names | Its DOIs begin |
+|-|-|
+| arXiv, CoRR, Computing Research Repository | `10.48550/arXiv.` |
+| Authorea Preprints | `10.22541/` |
+| bioRxiv, medRxiv | `10.1101/` and a digit, or `10.64898/` |
+| ChemRxiv | `10.26434/` |
+| EarthArXiv | `10.31223/` |
+| EcoEvoRxiv | `10.32942/` |
+| engrXiv | `10.31224/` |
+| JMIR Preprints | `10.2196/preprints.` |
+| OSF Preprints | `10.31219/` |
+| PeerJ Preprints | `10.7287/peerj.preprints` |
+| Preprints, Preprints.org | `10.20944/preprints` |
+| PsyArXiv | `10.31234/` |
+| Research Square, Res Sq | `10.21203/rs.` |
+| SciELO Preprints | `10.1590/SciELOPreprints.` |
+| SocArXiv | `10.31235/` |
+| SSRN, SSRN Electronic Journal, "Available at SSRN" with a number | `10.2139/ssrn.` |
+| TechRxiv | `10.36227/` |
+| Any other name that has "rxiv", or the word "preprint" | |
+
 **Ranking.** Each work has 1,000 points, divided among the papers that cite it and rounded up. A paper scores its share of each reference that a bookmark cites too. So a reference that only the two of them cite is worth 500, and a classic that 100 papers cite is worth 10.
 
 **Foundations** has each work that two or more bookmarks cite, with an entry or without, unless you've bookmarked or read it. Each of those bookmarks earns the work's share once for every other one. So three bookmarks among five citing papers earn 400 each, and the score is 1,200.
@@ -83,7 +106,7 @@ An item that's neither an entry's key nor an identifier counts as a reference on
 
 **Where the proofs stop.** These jobs are only tested, so a slip in one can give a wrong answer though everything above holds:
 - **Reading an entry.** That includes finding its identifiers, year and first author, and deciding when two titles, surnames, keys or identifiers are the same. A year that isn't understood, such as `2008a`, counts as no year.
-- **Telling a preprint from a published paper,** and one preprint server from another. One part is proved: an entry counts as published if its DOI isn't from a server on the program's short list. So a preprint with any other server's DOI counts as published too.
+- **Telling a preprint from a published paper,** and one preprint server from another. One part is proved: an entry counts as published if its DOI isn't from a server in the table above. So a preprint with any other server's DOI counts as published too.
 - **The keyboard and the screen.** That includes what each key does, which change `u` undoes, where the highlight goes, that ties keep the order of the file, and showing the right citations and links in a tab or below a list.
 - **What reaches the disk.**
 

@@ -26,12 +26,14 @@ const publisher_fields: List<Text> = ["school", "institution", "publisher", "how
 // The servers whose names have neither "rxiv" nor the word "preprint".
 const preprint_servers: List<Text> = [
   "authorea preprints",
+  "computing research repository",
   "corr",
   "jmir preprints",
   "osf preprints",
   "peerj preprints",
   "preprints",
   "preprints.org",
+  "res sq",
   "research square",
   "scielo preprints",
   "ssrn",
@@ -195,6 +197,7 @@ fn is_preprint_venue(venue: Str) -> Bool {
   name.contains("rxiv")
     or unicode.split_where(name, c => not unicode.is_letter(c)).has("preprint")
     or (preprint_servers.has(name) and venue != "CORR")
+    or name.strip_prefix("available at ssrn")?.trim_chars(punctuation).trim().to_u64() is not none
 }
 
 table is_published_kind(kind: Str) -> Bool {

@@ -170,3 +170,7 @@ test "the first entry keeps a key that's used twice" {
   expect problems
     == [Problem { line: 2, message: "This entry is left out: line 1 already has the key A." }]
 }
+
+const readme: Str = embed "../README.md"
+
+expect preprint_servers.all(name => readme.lower_ascii().contains(name))

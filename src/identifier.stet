@@ -17,12 +17,15 @@ const preprint_prefixes: List<Text> = [
   "10.20944/preprints",
   "10.31219/",  // OSF
   "10.31223/",  // EarthArXiv
+  "10.31224/",  // engrXiv
   "10.31234/",  // PsyArXiv
   "10.31235/",  // SocArXiv
   "10.32942/",  // EcoEvoRxiv
   "10.36227/",  // TechRxiv
   "10.22541/",  // Authorea
   "10.7287/peerj.preprints",
+  "10.2196/preprints.",  // JMIR
+  "10.1590/scielopreprints.",
 ]
 
 pub fn Identifier.text(self) -> Text { "{@scheme.prefix}{@value}" }
@@ -75,7 +78,8 @@ pub fn parse(written: Str) -> Identifier? {
   }
 }
 
-fn doi(text: Str) -> Identifier? {
+// Reads a bare DOI that's in lower case and has no markup.
+pub fn doi(text: Str) -> Identifier? {
   // arXiv gives each paper a DOI that's made from its number.
   if text.strip_prefix("10.48550/arxiv.") is some(number) { return arxiv(number) }
   (registrant, some(suffix)) = (try text.strip_prefix("10.")).cut('/') else return none

@@ -213,9 +213,23 @@ fn SavedMark.after_removal(self, change: Change, library: Library) -> SavedMark?
   if names.is_empty() { none } else { SavedMark { ..self, names } }
 }
 
+// A version that knew fewer servers may have saved a name that's spelled another way now.
+fn decode(contents: [u8]) -> Marks {
+  var marks = json.decode_saved<Marks>(contents)
+  for edit saved in marks.marks {
+    for edit each in saved.names {
+      if identifier_now(each.name) is some(id) { each.name = id.text() }
+    }
+  }
+
+  marks
+}
+
+fn identifier_now(name: Str) -> Identifier? { identifier.doi(try name.strip_prefix("doi:")) }
+
 pub fn load(path: Path) -> Marks {
   contents = io.read(path) catch io.Error { reason: :missing, .. } { return Marks {} }
-  json.decode_saved<Marks>(contents)
+  decode(contents)
 }
 
 // Makes the change to what the file holds now, which another copy of the program may have added to,
@@ -229,7 +243,7 @@ pub fn save_change(path: Path, change: Change, library: Library) -> Marks {
 
   var marks = Marks {}
   io.update(path, wait: longest_wait, contents => {
-    marks = if contents is some(saved) { json.decode_saved<Marks>(saved) } else { Marks {} }
+    marks = if contents is some(saved) { decode(saved) } else { Marks {} }
     marks.apply(change, library)
     concat([json.pretty(json.encode(marks)), "\n"])
   })

@@ -189,3 +189,18 @@ test "a key keeps its mark from a work with no entry, whatever it looks like and
   expect bookmarks_in("@book\{{key}}") == [0]
   expect bookmarks_in("@book\{fan, cites = \{{key}, key:{key}, k1}}").is_empty()
 }
+
+// Saves a bookmark with this one name, as it is.
+fn write_bookmark(name: Str) {
+  marks = Marks { marks: [SavedMark { mark: :bookmarked, names: [SavedName { name }] }] }
+  Fs.write_file("marks.json", json.encode(marks))
+}
+
+test "a mark that was saved with a revision, before its server was known, stays on its work" {
+  cited = each("10.31224/osf.io/abcde_v2", "10.1590/scielopreprints.1.v2", "10.2196/preprints.1/v2")
+  write_bookmark("doi:{cited}")
+  file = "@book\{fan, cites = \{{cited}}}"
+  expect bookmarks_in(file) == [1]
+  _ = save_change("marks.json", Change { ..bookmark(1), is_set: false }, library.read(file))
+  expect load("marks.json") == Marks {}
+}
