@@ -1727,3 +1727,18 @@ test "a journal's paper stays apart, though a server has its prefix or its DOI i
   var desk = citing([in_nature, "@article\{p, {fox}, year = 2024, {fields}}"], "p, j")
   expect desk.count_and_top() == (4, "Ito (1,000)")
 }
+
+const at_zenodo = `eprint = {10.5281/zenodo.123456}`
+
+// A preprint from a server that isn't known, and its article with another title.
+const folded_by_hand = [
+  "@misc\{p, author = \{Fox, Ann}, title = \{Maps of bees}, year = 2024, "
+    + "doi = \{10.5281/zenodo.123456}, {at_zenodo}}",
+  "@article\{j, {fox}, year = 2025, journal = \{Nature}, doi = \{10.5555/j}, {at_zenodo}}",
+]
+
+test "a DOI in the eprint of both entries folds them, whoever issued it" {
+  first = each(0, 1)
+  var desk = citing([folded_by_hand[first], folded_by_hand[1 - first]], "p, j")
+  expect desk.count_and_top() == (3, "Ito (500)")
+}
