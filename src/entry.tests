@@ -174,3 +174,20 @@ test "the first entry keeps a key that's used twice" {
 const readme: Str = embed "../README.md"
 
 expect preprint_servers.all(name => readme.lower_ascii().contains(name))
+
+test "any DOI in eprint identifies its entry, whatever else it has, and makes it no preprint" (
+  registrant: Serial,
+  serial: Serial,
+) {
+  doi = "10.{registrant}/x.{serial}"
+  written = "{each("", "doi:", "https://doi.org/")}{doi}"
+  for own in ["", "doi = \{10.5555/a},", "doi = \{10.1101/1},", "url = \{doi.org/10.5555/a},"] {
+    for kind in ["", "archiveprefix = \{arXiv},", "eprinttype = \{doi},", "eprinttype = pubmed,"] {
+      with_eprint = "{own} {kind} eprint = \{{written}}"
+      expect Set.of(identifiers_of(with_eprint)) == Set.of(identifiers_of(own) + ["doi:{doi}"])
+      if identifier.parse(doi)?.is_preprint() == false {
+        expect not entry_with(with_eprint).is_preprint
+      }
+    }
+  }
+}
