@@ -32,7 +32,7 @@ None.
 - An entry with a publisher's DOI, an ISBN, or a journal that isn't a preprint server is published. So is one that shows no sign of being a preprint. A journal or a conference with "Preprints" in its name isn't a server, apart from a few known ones such as PeerJ Preprints.
 - The number in "Available at SSRN 3456789" may have a colon before it. It shows that the entry is a preprint, but isn't an identifier.
 - An arXiv number in `journal`, `note` or `howpublished` is the entry's own only in a phrase like "arXiv preprint arXiv:1706.03762". After other words, as in "arXiv admin note: text overlap with …", it's another paper's.
-- A link in `url`, `howpublished` or `eprint` identifies an entry if it leads to doi.org, arXiv, bioRxiv or medRxiv, and so does a `volume` like `abs/1706.03762`. Any other link or `eprint` is ignored, and isn't listed under Problems.
+- A link in `url`, `howpublished` or `eprint` identifies an entry if it leads to doi.org, arXiv, bioRxiv or medRxiv, and so does a `volume` like `abs/1706.03762`. Any other link, or an `eprint` that isn't an identifier, is ignored, and isn't listed under Problems. If the entry's `doi` is a publisher's, another publisher's DOI in `url` or `howpublished` is ignored too, since it may be the whole volume's.
 - Titles are compared without case, accents, spaces or punctuation, apart from + and #. TeX, HTML's style tags and entities, and raised or lowered digits count as what they show. A Greek letter counts as its English name, and a TeX symbol that isn't known as the name of its command.
 - A folded paper has the references of all its versions, and never cites itself.
 - A letter or a digit of any script counts toward making an item a reference. An entry that lists an ignored item twice has one problem for it.

@@ -130,11 +130,12 @@ fn read_identifiers(record: Record, edit problems: List<Problem>) -> List<Identi
 
   // A link may lead to the whole volume, so it doesn't overrule the paper's own DOI.
   has_doi = found.any(id => id.is_published_doi())
-  links = ["url", "howpublished"].map(name => identifier.parse(record.field(name)))
-  for link in links + [read_eprint(record)] {
-    id = link else continue
+  for name in ["url", "howpublished"] {
+    id = identifier.parse(record.field(name)) else continue
     if not (has_doi and id.is_published_doi()) { found.push_unique(id) }
   }
+
+  if read_eprint(record) is some(id) { found.push_unique(id) }
 
   for name in ["journal", "note", "howpublished"] {
     text = tex.plain(record.field(name))
@@ -167,10 +168,9 @@ fn is_arxiv_label(word: Str) -> Bool {
 
 fn read_eprint(record: Record) -> Identifier? {
   eprint = record.field("eprint")
-  match first_of(record, ["eprinttype", "archiveprefix"]).lower_ascii() {
-    "pubmed" => identifier.parse("pmid:{eprint}")
-    else => identifier.parse(eprint) else read_arxiv_phrase(tex.plain(eprint))
-  }
+  is_pubmed = first_of(record, ["eprinttype", "archiveprefix"]).lower_ascii() == "pubmed"
+  if is_pubmed and identifier.parse("pmid:{eprint}") is some(id) { return id }
+  identifier.parse(eprint) else read_arxiv_phrase(tex.plain(eprint))
 }
 
 // When in doubt an entry counts as published, since that can only keep it from being folded.

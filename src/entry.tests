@@ -69,7 +69,7 @@ test "another paper's identifier isn't taken for this one's" {
   expect identifiers_of(`note = {Reply to arXiv:1706.03762}`).is_empty()
   expect identifiers_of(`doi = {10.5555/a}, url = {https://doi.org/10.5555/volume}`)
     == ["doi:10.5555/a"]
-  expect identifiers_of(`doi = {10.5555/a}, eprint = {https://doi.org/10.5555/volume}`)
+  expect identifiers_of(`doi = {10.5555/a}, howpublished = {https://doi.org/10.5555/volume}`)
     == ["doi:10.5555/a"]
 }
 
