@@ -1741,4 +1741,15 @@ test "a DOI in the eprint of both entries folds them, whoever issued it" {
   first = each(0, 1)
   var desk = citing([folded_by_hand[first], folded_by_hand[1 - first]], "p, j")
   expect desk.count_and_top() == (3, "Ito (500)")
+  screen = desk.press("1{escape}")
+  expect table_on(screen)[0] == "Fox 2025 (2)" and screen.contains("Bee maps")
+  expect problems_on(desk.press("4"))
+    == ["p is folded into j by an identifier, though their titles differ."]
+}
+
+test "a paper that's folded by its doi shows under its latest title and year" {
+  earlier = `@misc{p, author = {Fox, Ann}, title = {Maps of bees}, year = 2020, doi = {10.5555/j}}`
+  screen = start_with([earlier, in_nature]).press("")
+  expect table_on(screen) == ["Fox 2025 (0)"]
+  expect screen.contains("Bee maps") and not screen.contains("Maps of bees")
 }
