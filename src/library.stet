@@ -41,6 +41,24 @@ pub data Paper {
   cited_as: Name? = none,
 }
 
+spec fn can_name_paper(version: Entry) -> Bool {
+  not version.is_preprint and not version.title.is_empty()
+}
+
+// Whether the paper has the title of its first version, and no published version with a title has a
+// later year than that one, if there's any such version. No year counts as earliest.
+spec fn is_named_by_latest(paper: Paper) -> Bool {
+  opaque
+  every version in paper.versions {
+    if can_name_paper(version) {
+      main = paper.versions[0]
+      can_name_paper(main)
+        and paper.title == main.title
+        and if version.year is some(year) { main.year is some(latest) and latest >= year }
+    }
+  }
+}
+
 // Whether the work has either entries, or else a name that isn't a key.
 pub spec fn is_entry_or_cited(paper: Paper) -> Bool {
   paper.has_entry() == (paper.cited_as is none) and paper.cited_as is not some(:key(_))
@@ -112,7 +130,7 @@ pub type Library {
 }
   claim @citations.cites.size == @papers.size
   claim @papers.is_partitioned(paper => paper.has_entry())
-  claim every paper in @papers { is_entry_or_cited(paper) }
+  claim every paper in @papers { is_entry_or_cited(paper) and is_named_by_latest(paper) }
   claim is_index(@papers_by_name, @papers)
 
 // Whether the map leads from each paper's names to that paper, and from no other name.
@@ -363,6 +381,7 @@ fn gather_versions(take entries: List<Entry>, paper_of: [Size]) -> List<Paper> {
 
   claim every number in paper_of { number < result.size }
   claim every paper in result { paper.has_entry() and paper.cited_as is none }
+  claim every paper in result { is_named_by_latest(paper) }
   claim every number, paper in result {
     are_versions_of(paper.versions, number, old entries, paper_of)
   }
@@ -406,6 +425,7 @@ fn paper_from(take versions: List<Entry>) -> Paper {
   claim is_permutation(result.versions, old versions)
     and result.has_entry()
     and result.cited_as is none
+  claim is_named_by_latest(result)
 
   versions.sort_by(version => (version.is_preprint, version.title.is_empty()))
   main = versions[0]

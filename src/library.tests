@@ -239,3 +239,34 @@ test "a journal's paper isn't folded, however like a server's its DOI or its nam
   )
   expect citations_with("{fields}, {each("", "eprint = 1706.03762")}") == 2
 }
+
+type Decade = Int where 200 <= it <= 202
+data Version { is_preprint: Bool, has_title: Bool, decade: Decade? }
+
+test "the first of its latest published entries with titles names a paper, and the rest keep order" (
+  versions: [Version; 4],
+) {
+  var file = "", namer: Int? = none
+  for at, version in versions {
+    kind = if version.is_preprint { "misc" } else { "book" }
+    title = if version.has_title { "T{at}" } else { Text() }
+    year = if version.decade is some(decade) { "{decade}0" } else { Text() }
+    file.add("@{kind}\{k{at}, author = \{A{at}}, title = \{{title}}, year = \{{year}}, ")
+    file.add("eprint = 1901.00001}\n")
+
+    is_later = namer is none
+      or (namer is some(best) and (version.decade else 0) > (versions[best].decade else 0))
+    if version.has_title and not version.is_preprint and is_later { namer = at }
+  }
+
+  paper = read(file).papers[0]
+  order = [0, 1, 2, 3].sorted_by(
+    at => (namer != at, versions[at].is_preprint, not versions[at].has_title)
+  )
+  expect paper.versions.map(version => version.key) == order.map(at => Text("k{at}"))
+  if namer is some(at) {
+    expect paper.title == "T{at}"
+    expect paper.byline
+      == if versions[at].decade is some(decade) { "A{at} {decade}0" } else { "A{at}" }
+  }
+}
