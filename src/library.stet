@@ -31,8 +31,9 @@ fn Name.text(self) -> Text {
   }
 }
 
-// `versions` has the published ones first. It's empty for a work that's cited but has no entry,
-// whose `title` is then the reference as it was written. `byline` is like "Li & Ito 2019".
+// `versions` has the one that names the paper first, and then the other published ones. It's empty
+// for a work that's cited but has no entry, whose `title` is then the reference as it was written.
+// `byline` is like "Li & Ito 2019".
 pub data Paper {
   title: Text,
   byline: Text = "",
@@ -428,11 +429,20 @@ fn paper_from(take versions: List<Entry>) -> Paper {
   claim is_named_by_latest(result)
 
   versions.sort_by(version => (version.is_preprint, version.title.is_empty()))
+  latest = versions.find_max_by(right_to_name) else panic("a paper has a version")
+  versions.insert(0, versions.remove(latest))
   main = versions[0]
   title = if main.title.is_empty() { main.key } else { main.title }
   names = main.authors.short()
   byline = if main.year is some(year) { "{names} {year}" } else { names }
   Paper { title, byline, versions }
+}
+
+// A preprint that was folded by hand may count as published, and then only its year tells it from
+// the article. Versions that aren't published or have no title are all level.
+fn right_to_name(version: Entry) -> (Int, Int) {
+  if version.is_preprint or version.title.is_empty() { return (0, 0) }
+  if version.year is some(year) { (2, year) } else { (1, 0) }
 }
 
 fn undecided_fold(preprint: Entry) -> Problem {
