@@ -1753,3 +1753,22 @@ test "a paper that's folded by its doi shows under its latest title and year" {
   expect table_on(screen) == ["Fox 2025 (0)"]
   expect screen.contains("Bee maps") and not screen.contains("Maps of bees")
 }
+
+test "an ordinary link and its identifier are one citation, whichever of them the entry has" {
+  (link, id) = each(
+    (
+      "https://www.biorxiv.org/content/biorxiv/early/2024/03/02/2024.03.01.111111.full.pdf",
+      "10.1101/2024.03.01.111111",
+    ),
+    (
+      "https://www.medrxiv.org/content/medrxiv/early/2024/03/02/2024.03.01.24301111.full.pdf",
+      "10.1101/2024.03.01.24301111",
+    ),
+    ("http://biorxiv.org/lookup/doi/10.1101/2024.03.01.111111", "10.1101/2024.03.01.111111"),
+    ("https://arxiv.org/html/2401.00001v1", "arXiv:2401.00001"),
+    ("https://export.arxiv.org/abs/2401.00001", "arXiv:2401.00001"),
+  )
+  (field, own, cited) = each(("url", link, id), ("eprint", id, link))
+  var desk = citing(["@misc\{p, {fox}, {field} = \{{own}}}"], "p, {cited}")
+  expect desk.count_and_top() == (3, "Ito (500)")
+}
