@@ -1,3 +1,5 @@
+import ./search
+
 // One paper is here as a preprint, as an article and as a copy of that article.
 const lab = [
   `@misc{pre, title = {Bees count}, author = {Li, Bo}, eprint = {1901.00001}, cites = {old}}`,
@@ -268,5 +270,40 @@ test "the first of its latest published entries with titles names a paper, and t
     expect paper.title == "T{at}"
     expect paper.byline
       == if versions[at].decade is some(decade) { "A{at} {decade}0" } else { "A{at}" }
+  }
+}
+
+// Returns the host and the path of a link to a preprint, and that preprint's identifier.
+fn each_link(serial: Serial) -> (Text, Text) {
+  version = each("", "v2")
+  if each(false, true) {
+    host = each("arxiv.org", "www.arxiv.org", "export.arxiv.org")
+    number = each<Text>("2401.{serial}", "hep-th/99{serial}")
+    return ("{host}/{each("abs", "pdf", "html")}/{number}{version}", "arXiv:{number}")
+  }
+
+  site = each("biorxiv", "medrxiv")
+  suffix = "{each("9", "2024.03.01.1")}{serial}"
+  folder = each<Text>(
+    "content/10.1101",
+    "content/early/2024/03/02",
+    "content/{site}/10.1101",
+    "content/{site}/early/2024/03/02",
+    "lookup/doi/10.1101",
+  )
+  ("{each("", "www.")}{site}.org/{folder}/{suffix}{version}", "doi:10.1101/{suffix}")
+}
+
+test "each kind of link names its preprint in an entry, a reference list and a search" (
+  serial: Serial,
+  ending: u8,
+) {
+  (page, id) = each_link(serial)
+  link = "https://{page}{["", ".pdf", "/", "?rss=1", "#S1"][ending % 5]}"
+  for field in ["url", "howpublished", "eprint", "doi"] {
+    library = read("@misc\{p, {field} = \{{link}}} @book\{fan, cites = \{{link}}}")
+    expect library.find(id) == 0 and library.papers[0].versions[0].is_preprint
+    expect library.citations.cites == [[], [0]] and library.problems.is_empty()
+    expect search.Index.new(library).find(link).by_heading == [0]
   }
 }
