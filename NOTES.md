@@ -32,6 +32,7 @@ None.
 - An entry with a publisher's DOI, an ISBN, or a journal that isn't a preprint server is published. So is one that shows no sign of being a preprint. A journal or a conference with "Preprints" in its name isn't a server, apart from a few known ones such as PeerJ Preprints.
 - The number in "Available at SSRN 3456789" may have a colon before it. It shows that the entry is a preprint, but isn't an identifier.
 - An arXiv number in `journal`, `note` or `howpublished` is the entry's own only in a phrase like "arXiv preprint arXiv:1706.03762". After other words, as in "arXiv admin note: text overlap with …", it's another paper's.
+- A link to arXiv, at arxiv.org or export.arxiv.org, may have `/abs/`, `/pdf/` or `/html/`. One to bioRxiv or medRxiv may have `/content/`, `/content/biorxiv/`, `/content/medrxiv/` or `/lookup/doi/`. Each works in a reference list and a search too.
 - A link in `url`, `howpublished` or `eprint` identifies an entry if it leads to doi.org, arXiv, bioRxiv or medRxiv, and so does a `volume` like `abs/1706.03762`. Any other link, or an `eprint` that isn't an identifier, is ignored, and isn't listed under Problems. If the entry's `doi` is a publisher's, another publisher's DOI in `url` or `howpublished` is ignored too, since it may be the whole volume's.
 - Titles are compared without case, accents, spaces or punctuation, apart from + and #. TeX, HTML's style tags and entities, and raised or lowered digits count as what they show. A Greek letter counts as its English name, and a TeX symbol that isn't known as the name of its command.
 - A folded paper has the references of all its versions, and never cites itself.
@@ -54,7 +55,7 @@ None.
 - As in BibTeX, an entry can begin anywhere on a line, and `@comment` doesn't hide one that begins a line of its own. A `%` hides the rest of its line, but `#` and `//` don't.
 - Each of a folded paper's keys is saved with its own entry's title. For marks, a missing title matches only another missing title, or one that's all punctuation.
 - A mark keeps the names that its work had when I marked it. So if an entry gains a PubMed number after that and is then deleted, a work that's cited by that number alone lacks the mark.
-- A mark that an earlier version saved on a DOI with a revision, before its server was known, is a mark on that preprint.
+- A mark that an earlier version saved on a link that it didn't understand, or on a revision's DOI from a server that it didn't know, is a mark on the identifier that this is read as now.
 - A mark goes with an identifier, from a work with no entry to an entry and back. A mark on a work that's cited by other text belongs only to a work with no entry that's cited by that text, ignoring case. An entry's key never passes its mark to a work with no entry, even a key that looks like an identifier.
 - If a marked paper is later split, each part has the mark until I remove it there. A part may have no entry, as when a deleted entry is still cited by two of its identifiers, or an entry's DOI is changed and the old one is still cited. Otherwise removing a mark removes it under all of its names, even those that the bibliography no longer has.
 - Problems lists the marks that fit no paper as they were at the start, at the line of the entry that has the key now, with a bookmark and a read mark listed apart. That includes a mark on text that an entry has taken as its key, unless that entry has the same mark.

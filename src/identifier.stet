@@ -54,20 +54,23 @@ fn is_biorxiv(doi: Str) -> Bool {
 
 // Reads an identifier in any of its usual forms: bare, with a label such as "doi:", or as a link.
 pub fn parse(written: Str) -> Identifier? {
-  bare = written.trim().trim_prefix(`\url`)
-  lower = bare.replace(`\`, "").replace(`{`, "").replace(`}`, "").trim().lower_ascii()
-  text = lower.trim_prefix("https://").trim_prefix("http://").trim_prefix("www.")
+  lower = written.trim().lower_ascii()
+  bare = lower.trim_prefix(`\url`).replace(`\`, "").replace(`{`, "").replace(`}`, "")
+  text = bare.trim().trim_prefix("https://").trim_prefix("http://").trim_prefix("www.")
   if text.trim_prefix("dx.").strip_prefix("doi.org/") is some(path) {
     return doi(path.percent_decode()?.utf8() else path)
   }
 
   page = text.cut('?').0.cut('#').0.trim_suffix("/")
-  if page.strip_prefix("arxiv.org/") is some(path) {
-    return arxiv(path.trim_prefix("abs/").trim_prefix("pdf/").trim_suffix(".pdf"))
+  if page.trim_prefix("export.").strip_prefix("arxiv.org/") is some(path) {
+    number = path.trim_prefix("abs/").trim_prefix("pdf/").trim_prefix("html/")
+    return arxiv(number.trim_suffix(".pdf"))
   }
 
-  for site in ["biorxiv.org/content/", "medrxiv.org/content/"] {
-    if page.strip_prefix(site) is some(path) { return biorxiv_page(path) }
+  if (page.strip_prefix("biorxiv.org/") else page.strip_prefix("medrxiv.org/")) is some(path) {
+    for folder in ["content/biorxiv/", "content/medrxiv/", "content/", "lookup/doi/"] {
+      if path.strip_prefix(folder) is some(rest) { return biorxiv_page(rest) }
+    }
   }
 
   match text.cut(':') {

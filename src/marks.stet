@@ -213,7 +213,7 @@ fn SavedMark.after_removal(self, change: Change, library: Library) -> SavedMark?
   if names.is_empty() { none } else { SavedMark { ..self, names } }
 }
 
-// A version that knew fewer servers may have saved a name that's spelled another way now.
+// A version that knew fewer servers and links may have saved a name that's read another way now.
 fn decode(contents: [u8]) -> Marks {
   var marks = json.decode_saved<Marks>(contents)
   for edit saved in marks.marks {
@@ -225,7 +225,10 @@ fn decode(contents: [u8]) -> Marks {
   marks
 }
 
-fn identifier_now(name: Str) -> Identifier? { identifier.doi(try name.strip_prefix("doi:")) }
+fn identifier_now(name: Str) -> Identifier? {
+  if name.strip_prefix("text:") is some(text) { return identifier.parse(text) }
+  identifier.doi(try name.strip_prefix("doi:"))
+}
 
 pub fn load(path: Path) -> Marks {
   contents = io.read(path) catch io.Error { reason: :missing, .. } { return Marks {} }

@@ -204,3 +204,21 @@ test "a mark that was saved with a revision, before its server was known, stays 
   _ = save_change("marks.json", Change { ..bookmark(1), is_set: false }, library.read(file))
   expect load("marks.json") == Marks {}
 }
+
+test "a mark that was saved on a link, before that was understood, is on the work it leads to" {
+  link = each("https://arxiv.org/html/2401.00001v1", "http://biorxiv.org/lookup/doi/10.1101/111111")
+  write_bookmark("text:{link}")
+  fan = "@book\{fan, cites = \{{link}}}"
+  expect bookmarks_in(fan) == [1] and bookmarks_in("{fan} @misc\{p, url = \{{link}}}") == [1]
+}
+
+test "reading the marks file leaves a new mark on its work, however oddly that's cited" (
+  tail: Text,
+) {
+  start = each("k1", `\URL10.5555/`, "10.31224/v2", "doi.org/10.5555/%7B", "doi.org/10.1101/1%41")
+  found = library.read("@book\{fan, cites = \{{start}{tail}}}")
+  for paper in 0..found.papers.size {
+    saved = save_change("marks.json", bookmark(paper), found)
+    expect load("marks.json") == saved
+  }
+}
