@@ -1772,3 +1772,18 @@ test "an ordinary link and its identifier are one citation, whichever of them th
   var desk = citing(["@misc\{p, {fox}, {field} = \{{own}}}"], "p, {cited}")
   expect desk.count_and_top() == (3, "Ito (500)")
 }
+
+fn stop_reported(citing: Str, cited: Str) -> Text {
+  "{citing} cites a DOI that ends in a full stop, and that no entry has: {cited}"
+}
+
+test "a DOI that's cited with a full stop is another work, and is reported for each entry" {
+  var desk = citing([in_nature], "j, 10.5555/j.")
+  expect desk.count_and_top() == (3, "Ito (1,000)")
+  expect problems_on(desk.press("4")) == ["a", "b"].map(key => stop_reported(key, "10.5555/j."))
+}
+
+test "a full stop isn't reported if it's part of an entry's DOI" {
+  var desk = citing([in_nature.replace("10.5555/j", "10.5555/j.")], "j, 10.5555/j.")
+  expect desk.count_and_top() == (3, "Ito (500)") and desk.app.problems.is_empty()
+}
