@@ -307,3 +307,45 @@ test "each kind of link names its preprint in an entry, a reference list and a s
     expect search.Index.new(library).find(link).by_heading == [0]
   }
 }
+
+// DOIs of a journal, of two servers and of arXiv, which is read as its number.
+table Cited | doi: Str {
+  journal   | "10.5555/j"
+  biorxiv   | "10.1101/123456v2"
+  square    | "10.21203/rs.3.rs-1/v1"
+  arxiv     | "10.48550/arXiv.2401.00001"
+}
+
+table Label | text: Str {
+  bare      | ""
+  doi       | "doi:"
+  link      | "https://doi.org/"
+}
+
+data Item { cited: Cited, label: Label, has_stop: Bool }
+
+test "each entry is told once of each DOI with a full stop that it cites and no entry has" (
+  lists: [[Item; 4]; 3],
+  owned: Cited?,
+) {
+  var file = List<Text>(), expected = List<(Int, Cited)>()
+  for at, list in lists {
+    items = list.map(
+      item => Text("{item.label.text}{item.cited.doi}{if item.has_stop { "." } else { "" }}")
+    )
+    file.push("@book\{k{at}, cites = \{{items.join(", ")}}}")
+    for item in list {
+      // An arXiv number has no full stop, so no entry can have that DOI.
+      is_owned = owned == item.cited and item.cited != :arxiv
+      if item.has_stop and not is_owned { expected.push_unique((at + 1, item.cited)) }
+    }
+  }
+
+  if owned is some(cited) { file.push("@book\{owner, doi = \{{cited.doi}.}}") }
+  problems = read(file.join("\n")).problems.filter(problem => problem.line <= 3)
+  expect problems.map(problem => problem.line) == expected.map(each => each.0)
+  for at, (_, cited) in expected {
+    message = problems[at].message
+    expect message.contains("{cited.doi}.") and message.contains("ends in a full stop")
+  }
+}
