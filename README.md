@@ -51,6 +51,8 @@ A line that begins like an entry, as `@home (FAH)` does, ends the entry that it'
 
 An item that's neither an entry's key nor an identifier counts as a reference only if it has both a letter and a digit, as `Tanaka 1975` does. Any other, such as `TODO` or either half of `Smith, 2004`, is in no tab, count or link. Problems says that it's ignored, for each entry that lists it.
 
+A full stop after a cited DOI counts as part of it, since it could be. If no entry has that DOI, Problems says that it ends in a full stop, once for each entry that cites it.
+
 **Folding.** Entries that share a DOI, an arXiv number or a PubMed number are one paper, even two with different DOIs that name one preprint. A preprint also folds into the published paper that has its title and first author, if only one does and the preprint isn't more than two years newer. If it is, or if the title changed, give both entries the same `doi`, or put the preprint's arXiv number, DOI or bioRxiv link in the `eprint` of both. A DOI in `eprint` identifies its entry whoever issued it, and whatever `eprinttype` says. Of a paper's entries that count as published and have titles, the one with the latest year names it. No year counts as earliest, and ties go by the file's order.
 
 **Preprint servers.** No list of them is ever complete, so these are the ones that are known. A preprint with any other server's DOI counts as published, and has to be folded by hand. Case doesn't matter, except that CORR in capitals is a journal.

@@ -108,7 +108,7 @@ fn resolve_references(
       has_all(entries, missing, references, at, entries[at].references)
     }
 
-    var ignored = Set<Name>()
+    var ignored = Set<Name>(), stopped = Set<Text>()
     for done, written in each.references {
       invariant is_directory(entries, missing, by_name) and are_missing(entries, missing)
       invariant are_real(entries, missing, references)
@@ -136,14 +136,20 @@ fn resolve_references(
         continue
       }
 
+      doi = doi_with_stop(name)
       if not by_name.has(name) {
         by_name[name] = entries.size + missing.size
         title = if name is :identifier(id) { id.text() } else { written }
         missing.push(Paper { title, cited_as: name })
-        if name is :other_text(_) {
+        if name is :other_text(_) and doi is none {
           message = "{each.key} cites {written}, which is neither a key nor an identifier."
           problems.push(Problem { line: each.line, message })
         }
+      }
+
+      if doi is some(text) and by_name[name] >= entries.size and not stopped.has(text) {
+        stopped.add(text)
+        problems.push(stopped_doi(each, written))
       }
 
       prove is_named(entries, missing, by_name[name], name)
@@ -162,5 +168,22 @@ fn has_letter_and_digit(item: Str) -> Bool {
 fn ignored_item(citing: Entry, item: Str) -> Problem {
   message = "{citing.key} cites {item}, which is ignored: it isn't a key or an identifier, and "
     + "doesn't have both a letter and a digit."
+  Problem { line: citing.line, message }
+}
+
+// Returns the DOI that this name is, if that ends in a full stop.
+fn doi_with_stop(name: Name) -> Text? {
+  match name {
+    :identifier(id) if id.scheme == :doi and id.value.ends_with(".") => id.value
+
+    // One of arXiv's DOIs is read as its number, and so is no identifier with a stop after it.
+    :other_text(text) if text.ends_with(".") and text.contains("10.48550/") =>
+      identifier.parse(text.trim_suffix("."))?.text()
+    else => none
+  }
+}
+
+fn stopped_doi(citing: Entry, item: Str) -> Problem {
+  message = "{citing.key} cites a DOI that ends in a full stop, and that no entry has: {item}"
   Problem { line: citing.line, message }
 }
