@@ -1787,3 +1787,31 @@ test "a full stop isn't reported if it's part of an entry's DOI" {
   var desk = citing([in_nature.replace("10.5555/j", "10.5555/j.")], "j, 10.5555/j.")
   expect desk.count_and_top() == (3, "Ito (500)") and desk.app.problems.is_empty()
 }
+
+// The article has these fields in place of its year, and its author has a preprint from 2026.
+fn dated(fields: Str) -> Desk {
+  start_with([
+    "@misc\{p, {fox}, year = 2026, eprint = \{2601.00001}}",
+    in_nature.replace("year = 2025", fields),
+  ])
+}
+
+test "a year such as 2008a is shown, is searched and keeps a much newer preprint apart" {
+  var desk = dated(
+    each(
+      `year = {2008a}`,
+      `year = {2008 Mar}`,
+      `year = {Spring 2008}`,
+      `date = {2008/2009}`,
+      `year = {in press}, date = {2008-03-01}`,
+    )
+  )
+  expect table_on(desk.press("")) == ["Fox 2026 (0)", "Fox 2008 (0)"]
+  expect desk.press("4").contains("p isn't folded into j, since it's more than two years newer")
+  expect table_on(desk.press("/2008\r")) == ["Fox 2008 (0)"]
+}
+
+test "an entry that's in press has no year, and a year that's just a number stays" {
+  expect table_on(dated(`year = {in press}`).press("")) == ["Fox (0)"]
+  expect table_on(dated(`year = 868`).press("")) == ["Fox 2026 (0)", "Fox 868 (0)"]
+}
