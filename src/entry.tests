@@ -191,3 +191,51 @@ test "any DOI in eprint identifies its entry, whatever else it has, and makes it
     }
   }
 }
+
+// What may stand around the numbers in a year or a date.
+table Filler | text: Str {
+  letter     | "a"
+  month      | " Mar "
+  words      | "in press"
+  slash      | "/"
+  dash       | "-"
+  long_dash  | "--"
+  entity     | "&#8211;"
+  natbib     | `{\natexlab{b}}`
+  script     | "年"
+}
+
+type Width = Int where 1 <= it <= 6
+data Digits { width: Width, value: u32 }
+
+fn Digits.number(self) -> Int { @value % 10.pow(@width) }
+
+fn Digits.text(self) -> Text { @number().zero_pad(@width) }
+
+// Returns the groups of digits with their fillers between them, and at least one at an end.
+fn dressed(groups: [(Digits, Filler)], starts_with_filler: Bool) -> Text {
+  pieces = groups.map(((digits, filler)) => if starts_with_filler {
+    filler.text + digits.text()
+  } else {
+    digits.text() + filler.text
+  })
+
+  pieces.join("")
+}
+
+test "the year is the first group of exactly four digits in year, or else in date" (
+  year: List<(Digits, Filler)>,
+  date: List<(Digits, Filler)>,
+  starts_with_filler: Bool,
+) {
+  (in_year, in_date) = (dressed(year, starts_with_filler), dressed(date, starts_with_filler))
+  expect entry_with("year = \{{in_year}}, date = \{{in_date}}").year
+    == (year + date).first_where(group => group.0.width == 4)?.0.number()
+}
+
+test "a year that's just a number stays as it is, whatever the date" (year: Digits) {
+  date = each("", "date = \{1999-03}")
+  expect entry_with("year = \{ {year.text()} }, {date}").year == year.number()
+}
+
+expect entry_with(`date = 868`).year == 868 and entry_with(`date = 20080301`).year is none
