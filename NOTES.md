@@ -51,6 +51,7 @@ None.
 - On any open paper or cited work, → shows the next tab and ← the one before, going round at the ends, and a click shows the tab that was clicked. A tab has the same rows however it was reached.
 - A search needs all of its words, and lists the papers that needed their abstracts last. A Greek letter counts as its English name there too, in the query and in the papers, so "η" also finds "beta". A word of the query that has a backslash is read as TeX.
 - An entry that can't be read, or whose key is already taken, is left out and listed under Problems. Keys ignore case. A file with no readable entry is refused.
+- A year is just a number if it has only digits, with no sign. With no `year`, so is a `date` of up to four digits, such as 868, but 20080301 gives no year.
 - A line that isn't UTF-8 is read as Windows-1252. `crossref` isn't followed. A line ends in LF, CR LF or CR.
 - As in BibTeX, an entry can begin anywhere on a line, and `@comment` doesn't hide one that begins a line of its own. A `%` hides the rest of its line, but `#` and `//` don't.
 - Each of a folded paper's keys is saved with its own entry's title. For marks, a missing title matches only another missing title, or one that's all punctuation.

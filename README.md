@@ -49,6 +49,8 @@ It's a BibTeX file. A paper's reference list goes in `cites`, as keys, DOIs, arX
 
 A line that begins like an entry, as `@home (FAH)` does, ends the entry that it's in, even inside a field. That keeps an unclosed brace from swallowing the rest of the file. The entry that was cut short is left out and listed under Problems, so join such a line to the one before it.
 
+A year that's just a number stays as it is. Otherwise it's the first group of exactly four digits in `year`, as in `2008a` or `Spring 2008`, or failing that in `date`. With neither, the entry has no year.
+
 An item that's neither an entry's key nor an identifier counts as a reference only if it has both a letter and a digit, as `Tanaka 1975` does. Any other, such as `TODO` or either half of `Smith, 2004`, is in no tab, count or link. Problems says that it's ignored, for each entry that lists it.
 
 A full stop after a cited DOI counts as part of it, since it could be. If no entry has that DOI, Problems says that it ends in a full stop, once for each entry that cites it.
@@ -107,7 +109,7 @@ A full stop after a cited DOI counts as part of it, since it could be. If no ent
 - Changing one work's mark leaves every other work's marks as they were, and keeps the marks that fit no paper. That's proved of the change itself. That a save makes it to what the file holds, and writes it all back, is only tested.
 
 **Where the proofs stop.** These jobs are only tested, so a slip in one can give a wrong answer though everything above holds:
-- **Reading an entry.** That includes finding its identifiers, year and first author, and deciding when two titles, surnames, keys or identifiers are the same. A year that isn't understood, such as `2008a`, counts as no year.
+- **Reading an entry.** That includes finding its identifiers, year and first author, and deciding when two titles, surnames, keys or identifiers are the same.
 - **Telling a preprint from a published paper,** and one preprint server from another. One part is proved: an entry counts as published if its DOI isn't from a server in the table above. So a preprint with any other server's DOI counts as published too.
 - **The keyboard and the screen.** That includes what each key does, which change `u` undoes, where the highlight goes, that ties keep the order of the file, and showing the right citations and links in a tab or below a list.
 - **What reaches the disk.**

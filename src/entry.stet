@@ -92,7 +92,6 @@ fn read(record: Record, edit problems: List<Problem>) -> Entry {
   identifiers = read_identifiers(record, edit problems)
   journal = first_of(record, journal_fields)
   venue = if journal.is_empty() { first_of(record, publisher_fields) } else { journal }
-  (year, _) = first_of(record, ["year", "date"]).cut('-')
   references = record.field("cites").split(',').map(name => unicode.words(name).join(" "))
   Entry {
     key: record.key,
@@ -101,7 +100,7 @@ fn read(record: Record, edit problems: List<Problem>) -> Entry {
     authors: authors.parse(
       record.field(if record.fields.has("author") { "author" } else { "editor" })
     ),
-    year: year.to_int(),
+    year: read_year(record),
     venue,
     keywords: tex.plain(record.field("keywords")),
     abstract: tex.plain(record.field("abstract")),
@@ -114,6 +113,20 @@ fn read(record: Record, edit problems: List<Problem>) -> Entry {
 fn first_of(record: Record, names: [Text]) -> Text {
   name = names.first_where(name => not record.field(name).is_blank()) else return ""
   tex.plain(record.field(name))
+}
+
+fn read_year(record: Record) -> Int? {
+  (year, date) = (tex.plain(record.field("year")), tex.plain(record.field("date")))
+
+  // A short date such as 868 is just a year too, but 20080301 isn't.
+  whole = if year.is_empty() and date.size < 4 { date } else { year }
+  whole.parse_digits(10) else first_four_digits(year) else first_four_digits(date)
+}
+
+// Returns the first group of exactly four digits.
+fn first_four_digits(text: Str) -> Int? {
+  groups = unicode.split_where(text, char => not char.is_digit())
+  groups.first_where(group => group.size == 4)?.parse_digits(10)
 }
 
 fn read_identifiers(record: Record, edit problems: List<Problem>) -> List<Identifier> {
