@@ -1815,3 +1815,20 @@ test "an entry that's in press has no year, and a year that's just a number stay
   expect table_on(dated(`year = {in press}`).press("")) == ["Fox (0)"]
   expect table_on(dated(`year = 868`).press("")) == ["Fox 2026 (0)", "Fox 868 (0)"]
 }
+
+const at_arxiv = "@misc\{p, {fox}, year = 2024, eprint = \{2401.00001}}"
+
+test "undoing a removal brings the mark back in another bibliography too" {
+  mark = each(Mark.all)
+  _ = start_with([in_nature, at_arxiv]).press(key_for(mark))
+  undos = each(0..=3)
+  _ = start_with([in_nature]).press("{key_for(mark)}{"u".repeat(undos)}")
+  expect start_with([at_arxiv]).app.has_mark(0, mark) == (undos % 2 == 1)
+}
+
+test "undoing a removal brings back a mark that was saved with no title" {
+  Fs.write_file("marks.json", `{"bookmarked": ["key:li2020"], "read": []}`)
+  _ = start_with([`@article{li2020, title = {One}}`]).press("bu")
+  screen = start_with([`@article{li2020, title = {Two}}`]).press("")
+  expect screen.contains("Bookmarks (1)") and screen.contains("Problems (0)")
+}
