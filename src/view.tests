@@ -942,18 +942,25 @@ fn Desk.marks(self) -> Set<(Size, Mark)> {
   )
 }
 
+fn file_of(versions: [Version; 4], deleted: Few) -> Text {
+  var file = Text(`@book{fan, cites = {k2, k3, 10.5555/0, 10.5555/1, 10.5555/2}}`)
+  for key, version in versions[..4 - deleted] {
+    kind = if version.is_preprint { "unpublished" } else { "article" }
+    doi = if version.doi is some(n) { "doi = \{10.5555/{n}}" } else { Text() }
+    file.add("@{kind}\{k{key}, author = \{Li}, title = \{Study {version.title}}, {doi}}\n")
+  }
+
+  file
+}
+
+const first_marks: List<Text> = [`{}`, `{"bookmarked": ["key:k0", "key:k1", "doi:10.5555/0"]}`]
+
 test "changing one paper's mark changes no other, and lasts, however papers fold and split" (
   visits: [([Version; 4], Few, [(u8, Mark); 2]); 4],
 ) {
-  Fs.write_file("marks.json", each(`{}`, `{"bookmarked": ["key:k0", "key:k1", "doi:10.5555/0"]}`))
+  Fs.write_file("marks.json", each(first_marks))
   for (versions, deleted, toggles) in visits {
-    var file = Text(`@book{fan, cites = {k2, k3, 10.5555/0, 10.5555/1, 10.5555/2}}`)
-    for key, version in versions[..4 - deleted] {
-      kind = if version.is_preprint { "unpublished" } else { "article" }
-      doi = if version.doi is some(n) { "doi = \{10.5555/{n}}" } else { Text() }
-      file.add("@{kind}\{k{key}, author = \{Li}, title = \{Study {version.title}}, {doi}}\n")
-    }
-
+    file = file_of(versions, deleted)
     var desk = Desk(bibliography: file)
     for (choice, mark) in toggles {
       before = desk.marks()
@@ -1831,4 +1838,81 @@ test "undoing a removal brings back a mark that was saved with no title" {
   _ = start_with([`@article{li2020, title = {One}}`]).press("bu")
   screen = start_with([`@article{li2020, title = {Two}}`]).press("")
   expect screen.contains("Bookmarks (1)") and screen.contains("Problems (0)")
+}
+
+// A change that one of three copies of the program makes. Each has its own bibliography, and its
+// screen is out of date once another has made a change.
+data Toggle { desk: Few, paper: u8, mark: Mark }
+
+fn Toggle.make(self, edit desks: List<Desk>) {
+  edit app = desks[@desk].app
+  app.toggle(@paper % app.library.papers.size, @mark)
+}
+
+fn desks_after(files: [([Version; 4], Few); 3], earlier: [Toggle]) -> List<Desk> {
+  Fs.write_file("marks.json", each(first_marks))
+  var desks = files.map(((versions, deleted)) => Desk(bibliography: file_of(versions, deleted)))
+  for toggle in earlier { toggle.make(edit desks) }
+  desks
+}
+
+// Returns the marks, and the problems with them, that each bibliography would have at a restart.
+fn marks_everywhere(desks: [Desk]) -> List<(List<Set<Size>>, Set<Text>)> {
+  saved = marks.load("marks.json")
+  desks.map(
+    desk => (
+      Mark.all.map(mark => saved.papers_with(mark, desk.app.library)),
+      Set.of(saved.problems(desk.app.library).map(problem => problem.message)),
+    )
+  )
+}
+
+test "each u takes every bibliography back to the marks that it had before the last change" (
+  files: [([Version; 4], Few); 3],
+  earlier: [Toggle; 8],
+  mark: Mark,
+) {
+  var desks = desks_after(files, earlier)
+  before = marks_everywhere(desks)
+  for desk in desks {
+    for paper in 0..desk.app.library.papers.size {
+      var app = copy desk.app
+      app.toggle(paper, mark)
+      after = marks_everywhere(desks)
+      for expected in [before, after, before] {
+        app.undo()
+        expect marks_everywhere(desks) == expected
+      }
+    }
+  }
+}
+
+// Returns each name that the file has under each mark. A bibliography's marks go by just these.
+fn saved_names() -> Set<(Mark, marks.SavedName)> {
+  Set.of(
+    marks.load("marks.json").marks.flat_map(saved => saved.names.map(name => (saved.mark, name)))
+  )
+}
+
+test "undoing a removal adds what it took, and keeps all that other copies have changed since" (
+  files: [([Version; 4], Few); 3],
+  earlier: [Toggle; 8],
+  choice: u8,
+  meanwhile: [(Bool, u8); 3],
+) {
+  var desks = desks_after(files, earlier)
+  marked = desks[0].marks().keys()
+  if marked.is_empty() { return }
+  (paper, mark) = marked[choice % marked.size]
+  before = saved_names()
+  desks[0].app.toggle(paper, mark)
+  taken = before.difference(saved_names())
+
+  for (is_third, other) in meanwhile {
+    Toggle { desk: if is_third { 2 } else { 1 }, paper: other, mark }.make(edit desks)
+  }
+
+  kept = saved_names()
+  _ = desks[0].press("u")
+  expect saved_names() == kept.union(taken)
 }
