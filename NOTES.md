@@ -19,6 +19,7 @@ None.
 13. A work's links in Foundations are exactly the bookmarks that cite it, and add up to its score.
 14. While I stay in the reading list or Foundations, no two of its rows change places. Opening a paper from the list counts as staying, however many steps I go on from there.
 15. Entering a section shows the same ranking as a restart with the same marks would.
+16. After `b` or `r` and then `u`, every bibliography that shares the marks file has the marks that it had before.
 
 ## Other rules
 - The bibliography is BibTeX, with each paper's reference list in a `cites` field.
@@ -61,5 +62,6 @@ None.
 - If a marked paper is later split, each part has the mark until I remove it there. A part may have no entry, as when a deleted entry is still cited by two of its identifiers, or an entry's DOI is changed and the old one is still cited. Otherwise removing a mark removes it under all of its names, even those that the bibliography no longer has.
 - Problems lists the marks that fit no paper as they were at the start, at the line of the entry that has the key now, with a bookmark and a read mark listed apart. That includes a mark on text that an entry has taken as its key, unless that entry has the same mark.
 - A mark that was saved with no title, by an earlier version, is one mark for every paper that has its key, in any bibliography that shares the marks file. Removing it from one removes it from all. It's never listed under Problems.
+- `u` undoes just what my last change did to the marks file, and a second `u` undoes that. So if another copy of the program had already made the same change, though my screen didn't show it yet, `u` leaves it. A mark that another copy has saved since under other names stays too, and so does what's left of mine if it has removed a part of a split paper. The message then says which mark the paper has.
 - After a failed save the screen shows the marks that the file then holds, or the old ones if it can't be read, and says why it failed. If the file was read and doesn't have the change, the message is "couldn't be saved". Otherwise it's "may not have been saved", and `u` undoes the change if the screen shows it. If the marks file is damaged, the program leaves it alone and doesn't start.
 - Marks made by another copy of the program appear at the next change or restart. Entering a section doesn't read the marks file again, so rule 15 goes by the marks on the screen.

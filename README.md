@@ -28,7 +28,7 @@ Bookmark that paper too, and press `5` for Foundations, the works that your book
 | Enter, Esc | Opens the highlighted paper, or goes back |
 | ← → | In an open paper, shows what it cites, what cites it, what's cited beside it, its details, or why it's suggested, for each list that it's on. A click on a tab does too |
 | `b`, `r` | Sets or clears the highlighted paper's bookmark (★) or read mark (✓), even if it has no entry |
-| `u` | Undoes the last `b` or `r` |
+| `u` | Undoes the last `b` or `r`, in every bibliography that shares the marks file, and keeps what another copy of the program has changed meanwhile |
 | `q` | Quits |
 
 The reading list and Foundations hold still while you work down them, even if you open a paper and follow its links. The row that you mark goes, the rest keep their order with their new scores, and the highlight moves to the next row. `u` puts the row back. Works that a new bookmark brings join the list at its end. While the order isn't that of a fresh ranking, a line below the list says which key ranks it again.
@@ -107,6 +107,7 @@ A full stop after a cited DOI counts as part of it, since it could be. If no ent
 - A new mark records all of its paper's identifiers and keys, each key with its own entry's title, and nothing else. For a work with no entry, it records just the name that the work is cited by.
 - That mark passes between an entry and a work with no entry exactly when they share an identifier that it records. It passes between two works with no entry exactly when they're cited by the same name.
 - Changing one work's mark leaves every other work's marks as they were, and keeps the marks that fit no paper. That's proved of the change itself. That a save makes it to what the file holds, and writes it all back, is only tested.
+- Undoing a change brings back each key, identifier and text that it took from the file, and no other, and can remove only a mark that the change wrote. If nothing else has changed since, every paper of any bibliography has the marks that it had before. That too is proved of the undoing itself. That `u` has the right record of the change, and applies it to what the file holds, is only tested.
 
 **Where the proofs stop.** These jobs are only tested, so a slip in one can give a wrong answer though everything above holds:
 - **Reading an entry.** That includes finding its identifiers, year and first author, and deciding when two titles, surnames, keys or identifiers are the same.
@@ -121,6 +122,7 @@ Nor is it proved that the program never stops on a bug. REVIEWS.md lists the wro
 - **From the file to the screen.** Generated labs, whose true citations are known, are written as BibTeX with references in many spellings and placeholders among them. The papers, both directions of citations, the marks, the reading list and Foundations with their ties in the order of the file, and each link's words under its own list's heading are then read off the screen, before and after a restart.
 - **Keeping your place.** Where the highlight goes, that new rows join at the end, and the line about ranking again are tested by examples, and by generated marks, undos and trips through open papers, with another copy's marks among them. After each, the screen is compared with a restart's.
 - **Marks after edits.** Generated files give keys to other papers, retitle them, and fold, split and delete them between starts. A mark is also followed through each way of adding or deleting one entry. The generated files also check which marks on keys Problems lists. Its report of a mark on other text, and opening an earlier version's marks, are tested by examples.
+- **Undo.** Three copies of the program, each with a generated bibliography, share one marks file. Each change is undone and redone, and every bibliography's marks are compared with what they were. Removals are also undone after the other copies' changes, and after each call of a save has failed in turn.
 - **Saving marks.** Every single disk fault that the simulator offers is tried on three saves at once, on a first save and on a removal, and each run ends in nine different power cuts. The power is also cut at each step of a save. What the screen then shows and says is compared with the file, as each call of a save fails in turn. Several faults together are only sampled.
 - **Keys and clicks.** Every arrow and click between tabs is tried on every paper in the example, and generated walks look for one that stops with a bug.
 - What's cited beside a paper (against a slow model), searching, the list of problems, why Foundations is empty, and that the section bar and the scores show all their digits.

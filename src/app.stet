@@ -3,7 +3,7 @@ import ./bibtex { Problem }
 import ./foundations { Foundation }
 import ./library { Library }
 import ./lineup { Lineup, nearest_row }
-import ./marks { Change, Mark, Marks }
+import ./marks { Change, Mark, Marks, Revision }
 import ./ranking { Link, Suggestion, Tie }
 import ./search { Index }
 
@@ -41,6 +41,9 @@ pub data Place { page: Page, selected: Size = 0, focus: Control = :rows }
 // What the last key did.
 pub type Notice = marked(Size, Mark, Bool) | not_saved(Text) | in_doubt(Text)
 
+// What `u` would undo, and the paper and the mark that it was for.
+data LastChange { paper: Size, mark: Mark, revision: Revision }
+
 // The state is copied for each key, so what's large is shared.
 pub type App {
   pub readonly library: Frozen<Library>,
@@ -52,7 +55,7 @@ pub type App {
   pub readonly read: Frozen<Set<Size>> = Frozen.of(Set()),
   pub readonly suggestions: Frozen<List<Suggestion>> = Frozen.of([]),
   pub readonly foundations: Frozen<List<Foundation>> = Frozen.of([]),
-  last_change: Change? = none,
+  last_change: Frozen<LastChange>? = none,
   pub readonly notice: Notice? = none,
   pub readonly query: Text = "",
   pub readonly place: Place = Place { page: :section(:papers) },
@@ -196,7 +199,7 @@ pub fn App.has_mark(self, paper: Size, mark: Mark) -> Bool {
 // The mark changes on the screen only once the file has the change.
 pub fn App.toggle(edit self, paper: Size, mark: Mark) {
   claim marks.save_change called
-  claim every marks.save_change(_, _, _) returned saved { @shows(saved) }
+  claim every marks.save_change(_, _, _, _) returned saved { @shows(saved) }
   claim if marks.save_change returned _ {
     @has_mark(paper, mark) != (old self).has_mark(paper, mark)
   } else if not (marks.load returned _) {
@@ -213,26 +216,18 @@ pub fn App.toggle(edit self, paper: Size, mark: Mark) {
   }
 
   // It asks to change just this mark of just this paper.
-  claim before marks.save_change(_, asked, _) { asked.paper == paper and asked.mark == mark }
+  claim before marks.save_change(_, asked, _, _) { asked.paper == paper and asked.mark == mark }
 
   change = Change { paper, mark, is_set: not @has_mark(paper, mark) }
-  saved = marks.save_change(@marks_path, change, @library) catch e {
-    return @recover(change, "{e}")
+  var made = LastChange { paper, mark, revision: Revision {} }
+  saved = marks.save_change(@marks_path, change, @library, edit made.revision) catch e {
+    if @reload("{e}") is not none { @settle(made, @shows_change(change), "{e}") }
+    return
   }
 
   @adopt(saved)
   prove @shows_change(change)
-  @last_change = change
-  @notice = :marked(paper, mark, change.is_set)
-}
-
-// Shows what a failed save has left in the file. A change that's there may still be lost in a power
-// cut.
-fn App.recover(edit self, change: Change, reason: Str) {
-  @notice = :in_doubt(reason)
-  held = marks.load(@marks_path) catch _ { return }
-  @adopt(held)
-  if @shows_change(change) { @last_change = change } else { @notice = :not_saved(reason) }
+  @confirm(made)
 }
 
 fn App.shows_change(self, change: Change) -> Bool {
@@ -241,13 +236,55 @@ fn App.shows_change(self, change: Change) -> Bool {
 
 // A marked paper may vanish from its list, so this is the way to mend a slip of the finger.
 pub fn App.undo(edit self) {
-  change = @last_change else return
+  last = copy @last_change else return
+  had_mark = @has_mark(last.paper, last.mark)
+  @take_back(last)
+  if @place.page.is_ranked() and had_mark { @select_paper(last.paper) }
+}
 
-  // A failed save may have shown that another copy of the program has undone it already.
-  if not @shows_change(change) { return }
+fn App.take_back(edit self, last: LastChange) {
+  claim marks.save_undo called
+  claim every marks.save_undo(_, _, _) returned saved { @shows(saved) }
 
-  @toggle(change.paper, change.mark)
-  if @place.page.is_ranked() and not @shows_change(change) { @select_paper(change.paper) }
+  // As for any other change, the screen goes by what the file holds after a save that fails.
+  claim (marks.load called) == not (marks.save_undo returned _)
+  claim every marks.load(_) returned held { @shows(held) }
+  claim if not (marks.save_undo returned _) and not (marks.load returned _) {
+    identical(@bookmarked, old @bookmarked) and identical(@read, old @read)
+  }
+
+  claim if @notice is some(:not_saved(_)) {
+    marks.load returned _
+      and every marks.load(_) returned held { not held.has_undone(last.revision) }
+  }
+
+  var made = LastChange { paper: last.paper, mark: last.mark, revision: Revision {} }
+  saved = marks.save_undo(@marks_path, last.revision, edit made.revision) catch e {
+    if @reload("{e}") is some(held) { @settle(made, held.has_undone(last.revision), "{e}") }
+    return
+  }
+
+  @adopt(saved)
+  @confirm(made)
+}
+
+// The notice goes by the screen, since another copy's mark may stay after an undo.
+fn App.confirm(edit self, take made: LastChange) {
+  @notice = :marked(made.paper, made.mark, @has_mark(made.paper, made.mark))
+  @last_change = Frozen.of(made)
+}
+
+// Shows what a failed save has left in the file, and returns that if it can be read.
+fn App.reload(edit self, reason: Str) -> Marks? {
+  @notice = :in_doubt(reason)
+  held = marks.load(@marks_path) catch _ { return none }
+  @adopt(held)
+  held
+}
+
+// A change that a failed save has left in the file stays in doubt, since a power cut may lose it.
+fn App.settle(edit self, take made: LastChange, is_in_file: Bool, reason: Str) {
+  if is_in_file { @last_change = Frozen.of(made) } else { @notice = :not_saved(reason) }
 }
 
 fn App.adopt(edit self, saved: Marks) {

@@ -63,6 +63,10 @@ fn as_windows_1252(name: Str) -> Text? {
 // Sets or clears one mark of the library's paper with this number.
 pub data Change { paper: Size, mark: Mark, is_set: Bool }
 
+// What the file held just before one save, and what that save wrote. It's all that undo goes by,
+// since a change can reach names that the open bibliography doesn't have.
+pub data Revision { before: Marks = Marks {}, after: Marks = Marks {} }
+
 // The screen is frozen while a save waits for another copy of the program.
 const longest_wait = 3s
 
@@ -213,6 +217,120 @@ fn SavedMark.after_removal(self, change: Change, library: Library) -> SavedMark?
   if names.is_empty() { none } else { SavedMark { ..self, names } }
 }
 
+spec fn Marks.holds(self, mark: Mark, name: SavedName) -> Bool {
+  any saved in @marks { saved.mark == mark and saved.names.has(name) }
+}
+
+fn Marks.has_name(self, mark: Mark, name: SavedName) -> Bool {
+  claim result == @holds(mark, name)
+
+  @marks.any(saved => saved.mark == mark and saved.names.has(name))
+}
+
+// Undoes a revision, to which other copies of the program may have added their own changes.
+fn Marks.take_back(edit self, revision: Revision) {
+  // If they haven't, any paper of any bibliography has the marks that it had before.
+  claim if old self == revision.after {
+    every mark: Mark {
+      every paper: Paper { @has(mark, paper) == revision.before.has(mark, paper) }
+    }
+  }
+
+  // Every name that the revision took is back, and no other is, whoever removed it.
+  claim every mark: Mark {
+    every name: SavedName {
+      if not (old self).holds(mark, name) {
+        @holds(mark, name)
+          == (revision.before.holds(mark, name) and not revision.after.holds(mark, name))
+      }
+    }
+  }
+
+  // Only a mark that the revision made can go.
+  claim every saved in old @marks {
+    @marks.has(saved) or (revision.after.marks.has(saved) and not revision.before.marks.has(saved))
+  }
+
+  restored = revision.before.without(revision.after).to_restore(revision.after, self)
+  made = revision.after.without(revision.before)
+  self = @without(made)
+  @add_all(restored)
+
+  prove if old self == revision.after {
+    every mark: Mark {
+      every paper: Paper { @has(mark, paper) == revision.before.has(mark, paper) }
+    }
+  } by {
+    prove every mark: Mark {
+      every name: SavedName { @holds(mark, name) == revision.before.holds(mark, name) }
+    }
+
+    marks_go_by_names(self, revision.before)
+  }
+}
+
+fn Marks.without(self, other: Marks) -> Marks {
+  claim every saved: SavedMark {
+    result.marks.has(saved) == (@marks.has(saved) and not other.marks.has(saved))
+  }
+
+  unwanted = Set.of(other.marks)
+  Marks { marks: @marks.filter(saved => not unwanted.has(saved)) }
+}
+
+fn Marks.add_all(edit self, other: Marks) {
+  claim every saved: SavedMark {
+    @marks.has(saved) == ((old @marks).has(saved) or other.marks.has(saved))
+  }
+
+  for saved in other.marks { @marks.push_unique(saved) }
+}
+
+// Returns these marks as an undo brings them back. Their removal may have `left` some of their
+// names to another paper. If those are gone `now`, another copy has removed them, so they stay out.
+fn Marks.to_restore(self, left: Marks, now: Marks) -> Marks {
+  claim every mark: Mark {
+    every name: SavedName {
+      result.holds(mark, name)
+        == (@holds(mark, name) and (not left.holds(mark, name) or now.holds(mark, name)))
+    }
+  }
+
+  marks = @marks.map(saved => SavedMark {
+    ..saved,
+    names: saved.names.filter(
+      name => not left.has_name(saved.mark, name) or now.has_name(saved.mark, name)
+    ),
+  })
+
+  Marks { marks: marks.filter(saved => not saved.names.is_empty()) }
+}
+
+proof fn marks_go_by_names(a: Marks, b: Marks) {
+  require every mark: Mark {
+    every name: SavedName { a.holds(mark, name) == b.holds(mark, name) }
+  }
+
+  claim every mark: Mark {
+    every paper: Paper { a.has(mark, paper) == b.has(mark, paper) }
+  }
+
+  prove every saved in a.marks {
+    every name in saved.names { b.holds(saved.mark, name) }
+  }
+
+  prove every saved in b.marks {
+    every name in saved.names { a.holds(saved.mark, name) }
+  }
+}
+
+// Whether undoing the revision would leave these marks as they are.
+pub fn Marks.has_undone(self, revision: Revision) -> Bool {
+  var undone = copy self
+  undone.take_back(revision)
+  undone == self
+}
+
 // A version that knew fewer servers and links may have saved a name that's read another way now.
 fn decode(contents: [u8]) -> Marks {
   var marks = json.decode_saved<Marks>(contents)
@@ -235,21 +353,32 @@ pub fn load(path: Path) -> Marks {
   decode(contents)
 }
 
-// Makes the change to what the file holds now, which another copy of the program may have added to,
-// and returns the result. A file that can't be understood is left as it is.
-pub fn save_change(path: Path, change: Change, library: Library) -> Marks {
+pub fn save_change(path: Path, change: Change, library: Library, edit made: Revision) -> Marks {
   require change.paper < library.papers.size
 
   claim if succeeds {
     io.update returned _ and result.has(change.mark, library.papers[change.paper]) == change.is_set
   }
 
-  var marks = Marks {}
+  revise(path, edit made, (edit marks) => marks.apply(change, library))
+}
+
+pub fn save_undo(path: Path, undone: Revision, edit made: Revision) -> Marks {
+  claim if succeeds { io.update returned _ }
+
+  revise(path, edit made, (edit marks) => marks.take_back(undone))
+}
+
+// Alters what the file holds now, which another copy of the program may have changed, and returns
+// the result. A file that can't be understood is left as it is. `made` is set even if writing then
+// fails, since the file may have it all the same.
+inline fn revise(path: Path, edit made: Revision, alter: readonly fn(edit Marks)) -> Marks {
   io.update(path, wait: longest_wait, contents => {
-    marks = if contents is some(saved) { decode(saved) } else { Marks {} }
-    marks.apply(change, library)
-    concat([json.pretty(json.encode(marks)), "\n"])
+    before = if contents is some(saved) { decode(saved) } else { Marks {} }
+    made = Revision { before, after: before }
+    alter(edit made.after)
+    concat([json.pretty(json.encode(made.after)), "\n"])
   })
 
-  marks
+  made.after
 }

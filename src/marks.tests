@@ -11,7 +11,12 @@ fn lab() -> Library {
   )
 }
 
-fn save(change: Change) -> Marks { save_change("marks.json", change, lab()) }
+fn save_in(change: Change, found: Library) -> Marks {
+  var made = Revision {}
+  save_change("marks.json", change, found, edit made)
+}
+
+fn save(change: Change) -> Marks { save_in(change, lab()) }
 
 fn bookmark(paper: Size) -> Change { Change { paper, mark: :bookmarked, is_set: true } }
 
@@ -39,7 +44,7 @@ fn bookmarks_in(bibliography: Str) -> List<Size> {
 }
 
 fn remove_first_bookmark(bibliography: Str) {
-  _ = save_change("marks.json", Change { ..bookmark(0), is_set: false }, library.read(bibliography))
+  _ = save_in(Change { ..bookmark(0), is_set: false }, library.read(bibliography))
 }
 
 test "each key is saved with the title of its own entry" {
@@ -171,10 +176,10 @@ test "an old mark still fits a key or a DOI that was read as Latin-1" {
 
 test "each identifier of a deleted entry has its mark, until it's removed there" {
   entry = library.read(`@book{k1, doi = {10.5555/a}, pmid = 7}`)
-  _ = save_change("marks.json", bookmark(0), entry)
+  _ = save_in(bookmark(0), entry)
   cited = `@book{fan, cites = {k1, pmid:7, 10.5555/a}}`
   expect bookmarks_in(cited) == [2, 3]
-  _ = save_change("marks.json", Change { ..bookmark(2), is_set: false }, library.read(cited))
+  _ = save_in(Change { ..bookmark(2), is_set: false }, library.read(cited))
   expect bookmarks_in(cited) == [3]
 }
 
@@ -183,7 +188,7 @@ test "a key keeps its mark from a work with no entry, whatever it looks like and
   if each(false, true) {
     Fs.write_file("marks.json", "\{\"bookmarked\": [\"key:{key}\"]}")
   } else {
-    _ = save_change("marks.json", bookmark(0), library.read("@book\{{key}}"))
+    _ = save_in(bookmark(0), library.read("@book\{{key}}"))
   }
 
   expect bookmarks_in("@book\{{key}}") == [0]
@@ -201,7 +206,7 @@ test "a mark that was saved with a revision, before its server was known, stays 
   write_bookmark("doi:{cited}")
   file = "@book\{fan, cites = \{{cited}}}"
   expect bookmarks_in(file) == [1]
-  _ = save_change("marks.json", Change { ..bookmark(1), is_set: false }, library.read(file))
+  _ = save_in(Change { ..bookmark(1), is_set: false }, library.read(file))
   expect load("marks.json") == Marks {}
 }
 
@@ -218,7 +223,7 @@ test "reading the marks file leaves a new mark on its work, however oddly that's
   start = each("k1", `\URL10.5555/`, "10.31224/v2", "doi.org/10.5555/%7B", "doi.org/10.1101/1%41")
   found = library.read("@book\{fan, cites = \{{start}{tail}}}")
   for paper in 0..found.papers.size {
-    saved = save_change("marks.json", bookmark(paper), found)
+    saved = save_in(bookmark(paper), found)
     expect load("marks.json") == saved
   }
 }

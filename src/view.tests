@@ -1916,3 +1916,38 @@ test "undoing a removal adds what it took, and keeps all that other copies have 
   _ = desks[0].press("u")
   expect saved_names() == kept.union(taken)
 }
+
+test "b and u leave a mark that another copy had made, though the screen didn't show it yet" {
+  var desk = start_with([in_nature])
+  _ = start_with([in_nature, at_arxiv]).press("b")
+  screen = desk.press("bu")
+  expect screen.contains("Bookmarks (1)") and screen.contains("Fox 2025 is bookmarked")
+  expect start_with([at_arxiv]).has_bookmark()
+}
+
+test "u doesn't bring back the other part of a split paper, if another copy has removed that" {
+  _ = start_with([in_nature, at_arxiv]).press("b")
+  split = [in_nature, at_arxiv.replace("2024", "2030")]
+  var desk = start_with(split)
+  expect table_on(desk.press("b")) == ["Fox 2025 (0)", "★ Fox 2030 (0)"]
+  _ = start_with(split).press("{down}b")
+  expect table_on(desk.press("u")) == ["★ Fox 2025 (0)", "Fox 2030 (0)"]
+}
+
+test "whichever call fails in a removal or its undo, u can still bring all of the mark back" {
+  _ = start_with([in_nature, at_arxiv]).press("b")
+  var desk = start_with([in_nature])
+  (earlier, failing) = each(("", "b"), ("b", "u"))
+  _ = desk.press(earlier)
+
+  // Another copy's bookmark makes the screen look as if the undo had been saved.
+  if failing == "u" and each(false, true) { _ = start_with([in_nature]).press("b") }
+  Fs.failing_calls = [each(0..=40)]
+  screen = desk.press(failing)
+  Fs.failing_calls = []
+
+  is_whole = start_with([at_arxiv]).has_bookmark()
+  expect screen.contains("couldn't be saved") == (is_whole == (failing == "b"))
+  if not is_whole { _ = desk.press("u") }
+  expect desk.has_bookmark() and start_with([at_arxiv]).has_bookmark()
+}
