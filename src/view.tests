@@ -1951,3 +1951,17 @@ test "whichever call fails in a removal or its undo, u can still bring all of th
   if not is_whole { _ = desk.press("u") }
   expect desk.has_bookmark() and start_with([at_arxiv]).has_bookmark()
 }
+
+test "a mark on a cited DOI is reported when an entry takes that DOI as its key" {
+  fan = `@article{a, title = {Aaa}, cites = {10.5555/x.1}}`
+  _ = start_with([fan]).press("\r{down}b")
+  var screen = start_with([fan, `@article{10.5555/x.1, title = {Xxx}}`]).press("4")
+  expect screen.contains("Bookmarks (0)") and screen.contains("Line 2 ")
+  expect problems_on(screen) == [
+    "10.5555/x.1 was a work with no entry when it was bookmarked. "
+      + "That mark is kept until the paper is back.",
+  ]
+
+  screen = start_with([fan, `@article{10.5555/x.1, title = {Xxx}, doi = {10.5555/x.1}}`]).press("")
+  expect screen.contains("Bookmarks (1)") and screen.contains("Problems (0)")
+}
