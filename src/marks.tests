@@ -227,3 +227,38 @@ test "reading the marks file leaves a new mark on its work, however oddly that's
     expect load("marks.json") == saved
   }
 }
+
+// The ways to cite one work, with a | between them, and the field that gives an entry its name.
+table Work | spellings: Str    | field: Str {
+  text     | "Ito2019|ITO2019" | ""
+  doi      | "10.5555/x.1|10.5555/X.1|doi:10.5555/x.1|https://doi.org/10.5555/x.1" | "doi = \{10.5555/x.1}"
+  preprint | "10.1101/111111v2|biorxiv.org/lookup/doi/10.1101/111111" | "doi = \{10.1101/111111}"
+  arxiv    | "2401.00001|arXiv:2401.00001v1|10.48550/arXiv.2401.00001" | "eprint = 2401.00001"
+  pubmed   | "pmid:7|PMID:007" | "pmid = 7"
+}
+
+test "a mark on any cited work still shows, or is reported once, when an entry takes its name" {
+  (work, mark) = (each(Work.all), each(Mark.all))
+  spellings = work.spellings.split('|').map(spelling => Text(spelling))
+  (cited, key) = (each(spellings), each(spellings))
+  fan = "@book\{fan, cites = \{{cited}}}\n"
+
+  // The mark may have come from an entry that has since been deleted, even one with that key.
+  old_key = if work == :text { none } else { each<Text?>(none, "old", key) }
+  deleted = if old_key is some(own) {
+    "@book\{{own}, title = \{Old}, {work.field}} @book\{twin, title = \{Old}, {work.field}}"
+  } else {
+    Text()
+  }
+
+  saved = save_in(Change { paper: 1, mark, is_set: true }, library.read(fan + deleted))
+  later = library.read("{fan}@book\{{key}, title = \{New}, {each("", work.field)}}")
+  was = if old_key is none { "a work with no entry" } else { `"Old"` }
+  message =
+    "{key} was {was} when it was {mark.participle}. That mark is kept until the paper is back."
+  expect saved.problems(later)
+    == if saved.papers_with(mark, later).is_empty() { [Problem { line: 2, message }] } else { [] }
+
+  // Once the new entry has that mark too, nothing is missing.
+  expect save_in(Change { paper: 1, mark, is_set: true }, later).problems(later).is_empty()
+}
