@@ -60,8 +60,8 @@ None.
 - A mark that an earlier version saved on a link that it didn't understand, or on a revision's DOI from a server that it didn't know, is a mark on the identifier that this is read as now.
 - A mark goes with an identifier, from a work with no entry to an entry and back. A mark on a work that's cited by other text belongs only to a work with no entry that's cited by that text, ignoring case. An entry's key never passes its mark to a work with no entry, even a key that looks like an identifier.
 - If a marked paper is later split, each part has the mark until I remove it there. A part may have no entry, as when a deleted entry is still cited by two of its identifiers, or an entry's DOI is changed and the old one is still cited. Otherwise removing a mark removes it under all of its names, even those that the bibliography no longer has.
-- Problems lists the marks that fit no paper as they were at the start, at the line of the entry that has the key now, with a bookmark and a read mark listed apart. That includes a mark on text that an entry has taken as its key, unless that entry has the same mark.
-- A mark that was saved with no title, by an earlier version, is one mark for every paper that has its key, in any bibliography that shares the marks file. Removing it from one removes it from all. It's never listed under Problems.
+- Problems lists the marks that fit no paper as they were at the start, at the line of the entry that has the key now, with a bookmark and a read mark listed apart. That includes a mark on text, or on any kind of identifier in any spelling, that an entry has taken as its key, unless that entry has the same mark. If the mark came from a deleted entry, the row gives that entry's title.
+- A mark that was saved on a key with no title, by an earlier version, is one mark for every paper that has its key, in any bibliography that shares the marks file. Removing it from one removes it from all. It's never listed under Problems.
 - `u` undoes just what my last change did to the marks file, and a second `u` undoes that. So if another copy of the program had already made the same change, though my screen didn't show it yet, `u` leaves it. A mark that another copy has saved since under other names stays too, and so does what's left of mine if it has removed a part of a split paper. The message then says which mark the paper has.
 - After a failed save the screen shows the marks that the file then holds, or the old ones if it can't be read, and says why it failed. If the file was read and doesn't have the change, the message is "couldn't be saved". Otherwise it's "may not have been saved", and `u` undoes the change if the screen shows it. If the marks file is damaged, the program leaves it alone and doesn't start.
 - Marks made by another copy of the program appear at the next change or restart. Entering a section doesn't read the marks file again, so rule 15 goes by the marks on the screen.

@@ -37,7 +37,7 @@ Marks are saved at once in `~/.local/state/papers/` (or under `$XDG_STATE_HOME`)
 
 A mark belongs to a paper that has one of its identifiers, or one of its keys with the title that this key had when you marked it. Titles are compared as for folding. So a paper with no identifier must be marked again if it's retitled, or given a new key. And the same key with the same title is the same paper even if its DOI has changed, so a key that passes from one "Editorial" to another takes its mark along. A mark that fits no paper stays saved, and shows again when its paper is back. If its key is in the bibliography, Problems gives that key and the saved title, unless the paper under that key has the same mark when the program starts.
 
-A work that's cited but has no entry can be marked wherever it shows. If it's cited by an identifier, its mark passes to an entry that's added with that identifier, and a deleted entry's mark passes back in the same way. Only the identifiers that a work had when you marked it count. If it's cited by other text, such as `tanaka1975`, the mark belongs only to a work with no entry that's cited by that text, ignoring case. An entry that takes the text as its key doesn't get the mark, and Problems says so as above. Nor does a deleted entry's key pass on its mark.
+A work that's cited but has no entry can be marked wherever it shows. If it's cited by an identifier, its mark passes to an entry that's added with that identifier, and a deleted entry's mark passes back in the same way. Only the identifiers that a work had when you marked it count. If it's cited by other text, such as `tanaka1975`, the mark belongs only to a work with no entry that's cited by that text, ignoring case. An entry that takes that text, or an identifier, just as its key doesn't get the mark, and Problems says so as above. Nor does a deleted entry's key pass on its mark.
 
 Marks from before titles were saved still follow their keys, whatever the title, until you remove them. Once this version has saved a change, the versions from before then can't open the marks file.
 
@@ -121,7 +121,7 @@ Nor is it proved that the program never stops on a bug. REVIEWS.md lists the wro
 - **Reading entries and recognizing preprints,** by examples, and by generated titles, groups of authors, journals' names, preprint numbers and text between entries, and by the whole Greek alphabet. So a wrong fold, or a missed one, can still come from how an entry is read.
 - **From the file to the screen.** Generated labs, whose true citations are known, are written as BibTeX with references in many spellings and placeholders among them. The papers, both directions of citations, the marks, the reading list and Foundations with their ties in the order of the file, and each link's words under its own list's heading are then read off the screen, before and after a restart.
 - **Keeping your place.** Where the highlight goes, that new rows join at the end, and the line about ranking again are tested by examples, and by generated marks, undos and trips through open papers, with another copy's marks among them. After each, the screen is compared with a restart's.
-- **Marks after edits.** Generated files give keys to other papers, retitle them, and fold, split and delete them between starts. A mark is also followed through each way of adding or deleting one entry. The generated files also check which marks on keys Problems lists. Its report of a mark on other text, and opening an earlier version's marks, are tested by examples.
+- **Marks after edits.** Generated files give keys to other papers, retitle them, and fold, split and delete them between starts. A mark is also followed through each way of adding or deleting one entry. The generated files also check which marks on keys Problems lists. Its report of a mark on other text or an identifier, and opening an earlier version's marks, are tested by examples.
 - **Undo.** Three copies of the program, each with a generated bibliography, share one marks file. Each change is undone and redone, and every bibliography's marks are compared with what they were. Removals are also undone after the other copies' changes, and after each call of a save has failed in turn.
 - **Saving marks.** Every single disk fault that the simulator offers is tried on three saves at once, on a first save and on a removal, and each run ends in nine different power cuts. The power is also cut at each step of a save. What the screen then shows and says is compared with the file, as each call of a save fails in turn. Several faults together are only sampled.
 - **Keys and clicks.** Every arrow and click between tabs is tried on every paper in the example, and generated walks look for one that stops with a bug.
