@@ -124,6 +124,11 @@ try:
     # This finds the classic as the most cited work that paper 1 cites, and marks it.
     press("/n1x\r\r\x1b[Br", rf"(?s)Foundations \({len(foundations) - 1:,}\).*✓ +\(no entry\) +doi:10.5555/classic")
     press("u", rf"Foundations \({len(foundations):,}\)")
+    # This removes a mark that the file had at the start, and brings it back.
+    press("/n3x\rr", "Cited by +Li3 2000")
+    press("u", "✓ +Li3 2000")
+    with open("marks.json") as file:
+        assert marks[3] in json.load(file)["marks"]
     press("4", rf"(?s)Problems \({2 * PAPERS - len(read):,}\).*TODO")
     os.write(keyboard, b"q")
     try:
