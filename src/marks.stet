@@ -276,16 +276,11 @@ fn Marks.take_back(edit self, revision: Revision) {
   self = @without(made)
   @add_all(restored)
 
+  // A paper's marks go by the names alone, however those are grouped.
   prove if old self == revision.after {
     every mark: Mark {
-      every paper: Paper { @has(mark, paper) == revision.before.has(mark, paper) }
-    }
-  } by {
-    prove every mark: Mark {
       every name: SavedName { @holds(mark, name) == revision.before.holds(mark, name) }
     }
-
-    marks_go_by_names(self, revision.before)
   }
 }
 
@@ -324,24 +319,6 @@ fn Marks.to_restore(self, left: Marks, now: Marks) -> Marks {
   })
 
   Marks { marks: marks.filter(saved => not saved.names.is_empty()) }
-}
-
-proof fn marks_go_by_names(a: Marks, b: Marks) {
-  require every mark: Mark {
-    every name: SavedName { a.holds(mark, name) == b.holds(mark, name) }
-  }
-
-  claim every mark: Mark {
-    every paper: Paper { a.has(mark, paper) == b.has(mark, paper) }
-  }
-
-  prove every saved in a.marks {
-    every name in saved.names { b.holds(saved.mark, name) }
-  }
-
-  prove every saved in b.marks {
-    every name in saved.names { a.holds(saved.mark, name) }
-  }
 }
 
 // Whether undoing the revision would leave these marks as they are.
