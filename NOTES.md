@@ -1,7 +1,7 @@
 # Notes
 
 ## Open questions about the spec
-None.
+- Should the number in "Available at SSRN 3456789" identify the entry, as `10.2139/ssrn.3456789` does? Today it only shows that the entry is a preprint. So a citation of that DOI misses it, and two such entries with different numbers can fold into one article.
 
 ## Rules that must always hold
 1. Two published papers are never merged because their titles match.
@@ -31,13 +31,14 @@ None.
 - A preprint's own PubMed number isn't a published identifier, so an entry that's plainly from a preprint server can still fold by title.
 - A title folds only a preprint into a published paper. Two published entries or two preprints with no identifier in common stay apart, even if they're duplicates.
 - An entry with a publisher's DOI, an ISBN, or a journal that isn't a preprint server is published. So is one that shows no sign of being a preprint. A journal or a conference with "Preprints" in its name isn't a server, apart from a few known ones such as PeerJ Preprints.
-- The number in "Available at SSRN 3456789" may have a colon before it. It shows that the entry is a preprint, but isn't an identifier.
+- The number in "Available at SSRN 3456789" may have a colon before it. With no number, that name is a journal's.
 - An arXiv number in `journal`, `note` or `howpublished` is the entry's own only in a phrase like "arXiv preprint arXiv:1706.03762". After other words, as in "arXiv admin note: text overlap with …", it's another paper's.
 - A link to arXiv, at arxiv.org or export.arxiv.org, may have `/abs/`, `/pdf/` or `/html/`. One to bioRxiv or medRxiv may have `/content/`, `/content/biorxiv/`, `/content/medrxiv/` or `/lookup/doi/`. Each works in a reference list and a search too.
 - A link in `url`, `howpublished` or `eprint` identifies an entry if it leads to doi.org, arXiv, bioRxiv or medRxiv, and so does a `volume` like `abs/1706.03762`. Any other link, or an `eprint` that isn't an identifier, is ignored, and isn't listed under Problems. If the entry's `doi` is a publisher's, another publisher's DOI in `url` or `howpublished` is ignored too, since it may be the whole volume's.
 - Titles are compared without case, accents, spaces or punctuation, apart from + and #. TeX, HTML's style tags and entities, and raised or lowered digits count as what they show. A Greek letter counts as its English name, and a TeX symbol that isn't known as the name of its command.
 - A folded paper has the references of all its versions, and never cites itself.
 - A letter or a digit of any script counts toward making an item a reference. An entry that lists an ignored item twice has one problem for it.
+- One of arXiv's DOIs with a full stop after it is other text, but Problems reports it as it does any such DOI.
 - A cited work that has no entry still counts as a shared reference. It can be opened and marked, and be in Foundations, but isn't in Papers, searches or the reading list. Its versions can't be folded.
 - A shared reference scores once, however many bookmarks cite it. Its link names up to four of them, and the reference's own page shows the rest.
 - Suggestions that are level on points and on direct citations keep the order of the file.

@@ -89,6 +89,7 @@ A full stop after a cited DOI counts as part of it, since it could be. If no ent
 - Every entry belongs to just one paper, and entries that share an identifier are always the same paper.
 - Two published entries are folded only if a chain of shared identifiers connects them, whatever their titles.
 - A preprint folds by title exactly when just one published paper has its title and its first author's surname, the preprint is at most two years newer or either has no year, and the fold wouldn't bring together two numbers from one preprint server. Entries that identifiers connect count as one here, with all of their titles and years.
+- If a paper has published entries with titles, it has the title of one of them, and none has a later year. Which of them wins a tie, and the authors and year that are shown, are only tested.
 - One paper cites another exactly when a version of it lists a key or an identifier of the other. That counts once, and holds in both directions. No reference is dropped, apart from a paper's to itself, and no key or identifier leads to two papers.
 - An item of `cites` that's ignored, like `TODO`, never ties two papers together. Every other item is a reference.
 
@@ -103,22 +104,22 @@ A full stop after a cited DOI counts as part of it, since it could be. If no ent
 
 **Marks,** on works with an entry or without:
 - Setting or clearing a mark always tries to save it. If the save reports success, the mark changes.
-- After a failed save the file is read again, and you have the marks that it holds, or the old ones if it can't be read. A change is reported as not saved only if the file was read and doesn't have it.
+- After a failed save the file is read again, and you have the marks that it holds, or the old ones if it can't be read. A change is reported as not saved only if the file was read and doesn't have it. For an undo, telling whether the file has it is only tested.
 - A new mark records all of its paper's identifiers and keys, each key with its own entry's title, and nothing else. For a work with no entry, it records just the name that the work is cited by.
 - That mark passes between an entry and a work with no entry exactly when they share an identifier that it records. It passes between two works with no entry exactly when they're cited by the same name.
-- Changing one work's mark leaves every other work's marks as they were, and keeps the marks that fit no paper. That's proved of the change itself. That a save makes it to what the file holds, and writes it all back, is only tested.
+- Setting or clearing one work's mark leaves every other work's marks as they were, and keeps the marks that fit no paper. That's proved of the change itself. That a save makes it to what the file holds, and writes it all back, is only tested.
 - Undoing a change brings back each key, identifier and text that it took from the file, and no other, and can remove only a mark that the change wrote. If nothing else has changed since, every paper of any bibliography has the marks that it had before. That too is proved of the undoing itself. That `u` has the right record of the change, and applies it to what the file holds, is only tested.
 
 **Where the proofs stop.** These jobs are only tested, so a slip in one can give a wrong answer though everything above holds:
 - **Reading an entry.** That includes finding its identifiers, year and first author, and deciding when two titles, surnames, keys or identifiers are the same.
-- **Telling a preprint from a published paper,** and one preprint server from another. One part is proved: an entry counts as published if its DOI isn't from a server in the table above. So a preprint with any other server's DOI counts as published too.
+- **Telling a preprint from a published paper,** and one preprint server from another. One part is proved: an entry counts as published if its DOI isn't from a server on the program's list. So a preprint with any other server's DOI counts as published too.
 - **The keyboard and the screen.** That includes what each key does, which change `u` undoes, where the highlight goes, that ties keep the order of the file, and showing the right citations and links in a tab or below a list.
 - **What reaches the disk.**
 
 Nor is it proved that the program never stops on a bug. REVIEWS.md lists the wrong and missed folds that are known.
 
 ## What's only tested
-- **Reading entries and recognizing preprints,** by examples, and by generated titles, groups of authors, journals' names, preprint numbers and text between entries, and by the whole Greek alphabet. So a wrong fold, or a missed one, can still come from how an entry is read.
+- **Reading entries and recognizing preprints,** by examples, and by generated titles, groups of authors, journals' names, preprint numbers, links, years and text between entries, by each name and DOI in the table of servers, and by the whole Greek alphabet. So a wrong fold, or a missed one, can still come from how an entry is read.
 - **From the file to the screen.** Generated labs, whose true citations are known, are written as BibTeX with references in many spellings and placeholders among them. The papers, both directions of citations, the marks, the reading list and Foundations with their ties in the order of the file, and each link's words under its own list's heading are then read off the screen, before and after a restart.
 - **Keeping your place.** Where the highlight goes, that new rows join at the end, and the line about ranking again are tested by examples, and by generated marks, undos and trips through open papers, with another copy's marks among them. After each, the screen is compared with a restart's.
 - **Marks after edits.** Generated files give keys to other papers, retitle them, and fold, split and delete them between starts. A mark is also followed through each way of adding or deleting one entry. The generated files also check which marks on keys Problems lists. Its report of a mark on other text or an identifier, and opening an earlier version's marks, are tested by examples.

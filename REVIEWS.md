@@ -1,4 +1,5 @@
 # Reviews
+Bugs 1, 2, 4, 6, 7 and 8 have been fixed since, and the rest stand. The owner has settled the questions: Problems lists a cited DOI that ends in a full stop, a paper's latest published entry names it, and the others stand as the program answers them.
 
 ## 2027-01-09, at 4ef6f9d
 I drove the built program through a terminal, and found six bugs. All are in how an entry is read or folded, and Problems says nothing about any of them.
