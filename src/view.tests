@@ -1,65 +1,16 @@
-// A Session runs the view with no terminal.
 import system { FakeDisk }
 import tasks
 import ./marks
+import ./view_tests/desk {
+  Desk, down, end, escape, key_for, last_part, left, problems_on, right, start_with, table_on, up,
+  with_bookmarks,
+}
+import ./view_tests/samples {
+  Few, Version, article, articles, at_arxiv, citing_articles, file_of, first_marks, fox, in_nature,
+  small_lab, two_papers,
+}
 
 with Fs, Disk, FileInfo, FileControl = FakeDisk.new()
-
-const example: [u8] = embed "../examples/bee-lab.bib"
-
-const up = "\x1b[A"
-const down = "\x1b[B"
-const right = "\x1b[C"
-const left = "\x1b[D"
-const end = "\x1b[F"
-const escape = "\x1b"
-
-type Desk { app: App, session: ui.Session }
-
-fn Desk.new(size: (Int, Int) = (80, 24), bibliography: [u8] = example) -> Desk {
-  app = App.new(library.read(bibliography), marks.load("marks.json"), "marks.json")
-  Desk { app, session: ui.Session.new(size, theme) }
-}
-
-fn Desk.render(edit self) -> tui.Frame {
-  @session.render((edit provider) => with ui.View = edit provider { show(edit @app) })
-}
-
-// Returns the text on the screen after these keys.
-fn Desk.press(edit self, keys: Str) -> Text {
-  @session.send_keys(keys)
-  @render().text()
-}
-
-// Clicks on the first place where the screen has this text, and returns the screen after that.
-fn Desk.click(edit self, text: Str) -> Text {
-  lines = @render().text().lines().map(line => Text(line))
-  row = lines.find_where(line => line.contains(text)) else panic("the screen has no {text}")
-  column = lines[row].cut_text(text).0.char_count()
-  @session.send_event(:mouse(tui.MouseEvent { act: :press(:left), column, row, mods: :plain }))
-  @render().text()
-}
-
-fn Desk.highlighted(edit self) -> Text { ui.highlighted_text(@render()) }
-
-fn Desk.listed(self) -> List<Text> {
-  @app.rows.map(row => @app.library.papers[row.paper].short_name())
-}
-
-// Reads a table of papers off the screen, with each row like "★ Rossi et al. 2022 (0)".
-fn table_on(screen: Str) -> List<Text> {
-  lines = screen.lines()
-  header = lines.find_where(line => line.trim().starts_with("Paper  ")) else return []
-  var rows = List<Text>()
-  for line in lines[header + 1..] {
-    cells = line.split_text("  ").filter(cell => not cell.is_blank()).map(cell => Text(cell.trim()))
-    [.., title, figure] = cells else break
-    name = cells[..cells.size - 2].join(" ")
-    rows.push("{name.replace("(no entry)", title)} ({figure})")
-  }
-
-  rows
-}
 
 test "the papers are listed, the most cited first" {
   var desk = Desk()
@@ -305,13 +256,6 @@ test "no keys or clicks, on a screen of any size, select a row that isn't there"
 
 // The tabs from left to right, as the user sees them.
 const tab_titles: List<Text> = ["Cites", "Cited by", "Cited beside", "Details", "Why suggested"]
-
-// Opens a paper or a cited work at one of its tabs, without any key or click on that page.
-fn Desk.open_at(edit self, paper: Size, tab: Size) {
-  @app.open(paper)
-  @app.show_tab(Tab.all[tab])
-  _ = @render()
-}
 
 // Returns the screen without its help line, which changes with the focus.
 fn Desk.page(edit self) -> Text { @render().text().lines()[..23].join("\n") }
@@ -714,7 +658,7 @@ fn expect_lab(lab: Lab) {
   for (work, mark) in lab.toggles {
     if not lab.is_known(work) { continue }
     desk.highlight(lab, work)
-    _ = desk.press(if mark == :read { "r" } else { "b" })
+    _ = desk.press(key_for(mark))
   }
 
   // It's the same after a restart.
@@ -779,11 +723,6 @@ test "a preprint that isn't that late, has no year or shares an identifier still
   expect desk.press("").contains("Papers (1)") and desk.press("").contains("Problems (0)")
 }
 
-// Reads the problems off a screen that's wide enough for each to take one line.
-fn problems_on(screen: Str) -> List<Text> {
-  screen.lines().filter_map(line => Text((try (try line.strip_prefix(" Line ")).cut(' ').1).trim()))
-}
-
 test "a placeholder in a reference list earns nothing, and is reported for each entry" {
   entries = [
     `@article{a, author = {A}, cites = {TODO, Smith, 2004, Tanaka 1975, darwin}}`,
@@ -791,7 +730,7 @@ test "a placeholder in a reference list earns nothing, and is reported for each 
     `@article{c, author = {C}, cites = {Tanaka 1975}}`,
     `@article{darwin, author = {Darwin}, keywords = {origin}}`,
   ]
-  var desk = Desk((160, 24), entries.join("\n"))
+  var desk = start_with(entries)
   expect table_on(desk.press("{down}b3")) == ["C (500)", "Darwin (0)"]
   expect table_on(desk.press("2\r")) == ["Tanaka 1975 (2)", "Darwin (1)"]
   expect desk.press("1{down}{down}\r").contains("› B") and desk.press("").contains("Cites 0")
@@ -808,9 +747,6 @@ test "a placeholder in a reference list earns nothing, and is reported for each 
     "b cites 2004, {why}",
   ]
 }
-
-// Starts the program on a bibliography of these entries. Every start has the same marks file.
-fn start_with(entries: [Str]) -> Desk { Desk((160, 24), entries.join("\n")) }
 
 test "a mark doesn't pass to another paper with its key, and is back when its paper is" {
   hives = `@article{fox, author = {Fox}, title = {Hives}, cites = {10.5555/x}}`
@@ -869,9 +805,8 @@ test "a mark that was saved with no title follows its key until it's removed" {
   expect table_on(start_with(retitled).press("")) == ["B (0)"]
 }
 
-// The lab keeps editing its file, which has up to three papers. Only the first has a DOI.
-type Few = Int where 0 <= it < 3
 data Listing { paper: Few, key: Few, is_retitled: Bool, is_in_capitals: Bool }
+
 data Visit { file: [Listing; 4], toggles: [(Few, Mark); 2] }
 
 fn Listing.title(self) -> Text {
@@ -918,7 +853,7 @@ test "each mark is on just the paper that got it, or is listed, however the file
     for toggle in [none] + visit.toggles.map(each => some(each)) {
       if toggle is some((choice, mark)) {
         row = choice % file.size
-        _ = desk.press("1{down.repeat(row)}{if mark == :read { "r" } else { "b" }}")
+        _ = desk.press("1{down.repeat(row)}{key_for(mark)}")
         kept = made.filter(other => other.1 != mark or not other.0.is_still(file[row]))
         made = if kept.size == made.size { made + [(file[row], mark)] } else { kept }
       }
@@ -930,30 +865,6 @@ test "each mark is on just the paper that got it, or is listed, however the file
     }
   }
 }
-
-// Entries like these fold and come apart in every way from one file to the next. What they cite has
-// an entry in some files, and none in others.
-data Version { title: Few, doi: Few?, is_preprint: Bool }
-
-fn Desk.marks(self) -> Set<(Size, Mark)> {
-  Set.of(
-    @app.bookmarked.map(paper => (paper, Mark.bookmarked))
-      + @app.read.map(paper => (paper, Mark.read))
-  )
-}
-
-fn file_of(versions: [Version; 4], deleted: Few) -> Text {
-  var file = Text(`@book{fan, cites = {k2, k3, 10.5555/0, 10.5555/1, 10.5555/2}}`)
-  for key, version in versions[..4 - deleted] {
-    kind = if version.is_preprint { "unpublished" } else { "article" }
-    doi = if version.doi is some(n) { "doi = \{10.5555/{n}}" } else { Text() }
-    file.add("@{kind}\{k{key}, author = \{Li}, title = \{Study {version.title}}, {doi}}\n")
-  }
-
-  file
-}
-
-const first_marks: List<Text> = [`{}`, `{"bookmarked": ["key:k0", "key:k1", "doi:10.5555/0"]}`]
 
 test "changing one paper's mark changes no other, and lasts, however papers fold and split" (
   visits: [([Version; 4], Few, [(u8, Mark); 2]); 4],
@@ -972,8 +883,6 @@ test "changing one paper's mark changes no other, and lasts, however papers fold
     }
   }
 }
-
-const two_papers = `@book{a, author = {A}, cites = {b}} @book{b, author = {B}}`
 
 // A save syncs the new file, puts it in the old one's place, and then syncs the folder.
 test "when only a save's last step fails, the screen shows what the file holds" {
@@ -1002,8 +911,6 @@ fn before_a_save() -> Desk {
   _ = start_with([two_papers]).press("{down}r")
   desk
 }
-
-fn Desk.has_bookmark(self) -> Bool { not @app.bookmarked.is_empty() }
 
 test "whichever call of a save fails, the screen has the file's marks, or if need be the old ones" {
   var desk = before_a_save()
@@ -1080,43 +987,6 @@ test "the section bar takes as many lines as it needs to show each section whole
 
   lines = desk.press("").lines().find_where(line => line.starts_with("──"))
   expect (lines == 1) == (columns >= 92)
-}
-
-// An article with no title, whose author is its key.
-fn article(key: Str, cites: Str = "") -> Text {
-  "@article\{{key}, author = \{{key}}, keywords = \{find-{key}-}, cites = \{{cites}}}\n"
-}
-
-fn articles(prefix: Str, count: Size, cites: Str) -> Text {
-  List.filled_by(count, n => article("{prefix}{n}", cites)).join("")
-}
-
-// Twenty papers cite `classic`, three each `old1990` and 10.5555/x, and two tanaka1975.
-const citing_articles = [
-  article("a", "classic, 10.5555/x, old1990, tanaka1975, TODO, 10.5555/solo"),
-  article("b", "classic, 10.5555/x, old1990, Tanaka1975, TODO"),
-  article("c", "classic, old1990"),
-  article("d", "classic, 10.5555/x"),
-  articles("p", 16, "classic"),
-].join("")
-
-const small_lab = citing_articles + article("old1990") + article("classic")
-
-// Highlights each of these articles in turn, and presses the keys.
-fn Desk.press_on(edit self, articles: [Str], keys: Str) {
-  for key in articles { _ = @press("/find-{key}-\r{keys}") }
-}
-
-fn with_bookmarks(bibliography: Str, articles: [Str]) -> Desk {
-  var desk = Desk((80, 40), bibliography)
-  desk.press_on(articles, "b")
-  desk
-}
-
-// Returns the lines that are between the screen's last two rules.
-fn last_part(screen: Str) -> List<Text> {
-  parts = screen.lines().split_where(line => line.contains("────"))
-  parts[parts.size - 2].filter(line => not line.is_blank()).map(line => Text(line.trim()))
 }
 
 const built_on_by_a_and_b: List<Text> = [
@@ -1264,32 +1134,30 @@ test "at 80 columns, each section's key and large count can be read, and clicked
   for (label, content) in sections { expect desk.click(label).contains(content) }
 }
 
-fn restart(bibliography: Str) -> Desk { Desk((160, 40), bibliography) }
-
 test "a mark passes from an identifier to the entry that's added with it, and back" {
   var desk = with_bookmarks(small_lab, ["a", "b"])
   expect table_on(desk.press("5{down}{down}r"))
     == ["tanaka1975 (1,000)", "old1990 (668)", "classic (100)"]
   expect table_on(desk.press("u")) == built_on_by_a_and_b
   _ = desk.press("5{down}{down}r")
-  expect table_on(restart(small_lab).press("/find-d-\r\r"))
+  expect table_on(start_with([small_lab]).press("/find-d-\r\r"))
     == ["classic (20)", "✓ doi:10.5555/x (3)"]
 
-  desk = restart("{small_lab}@article\{xu, author = \{Xu}, doi = \{10.5555/X}}")
+  desk = start_with(["{small_lab}@article\{xu, author = \{Xu}, doi = \{10.5555/X}}"])
   expect table_on(desk.press("/xu\r")) == ["✓ Xu (3)"]
   for section in ["3", "5"] { expect not desk.press(section).contains("Xu") }
   expect table_on(desk.press("/xu\rrb")) == ["★ Xu (3)"]
 
-  desk = restart(small_lab)
+  desk = start_with([small_lab])
   expect table_on(desk.press("2")) == ["★ doi:10.5555/x (3)", "★ a (0)", "★ b (0)"]
   expect table_on(desk.press("b")) == ["★ a (0)", "★ b (0)"]
-  expect table_on(restart(small_lab).press("5")) == built_on_by_a_and_b
-  expect table_on(restart("@article\{xu, author = \{Xu}, doi = \{10.5555/X}}").press(""))
+  expect table_on(start_with([small_lab]).press("5")) == built_on_by_a_and_b
+  expect table_on(start_with(["@article\{xu, author = \{Xu}, doi = \{10.5555/X}}"]).press(""))
     == ["Xu (0)"]
 }
 
 test "a bookmark with no entry brings the papers that cite it onto the reading list" {
-  var desk = restart(small_lab)
+  var desk = start_with([small_lab])
   screen = desk.press("/find-d-\r\r{down}{down}b")
   for count in ["Papers (22)", "Bookmarks (1)", "Foundations (0)"] { expect screen.contains(count) }
   expect table_on(desk.press("2")) == ["★ doi:10.5555/x (3)"]
@@ -1306,7 +1174,7 @@ const kept_for_tanaka = "tanaka1975 was a work with no entry when it was marked 
 
 test "no mark passes between an entry's key and a work that's cited by that text" {
   _ = with_bookmarks(small_lab, ["a", "b"]).press("5rr")
-  var desk = restart(citing_articles + article("classic") + article("tanaka1975"))
+  var desk = start_with([citing_articles + article("classic") + article("tanaka1975")])
   expect table_on(desk.press("5"))
     == ["tanaka1975 (1,000)", "doi:10.5555/x (668)", "old1990 (668)", "classic (100)"]
   expect desk.app.read.is_empty()
@@ -1314,7 +1182,7 @@ test "no mark passes between an entry's key and a work that's cited by that text
     == [kept_for_tanaka]
 
   // The text's case doesn't matter.
-  desk = restart(each(small_lab, small_lab.replace("tanaka", "TANAKA")))
+  desk = start_with([each(small_lab, small_lab.replace("tanaka", "TANAKA"))])
   expect table_on(desk.press("5")) == ["doi:10.5555/x (668)", "classic (100)"]
   expect desk.app.read.size == 2
 }
@@ -1322,14 +1190,14 @@ test "no mark passes between an entry's key and a work that's cited by that text
 test "a mark on text is kept but not reported, once the entry with that key has the same mark" {
   _ = with_bookmarks(small_lab, ["a", "b"]).press("5r")
   with_entry = small_lab + article("tanaka1975")
-  restart(with_entry).press_on(["tanaka1975"], "b")
-  expect problems_on(restart(with_entry).press("4")).has(kept_for_tanaka)
-  restart(with_entry).press_on(["tanaka1975"], "r")
-  expect not restart(with_entry).press("4").contains("is kept")
+  start_with([with_entry]).press_on(["tanaka1975"], "b")
+  expect problems_on(start_with([with_entry]).press("4")).has(kept_for_tanaka)
+  start_with([with_entry]).press_on(["tanaka1975"], "r")
+  expect not start_with([with_entry]).press("4").contains("is kept")
 
   // Removing the entry's mark leaves the text's.
-  restart(with_entry).press_on(["tanaka1975"], "r")
-  expect table_on(restart(small_lab).press("/find-a-\r\r")).has("✓ tanaka1975 (2)")
+  start_with([with_entry]).press_on(["tanaka1975"], "r")
+  expect table_on(start_with([small_lab]).press("/find-a-\r\r")).has("✓ tanaka1975 (2)")
 }
 
 // A fan cites k1 and 10.5555/a, and the lab may have one other entry.
@@ -1598,10 +1466,6 @@ type Move =
   | open_and_mark([Mark?; 3])
   | enter_again
 
-fn key_for(mark: Mark) -> Str {
-  if mark == :read { "r" } else { "b" }
-}
-
 fn names_in(table: [Text]) -> List<Text> { table.map(row => Text(row.cut(' ').0)) }
 
 fn Desk.highlighted_name(edit self) -> Text? {
@@ -1692,9 +1556,6 @@ test "whatever I do in a list, its rows keep their order, are a restart's, and I
   }
 }
 
-const fox = `author = {Fox, Ann}, title = {Bee maps}`
-const in_nature = "@article\{j, {fox}, year = 2025, journal = \{Nature}, doi = \{10.5555/j}}"
-
 // Adds articles by Li and Ito that both cite `names`, bookmarks Li's and shows the reading list.
 fn citing(entries: [Str], names: Str) -> Desk {
   file = [
@@ -1702,7 +1563,7 @@ fn citing(entries: [Str], names: Str) -> Desk {
     "@article\{a, author = \{Li, Bo}, title = \{Aaa}, cites = \{{names}}}",
     "@article\{b, author = \{Ito, K}, title = \{Bbb}, cites = \{{names}}}",
   ]
-  var desk = Desk((160, 24), file.join("\n"))
+  var desk = start_with(file)
   _ = desk.press("/aaa\rb3")
   desk
 }
@@ -1822,8 +1683,6 @@ test "an entry that's in press has no year, and a year that's just a number stay
   expect table_on(dated(`year = {in press}`).press("")) == ["Fox (0)"]
   expect table_on(dated(`year = 868`).press("")) == ["Fox 2026 (0)", "Fox 868 (0)"]
 }
-
-const at_arxiv = "@misc\{p, {fox}, year = 2024, eprint = \{2401.00001}}"
 
 test "undoing a removal brings the mark back in another bibliography too" {
   mark = each(Mark.all)
