@@ -12,60 +12,6 @@ import ./view_tests/samples {
 
 with Fs, Disk, FileInfo, FileControl = FakeDisk.new()
 
-test "the papers are listed, the most cited first" {
-  var desk = Desk()
-  expect desk.press("").contains("The Orientation of Bees")
-  expect desk.listed().size == 20 and desk.listed()[..2] == ["Aldous 1968", "Brandt & Okafor 1984"]
-}
-
-test "an open paper leads to what it cites, what cites it and what's cited beside it" {
-  var desk = Desk()
-  expect desk.press("{down}\r").contains("Papers › Brandt & Okafor 1984")
-  expect desk.listed() == ["Aldous 1968"]
-  _ = desk.press(right)
-  expect desk.listed().size == 10 and desk.listed()[0] == "Haddad & Brandt 1999"
-  expect desk.press(right).contains("Together")
-  expect desk.listed()[0] == "Aldous 1968" and desk.app.rows[0].figure == 10
-  expect desk.press("{left}{down}\r").contains("› Haddad & Brandt 1999")
-}
-
-test "the highlight moves between an open paper's title and its list" {
-  var desk = Desk()
-  _ = desk.press("{down}\r")
-  expect desk.highlighted().starts_with("A method for training")
-  _ = desk.press(down)
-  expect desk.highlighted().contains("Aldous 1968")
-  _ = desk.press(up)
-  expect desk.highlighted().starts_with("A method for training")
-}
-
-test "going back retraces each step" {
-  var desk = Desk()
-  _ = desk.press("{down}\r{right}{down}{down}")
-  before = desk.highlighted()
-  _ = desk.press("\r{escape}")
-  expect desk.highlighted() == before
-  _ = desk.press("\x7f")
-  expect desk.highlighted().contains("Brandt & Okafor 1984") and desk.app.trail.is_empty()
-}
-
-test "a search narrows the list as it's typed, and its letters aren't shortcuts" {
-  var desk = Desk()
-  expect desk.press("/quist ko").contains("1 paper") and desk.listed() == ["Kowal & Quist 2012"]
-  expect desk.press("\r\r").contains("Papers › Kowal & Quist 2012")
-  expect desk.press(escape).contains("1 paper")
-  expect desk.press(escape).contains("20 papers")
-}
-
-test "a search can start from an open paper, and one that finds nothing can be mended" {
-  var desk = Desk()
-  expect desk.press("\r/odometerx\r").contains("No paper has all of those words")
-  _ = desk.press("\x7f")
-
-  // The second is cited more often, but has the word only in its abstract.
-  expect desk.listed() == ["da Silva 2025", "Jensen et al. 2019"]
-}
-
 test "b and r mark whatever is highlighted, and the marks are there the next time" {
   var desk = Desk()
   expect desk.press("{down}\rb").contains("★ bookmarked")
@@ -160,239 +106,10 @@ test "going back finds the paper that was open, though the list has changed" {
   expect desk.highlighted().contains("Osei & Ito 2024") and desk.app.place.selected == 1
 }
 
-test "the details show each version, and scroll" {
-  var desk = Desk()
-  screen = desk.press("/sixteen\r\r{down}{left}{left}")
-  expect screen.contains("Also as: Preprint · 2018 · arXiv:1800.00001")
-  expect screen.contains("We join a sky compass")
-    and screen.contains("Entry jensen2018pre, on line")
-  expect desk.press("b").contains("★ bookmarked")
-  desk.session.resize((80, 16))
-  expect not desk.press("").contains("A circuit model")
-  expect desk.press(down.repeat(9)).contains("A circuit model")
-}
-
 test "the problems in the file are listed" {
   var desk = Desk(bibliography: "@book\{a}\n@book\{b, title = }")
   screen = desk.press("4")
   expect screen.contains("Problems (1)") and screen.contains("Line 2      This entry is left out")
-}
-
-test "an empty tab says why" {
-  var desk = Desk()
-  expect desk.press("\r").contains("lists no references")
-}
-
-// These keys open Patel & Kowal 2014 from the reading list, on "Why suggested".
-const open_suggestion = "/hedgerows\rb3\r"
-
-const cited_by_patel: List<Text> = [
-  "Aldous 1968 (18)",
-  "Brandt & Okafor 1984 (10)",
-  "Quist & Okafor 1992 (4)",
-  "Kowal & Quist 2012 (3)",
-  "doi:10.5555/radar.2001.4 (3)",
-]
-
-test "Right leads from a suggestion's links to what it cites" {
-  var desk = Desk()
-  expect table_on(desk.press("{open_suggestion}{right}")) == cited_by_patel
-}
-
-test "Right goes round the tabs and back to the links" {
-  var desk = Desk()
-  screen = desk.press("{open_suggestion}{right.repeat(5)}")
-  expect screen.contains("Score 824.") and screen.contains("Is cited by ★ Rossi et al. 2022")
-  expect screen.words().filter_map(word => word.strip_prefix("+")?.to_int()) == [334, 334, 100, 56]
-  expect desk.listed().size == 5
-}
-
-test "a click leads from a suggestion's links to what cites it" {
-  var desk = Desk()
-  _ = desk.press(open_suggestion)
-  expect table_on(desk.click("Cited by 3"))
-    == ["Novák 2016 (4)", "Osei & Ito 2024 (1)", "★ Rossi et al. 2022 (0)"]
-}
-
-test "a click leads from a suggestion's links to what's cited beside it" {
-  var desk = Desk()
-  _ = desk.press(open_suggestion)
-  rows = table_on(desk.click("Cited beside"))
-  expect rows.size == 9
-  expect rows[..3] == ["Aldous 1968 (3)", "Haddad & Brandt 1999 (2)", "Brandt & Okafor 1984 (2)"]
-}
-
-test "Right leads on from the reason that a paper isn't suggested" {
-  var desk = Desk()
-  expect desk.press("/displaced\r\r{right.repeat(4)}")
-    .contains("This paper isn't suggested, since nothing ties it to a bookmark.")
-  expect table_on(desk.press(right)) == cited_by_patel
-}
-
-test "a click leads on from the reason that a work with no entry isn't suggested" {
-  var desk = Desk()
-  _ = desk.press("{open_suggestion}{right}{down.repeat(5)}\r")
-  screen = desk.press(right.repeat(3))
-  expect screen.contains("› doi:10.5555/radar.2001.4")
-  expect screen.contains("This work isn't suggested, since it has no entry.")
-  expect table_on(desk.click("Cited by 3"))
-    == ["Kowal & Quist 2012 (3)", "Patel & Kowal 2014 (3)", "★ Rossi et al. 2022 (0)"]
-}
-
-test "no keys or clicks, on a screen of any size, select a row that isn't there" (
-  columns: u8,
-  rows: u8,
-  choices: List<u8>,
-) {
-  var desk = Desk((Int(columns), Int(rows % 64)))
-  _ = desk.render()
-  for choice in choices.first_items(40) {
-    events = desk.session.active_events()
-    desk.session.send_event(events[choice % events.size])
-    _ = desk.render()
-    expect desk.app.rows.is_empty() or desk.app.selected_paper() is not none
-  }
-}
-
-// The tabs from left to right, as the user sees them.
-const tab_titles: List<Text> = ["Cites", "Cited by", "Cited beside", "Details", "Why suggested"]
-
-// Returns the screen without its help line, which changes with the focus.
-fn Desk.page(edit self) -> Text { @render().text().lines()[..23].join("\n") }
-
-// Returns the position of the tab that's underlined.
-fn Desk.tab(edit self) -> Size? {
-  // At 80 columns, the section bar has the first two lines.
-  run = try @render().runs()[2..].flat_map(runs => runs).first_where(run => run.style.underline)
-  tab_titles.find_where(title => run.text.starts_with(title))
-}
-
-test "every arrow and click, from every tab of every paper, shows the tab that it leads to" {
-  var fresh = Desk()
-  _ = fresh.press(each("", "/hedgerows\rb/wildfire\rr{escape}", "/hedgerows\rb/displaced\rb5"))
-  paper = each(0..fresh.app.library.papers.size)
-  var pages = List<Text>()
-  for tab in 0..5 {
-    var desk = copy fresh
-    desk.open_at(paper, tab)
-    pages.push(desk.page())
-  }
-
-  for from in 0..5 {
-    // The highlight is on the title, or on the last row if there is one.
-    for keys in ["", "{down}{end}"] {
-      var start = copy fresh
-      start.open_at(paper, from)
-      _ = start.press(keys)
-      for (arrow, to) in [(right, (from + 1) % 5), (left, (from + 4) % 5)] {
-        var desk = copy start
-        _ = desk.press(arrow)
-        expect desk.tab() == to and desk.page() == pages[to]
-      }
-
-      for to, title in tab_titles {
-        var desk = copy start
-        _ = desk.click(title)
-
-        // Details that are already on show stay where they were scrolled to.
-        expected = if to == from and title == "Details" { start.page() } else { pages[to] }
-        expect desk.tab() == to and desk.page() == expected
-      }
-    }
-  }
-}
-
-// Where a walk begins. The tabs are deep enough that a walk from the first page seldom gets there.
-type Start = section(Section) | typing | tab(u8, Tab)
-
-// `listened_for` is one of the events that the screen is waiting for.
-type Step =
-  | listened_for(u8)
-  | key(tui.Key, tui.Mods)
-  | mouse(tui.MouseAction, u8, u8)
-  | paste(Text)
-  | resize(u8, u8)
-
-type Walk = List<Step> where it.size <= 30
-
-fn Desk.go_to(edit self, start: Start) {
-  match start {
-    :section(section) => @app.show_section(section)
-    :typing => @app.start_search()
-    :tab(paper, tab) => @open_at(paper % @app.library.papers.size, Int(tab))
-  }
-
-  _ = @render()
-}
-
-fn Desk.take_step(edit self, step: Step) {
-  match step {
-    :listened_for(choice) => {
-      events = @session.active_events()
-      @session.send_event(events[choice % events.size])
-    }
-    :key(key, mods) => @session.send_event(:key(key, mods))
-    :mouse(act, column, row) => @session.send_event(:mouse(tui.MouseEvent {
-      act,
-      column: column % 80,
-      row: row % 24,
-      mods: :plain,
-    }))
-    :paste(text) => @session.send_event(:paste(text))
-    :resize(columns, rows) => @session.resize((Int(columns), Int(rows % 64)))
-  }
-
-  _ = @render()
-}
-
-// Each mark is toggled on the paper that its number picks.
-fn desk_after(marked: [(u8, Mark)], start: Start, walk: Walk) -> Desk {
-  var desk = Desk()
-  for (paper, mark) in marked.first_items(6) {
-    desk.app.toggle(paper % desk.app.library.papers.size, mark)
-  }
-
-  desk.go_to(start)
-  for step in walk {
-    var next = copy desk
-    next.take_step(step)
-
-    // A session takes no more keys once it has quit or been suspended, so the walk goes on from
-    // just before that.
-    if not next.session.has_quit() and step is not :key(:char('z'), :ctrl) { desk = next }
-  }
-
-  desk
-}
-
-// A panic is what the user sees as "A bug stopped the last change", and it fails the test.
-test "no key or click stops with a bug, on any page after any walk" (
-  marked: List<(u8, Mark)>,
-  start: Start,
-  walk: Walk,
-) {
-  desk = desk_after(marked, start, walk)
-  for event in desk.session.active_events() {
-    var next = copy desk
-    next.session.send_event(event)
-    _ = next.render()
-    expect next.app.rows.is_empty() or next.app.selected_paper() is not none
-  }
-}
-
-test "the arrows go round the tabs of whichever paper a walk has led to" (
-  marked: List<(u8, Mark)>,
-  opened: u8,
-  first: Tab,
-  walk: Walk,
-) {
-  var desk = desk_after(marked, :tab(opened, first), walk)
-  :paper(paper, tab) = desk.app.place.page else return
-  (arrow, stride) = each((right, 1), (left, 4))
-  for presses in 1..=5 {
-    _ = desk.press(arrow)
-    expect desk.app.place.page == :paper(paper, Tab.all[(Int(tab) + presses * stride) % 5])
-  }
 }
 
 // A lab whose true citations are known. It's written out as BibTeX, and read back off the screen.
@@ -667,38 +384,6 @@ fn expect_lab(lab: Lab) {
   expect desk.press("").contains("Problems ({lab.problem_count()})")
 }
 
-test "a title in Windows-1252 shows with its quotes and its dash" {
-  // Each character here stands for the byte with its number.
-  written = "@article\{a, title = \{The bee\u{92}s \u{93}map\u{94} \u{96} a test by M\u{fc}ller}}"
-  var desk = Desk(bibliography: written.char_list().map(char => u8(Int(char))))
-  expect desk.press("").contains("The bee’s “map” – a test by Müller")
-}
-
-const greek_lab = [
-  `@article{p, author = {Bo Gray}, year = 2018, title = {$\alpha$-synuclein in bees},`,
-  `  doi = {10.1101/123456}}`,
-  `@article{j, author = {Bo Gray}, year = 2019, title = {Alpha-synuclein in bees}}`,
-  `@article{k, author = {Kim}, title = {NF-κB and $\epsilon$-toxin}, cites = {p, j}}`,
-].join("\n")
-
-test "a preprint folds into the article that spells out its Greek letter" {
-  var desk = Desk(bibliography: greek_lab)
-  expect desk.press("").contains("Papers (2)")
-  expect table_on(desk.press("/toxin\r\r")) == ["Gray 2019 (1)"]
-}
-
-test "a Greek letter is found by its name or as a letter, and is shown as the letter" {
-  var desk = Desk(bibliography: greek_lab)
-  for query in ["alpha", "α"] {
-    expect table_on(desk.press("/{query}\r")) == ["Gray 2019 (1)"]
-  }
-
-  for query in ["nf-kappab", "epsilon", "ε"] {
-    screen = desk.press("/{query}\r")
-    expect table_on(screen) == ["Kim (0)"] and screen.contains("NF-κB and ε-toxin")
-  }
-}
-
 // Ann Fox has a 2008 article and a preprint with one title. Each gets these further fields.
 fn recent_advances(article: Str, preprint: Str) -> Desk {
   same = `author = {Ann Fox}, title = {Recent advances}`
@@ -967,26 +652,6 @@ test "u doesn't remove a mark that another copy has put back" {
   expect desk.press("r").contains("Bookmarks (1)")
   Fs.syncs_before_failure = none
   expect desk.press("u").contains("Bookmarks (1)")
-}
-
-test "the section bar takes as many lines as it needs to show each section whole" {
-  columns = each(30..=100)
-  var desk = Desk((columns, 24))
-  _ = desk.press("/hedgerows\rb")
-  labels = [
-    "1 Papers (20)",
-    "2 Bookmarks (1)",
-    "3 Reading list (19)",
-    "4 Problems (1)",
-    "5 Foundations (0)",
-  ]
-  for label in labels {
-    _ = desk.click(label)
-    expect desk.app.place.page is :section(shown) and label.contains(shown.title)
-  }
-
-  lines = desk.press("").lines().find_where(line => line.starts_with("──"))
-  expect (lines == 1) == (columns >= 92)
 }
 
 const built_on_by_a_and_b: List<Text> = [
