@@ -6,8 +6,8 @@ import ./view_tests/desk {
   with_bookmarks,
 }
 import ./view_tests/samples {
-  Few, Version, article, articles, at_arxiv, citing_articles, file_of, first_marks, fox, in_nature,
-  small_lab, two_papers,
+  Few, Version, article, at_arxiv, built_on_by_a_and_b, citing_articles, file_of, first_marks, fox,
+  in_nature, small_lab, two_papers,
 }
 
 with Fs, Disk, FileInfo, FileControl = FakeDisk.new()
@@ -55,47 +55,6 @@ test "a work that has no entry can be opened and marked" {
   expect desk.press("r").contains("★ bookmarked  ✓ read")
   expect desk.press(left.repeat(2))
     .contains("This work isn't suggested, since you've bookmarked it.")
-}
-
-test "the reading list ranks by shared references, and explains the highlighted paper" {
-  var desk = Desk()
-  expect desk.press("3").contains("Bookmark a paper")
-  screen = desk.press("/hedgerows\rb3")
-  expect desk.listed()[..3] == ["Patel & Kowal 2014", "Fujita & Eze 2020", "Osei & Ito 2024"]
-  expect desk.app.rows[..3].map(row => row.figure)
-    == [334 + 334 + 100 + 56, 334 + 100 + 56, 334 + 100 + 56]
-  expect screen.contains("+334  Cites Kowal & Quist 2012 (cited by 3), as does ★ Rossi et al. 2022")
-  expect screen.contains(" +56  Cites Aldous 1968 (cited by 18), as does ★ Rossi et al. 2022")
-  expect screen.contains("Is cited by ★ Rossi et al. 2022")
-}
-
-test "links that don't fit below the list are all there once the paper is open" {
-  var desk = Desk((80, 40))
-  _ = desk.press("/hedgerows\rb/wildfire\rb/crosswinds\rb/sixteen\rb/silva\r\r{left}")
-  links = desk.app.rows.size
-  _ = desk.press("3")
-  position = try desk.listed().find("da Silva 2025")
-  expect desk.press(down.repeat(position)).contains("Enter shows all {links} links")
-  score = desk.app.rows[position].figure
-  screen = desk.press("\r")
-  expect screen.count("Cites ") - 1 == links  // One is the tab's title.
-  expect screen.words().filter_map(word => word.strip_prefix("+")?.to_int()).sum() == score
-  expect screen.contains("Cites Ito 2010 (cited by 3), as do ★ Jensen et al. 2019, ★ Osei & Ito")
-}
-
-test "a classic that many bookmarks cite names a few, and leads to the rest" {
-  entries = List.filled_by(8, n => Text("@book\{k{n}, author = \{N{n}}, cites = \{Frisch67}}"))
-  var desk = Desk(bibliography: entries.join("\n"))
-  expect desk.press("{"b{down}".repeat(7)}3\r").contains("★ N0, ★ N1, ★ N2, ★ N3 and 3 more")
-  expect desk.press("{down}\r").count("★") == 7
-}
-
-test "a suggestion leaves the list when it's read or bookmarked" {
-  var desk = Desk()
-  _ = desk.press("/hedgerows\rb3{each("r", "b")}")
-  expect not desk.listed().has("Patel & Kowal 2014")
-  _ = desk.press("u")
-  expect desk.listed()[0] == "Patel & Kowal 2014"
 }
 
 test "going back finds the paper that was open, though the list has changed" {
@@ -654,151 +613,6 @@ test "u doesn't remove a mark that another copy has put back" {
   expect desk.press("u").contains("Bookmarks (1)")
 }
 
-const built_on_by_a_and_b: List<Text> = [
-  "tanaka1975 (1,000)",
-  "old1990 (668)",
-  "doi:10.5555/x (668)",
-  "classic (100)",
-]
-
-test "Foundations has the works that two bookmarks cite, even if a bookmark has been read" {
-  var desk = with_bookmarks(small_lab, ["a"])
-  screen = desk.press("5")
-  expect screen.contains("Foundations (0)") and screen.contains("fewer than two bookmarks")
-  for keys in ["b", "r"] {
-    desk.press_on(["b"], keys)
-    expect table_on(desk.press("5")) == built_on_by_a_and_b
-    expect desk.press("").contains("Foundations (4)")
-  }
-}
-
-test "a third bookmark raises what it cites, and the reading list keeps its own rules" {
-  var desk = with_bookmarks(small_lab, ["a", "b", "c"])
-  expect table_on(desk.press("5"))
-    == ["old1990 (2,004)", "tanaka1975 (1,000)", "doi:10.5555/x (668)", "classic (300)"]
-  expect table_on(desk.press("3"))
-    == [Text("d (384)")]
-      + List.filled_by(16, n => Text("p{n} (50)"))
-      + ["old1990 (0)", "classic (0)"]
-}
-
-test "below Foundations are the highlighted work's citing papers and its links" {
-  var desk = with_bookmarks(small_lab, ["a", "b", "c"])
-  expect last_part(desk.press("5{down}{down}")) == [
-    "doi:10.5555/x",
-    "Cited by 3 papers, 2 of them bookmarks.",
-    "+334  ★ a cites it",
-    "+334  ★ b cites it",
-  ]
-}
-
-test "a work that's on both lists has each one's score and links, however it's reached" {
-  var desk = with_bookmarks(small_lab, ["a", "b", "c"])
-  keys = each("5\r", "3{end}{up}\r", "/find-old1990-\r\r{left}")
-  expect last_part(desk.press(keys))
-    == [
-      "On two lists: Foundations with 2,004, and the reading list with 0.",
-      "Foundations",
-      "Score 2,004. Cited by 3 papers, 3 of them bookmarks.",
-    ]
-      + ["a", "b", "c"].flat_map(key => [Text("+668  ★ {key} cites it"), key])
-      + ["Reading list", "Score 0. The fewer papers cite a shared reference, the more it counts."]
-      + ["a", "b", "c"].flat_map(key => [Text("Is cited by ★ {key}"), key])
-
-  // Each link can be followed, and going back finds it again.
-  link = each(0..6)
-  _ = desk.press(down.repeat(link + 1))
-  before = desk.highlighted()
-  expect desk.press("\r").contains("› old1990 › {["a", "b", "c"][link % 3]}  ")
-  _ = desk.press(escape)
-  expect desk.highlighted() == before
-}
-
-test "a work with no entry opens from Foundations on its links" {
-  var desk = with_bookmarks(small_lab, ["a", "b", "c"])
-  expect last_part(desk.press("5{down}{down}\r")) == [
-    "Foundations",
-    "Score 668. Cited by 3 papers, 2 of them bookmarks.",
-    "+334  ★ a cites it",
-    "a",
-    "+334  ★ b cites it",
-    "b",
-  ]
-
-  // With one of them gone, it has no links at all.
-  expect desk.press("{down}b").contains("would be in Foundations if two")
-}
-
-test "Foundations follows each change of marks, and says why it's empty" {
-  var desk = with_bookmarks(small_lab, ["c", "d"])
-  expect table_on(desk.press("5")) == ["classic (100)"]
-  expect desk.press(each("r", "b")).contains("You've bookmarked or read every work")
-  expect table_on(desk.press("u")) == ["classic (100)"]
-  desk.press_on(["d", "old1990"], "b")
-  expect desk.press("5").contains("No work is cited by two or more of your bookmarks.")
-}
-
-test "a folded paper counts once in Foundations, as the work and as a bookmark" {
-  file = [
-    `@misc{p, author = {j}, title = {Maps}, eprint = {1901.00001}}`,
-    `@article{j, author = {j}, title = {Maps}}`,
-    article("f", "p, j"),
-    `@article{g, author = {g}, title = {Hives}, keywords = {find-g-}, cites = {arXiv:1901.00001}}`,
-    `@unpublished{g0, author = {g}, title = {Hives}, cites = {j}}`,
-  ].join("\n")
-  (first, second) = each(("f", "g"), ("g", "f"))
-  var desk = with_bookmarks(file, [first])
-  expect desk.press("5").contains("Foundations (0)")
-  desk.press_on([second], "b")
-  screen = desk.press("5")
-  expect table_on(screen) == ["j (1,000)"]
-  expect last_part(screen)[2..] == ["+500  ★ f cites it", "+500  ★ g cites it"]
-}
-
-test "of two works with one score, the one that more bookmarks cite comes first" {
-  file = article("w1") + article("w2") + articles("m", 12, "w1") + articles("n", 36, "w2")
-  var desk = with_bookmarks(file, ["m0", "m1", "n0", "n1", "n2"])
-  expect table_on(desk.press("5")) == ["w2 (168)", "w1 (168)"]
-}
-
-// Starts at 80 columns, with a bookmark on each of the first `bookmarks` keys from n0 on.
-fn with_many_bookmarks(bibliography: Str, bookmarks: Size) -> Desk {
-  keys = List.filled_by(bookmarks, n => Text("\"key:n{n}\""))
-  Fs.write_file("marks.json", "\{\"bookmarked\": [{keys.join(", ")}]}")
-  Desk(bibliography: bibliography)
-}
-
-test "large scores and points are shown with all their digits" {
-  (count, score, points) = each((37, "37,296", "+1,008"), (1001, "1,001,000", "+1,000"))
-  var desk = with_many_bookmarks(article("w3") + articles("n", count, "w3"), count)
-  screen = desk.press("5")
-  expect table_on(screen) == ["w3 ({score})"]
-  expect last_part(screen)[2..]
-    == List.filled_by(5, n => Text("{points}  ★ n{n} cites it"))
-      + ["… Enter shows all {count} links."]
-  expect desk.press("\r").contains("Score {score}.")
-  expect desk.press(down.repeat(37)).contains("{points}  ★ n36 cites it")
-  expect desk.press(end).contains("Is cited by ★ n{count - 1}")
-}
-
-test "at 80 columns, each section's key and large count can be read, and clicked" {
-  // Each of 1,200 DOIs is cited by two of the 100 bookmarks, and 5,990 other papers cite the first.
-  dois = List.filled_by(1200, n => Text("10.5555/{n}")).chunks(24).map(chunk => chunk.join(", "))
-  file = List.filled_by(100, n => article("n{n}", dois[n / 2])).join("")
-    + articles("s", 5990, "10.5555/0, TODO")
-    + articles("t", 10, "TODO")
-    + articles("u", 5900, "")
-  var desk = with_many_bookmarks(file, 100)
-  sections = [
-    ("5 Foundations (1,200)", "2 of them bookmarks"),
-    ("4 Problems (6,000)", "cites TODO"),
-    ("3 Reading list (5,990)", "Cites doi:10.5555/0"),
-    ("2 Bookmarks (100)", "★  n0"),
-    ("1 Papers (12,000)", "12,000 papers"),
-  ]
-  for (label, content) in sections { expect desk.click(label).contains(content) }
-}
-
 test "a mark passes from an identifier to the entry that's added with it, and back" {
   var desk = with_bookmarks(small_lab, ["a", "b"])
   expect table_on(desk.press("5{down}{down}r"))
@@ -819,19 +633,6 @@ test "a mark passes from an identifier to the entry that's added with it, and ba
   expect table_on(start_with([small_lab]).press("5")) == built_on_by_a_and_b
   expect table_on(start_with(["@article\{xu, author = \{Xu}, doi = \{10.5555/X}}"]).press(""))
     == ["Xu (0)"]
-}
-
-test "a bookmark with no entry brings the papers that cite it onto the reading list" {
-  var desk = start_with([small_lab])
-  screen = desk.press("/find-d-\r\r{down}{down}b")
-  for count in ["Papers (22)", "Bookmarks (1)", "Foundations (0)"] { expect screen.contains(count) }
-  expect table_on(desk.press("2")) == ["★ doi:10.5555/x (3)"]
-  expect table_on(desk.press("3")) == ["a (0)", "b (0)", "d (0)"]
-  for keys in ["", down, down] {
-    expect last_part(desk.press(keys))[1..] == ["Cites ★ doi:10.5555/x"]
-  }
-
-  expect desk.press("/10.5555/x").contains("No paper has all of those words")
 }
 
 const kept_for_tanaka = "tanaka1975 was a work with no entry when it was marked as read. "

@@ -20,6 +20,13 @@ pub const citing_articles = [
 
 pub const small_lab = citing_articles + article("old1990") + article("classic")
 
+pub const built_on_by_a_and_b: List<Text> = [
+  "tanaka1975 (1,000)",
+  "old1990 (668)",
+  "doi:10.5555/x (668)",
+  "classic (100)",
+]
+
 pub const fox = `author = {Fox, Ann}, title = {Bee maps}`
 
 pub const in_nature = "@article\{j, {fox}, year = 2025, journal = \{Nature}, doi = \{10.5555/j}}"
