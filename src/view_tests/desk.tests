@@ -33,6 +33,18 @@ pub fn with_bookmarks(bibliography: Str, articles: [Str]) -> Desk {
   desk
 }
 
+// Adds articles by Li and Ito that both cite `names`, bookmarks Li's and shows the reading list.
+pub fn citing(entries: [Str], names: Str) -> Desk {
+  file = [
+    entries.join("\n"),
+    "@article\{a, author = \{Li, Bo}, title = \{Aaa}, cites = \{{names}}}",
+    "@article\{b, author = \{Ito, K}, title = \{Bbb}, cites = \{{names}}}",
+  ]
+  var desk = start_with(file)
+  _ = desk.press("/aaa\rb3")
+  desk
+}
+
 pub fn Desk.render(edit self) -> tui.Frame {
   @session.render((edit provider) => with ui.View = edit provider { view.show(edit @app) })
 }
@@ -82,6 +94,11 @@ pub fn Desk.marks(self) -> Set<(Size, Mark)> {
 }
 
 pub fn Desk.has_bookmark(self) -> Bool { not @app.bookmarked.is_empty() }
+
+// Returns the number of papers, and the top row of the reading list.
+pub fn Desk.count_and_top(edit self) -> (Size, Text) {
+  (@app.library.entry_count(), table_on(@press("3"))[0])
+}
 
 // Reads a table of papers off the screen, with each row like "★ Rossi et al. 2022 (0)".
 pub fn table_on(screen: Str) -> List<Text> {
