@@ -87,3 +87,12 @@ test "it says why it can't start" with scenarios {
     expect run_command("").exit_code == 2
   })
 }
+
+test "it doesn't start if it has nowhere to keep marks" with scenarios {
+  scenarios.run(main, autostart: false, files: [("lab.bib", lab)], () => {
+    expect run_command("lab.bib") == CommandResult {
+      exit_code: 1,
+      stderr: "papers: can't keep your marks: HOME: it isn't set, so name a file with --marks\n",
+    }
+  })
+}

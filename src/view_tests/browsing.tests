@@ -1,6 +1,7 @@
 // Listing, opening and searching papers, and the section bar.
 import system { FakeDisk }
-import ./desk { Desk, down, escape, left, right, up }
+import ./desk { Desk, down, escape, last_part, left, right, start_with, table_on, up }
+import ./samples { article }
 
 with Fs, Disk, FileInfo, FileControl = FakeDisk.new()
 
@@ -39,6 +40,36 @@ test "going back retraces each step" {
   expect desk.highlighted() == before
   _ = desk.press("\x7f")
   expect desk.highlighted().contains("Brandt & Okafor 1984") and desk.app.trail.is_empty()
+}
+
+fn breadcrumbs_on(screen: Str) -> Text? {
+  Text((try screen.lines().first_where(line => line.contains("›"))).trim())
+}
+
+test "the line above the title has the last four steps of the way here" {
+  var desk = start_with([
+    article("A", "B"),
+    article("B", "C"),
+    article("C", "D"),
+    article("D", "E"),
+    article("E"),
+  ])
+  _ = desk.press("/find-A-\r\r{down}\r")
+  expect breadcrumbs_on(desk.press("{down}\r")) == "Papers › A › B › C"
+  expect breadcrumbs_on(desk.press("{down}\r")) == "… › A › B › C › D"
+  expect breadcrumbs_on(desk.press(escape)) == "Papers › A › B › C"
+}
+
+test "editors stand in for missing authors, a key for a title, and a school comes before a publisher" {
+  var desk = start_with([
+    `@book{e, editor = {Ito, Ken and Li, Bo}, year = 2001, title = {Hives},`,
+    `  publisher = {Comb Press}}`,
+    `@phdthesis{t, author = {Fox, Ann}, editor = {Wu, Di}, year = 2002, school = {Leeds},`,
+    `  publisher = {Comb Press}}`,
+  ])
+  expect table_on(desk.press("")) == ["Ito & Li 2001 (0)", "Fox 2002 (0)"]
+  expect last_part(desk.press("")) == ["Hives", "Comb Press · 2001"]
+  expect last_part(desk.press(down)) == ["t", "Leeds · 2002"]
 }
 
 test "a search narrows the list as it's typed, and its letters aren't shortcuts" {

@@ -1,6 +1,8 @@
 // Setting and clearing marks.
+import json
 import system { FakeDisk }
-import ./desk { Desk, down, left, start_with }
+import ./desk { Desk, down, left, start_with, table_on }
+import ./samples { in_nature }
 
 with Fs, Disk, FileInfo, FileControl = FakeDisk.new()
 
@@ -31,4 +33,45 @@ test "two bibliographies that share a marks file and a key keep their own marks"
   expect desk.press("u").contains("Bookmarks (0)")
   expect start_with(first).press("").contains("Bookmarks (1)")
   expect start_with(second).press("").contains("Bookmarks (0)")
+}
+
+test "each change and each undo says which mark the paper has now" {
+  var desk = start_with([`@article{a, author = {Li}, title = {Aaa}}`])
+  before = desk.press("")
+  expect desk.press("u") == before and not Fs.files.has("marks.json")
+
+  steps = [
+    ("r", "Li is marked as read."),
+    ("r", "Li is marked as unread."),
+    ("u", "Li is marked as read."),
+    ("u", "Li is marked as unread."),
+    ("b", "Li is bookmarked."),
+    ("b", "Li is no longer bookmarked."),
+  ]
+  for (key, message) in steps {
+    expect desk.press(key).lines().last()?.trim() == "{message} Press u to undo."
+  }
+}
+
+const two_marks = [
+  `{"stet_version": 2, "marks": [`,
+  `  {"mark": "bookmarked", "names": [{"name": "key:j", "title": "Bee maps"},`,
+  `    {"name": "doi:10.5555/j"}, {"name": "key:p", "title": "Bee Maps."},`,
+  `    {"name": "arXiv:2401.00001"}]},`,
+  `  {"mark": "read", "names": [{"name": "text:tanaka 1975"}]}]}`,
+].join("\n")
+
+test "the marks file has each name of a marked work, and each key's own title" {
+  entries = [
+    `@misc{p, author = {Fox, Ann}, title = {Bee Maps.}, year = 2024, eprint = {2401.00001}}`,
+    in_nature,
+    `@article{a, cites = {Tanaka 1975}}`,
+  ]
+  _ = start_with(entries).press("b{down}\r{down}r")
+  expect json.pretty(try Fs.files["marks.json"].utf8()).trim() == json.pretty(two_marks)
+
+  Fs.write_file("marks.json", two_marks)
+  var later = start_with(entries)
+  expect table_on(later.press("")) == ["★ Fox 2025 (0)", "Anon. (0)"]
+  expect table_on(later.press("{down}\r")) == ["✓ Tanaka 1975 (1)"]
 }

@@ -2,7 +2,7 @@
 // marks_after_edits.tests, and those about folds in folding.tests.
 import system { FakeDisk }
 import ./desk { Desk, citing, down, problems_on, start_with, table_on }
-import ./samples { in_nature }
+import ./samples { fox, in_nature }
 
 with Fs, Disk, FileInfo, FileControl = FakeDisk.new()
 
@@ -10,6 +10,29 @@ test "the problems in the file are listed" {
   var desk = Desk(bibliography: "@book\{a}\n@book\{b, title = }")
   screen = desk.press("4")
   expect screen.contains("Problems (1)") and screen.contains("Line 2      This entry is left out")
+}
+
+test "problems of every kind go by their lines, and on one line a fold's comes first" {
+  var desk = start_with([
+    "@article\{j, {fox}, doi = \{10.5555/j}}",
+    "@misc\{p, {fox}, eprint = \{2401.00001}, cites = \{TODO}}",
+    "@article\{k, {fox}, doi = \{10.5555/k}, pmid = \{0}}",
+    `year = 2020`,
+    `@article{J, title = {Other}}`,
+  ])
+  screen = desk.press("4")
+  expect screen.contains("Papers (3)")
+  expect screen.lines().filter_map(line => line.strip_prefix(" Line ")?.cut(' ').0)
+    == ["2", "2", "3", "4", "5"]
+  expect problems_on(screen) == [
+    "The preprint p isn't folded, since several papers have its title and first author. "
+      + "If it was published, give both entries the same eprint or doi.",
+    "p cites TODO, which is ignored: it isn't a key or an identifier, and doesn't have both a "
+      + "letter and a digit.",
+    "The pmid of k isn't valid, so it's ignored: 0",
+    "This isn't inside an entry, so it's ignored: year = 2020",
+    "This entry is left out: line 1 already has the key J.",
+  ]
 }
 
 test "a placeholder in a reference list earns nothing, and is reported for each entry" {

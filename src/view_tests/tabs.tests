@@ -1,6 +1,6 @@
 // An open paper's tabs, and the arrows and clicks that lead from one to another.
 import system { FakeDisk }
-import ./desk { Desk, down, end, escape, left, right, table_on }
+import ./desk { Desk, down, end, escape, last_part, left, right, start_with, table_on }
 
 with Fs, Disk, FileInfo, FileControl = FakeDisk.new()
 
@@ -19,6 +19,19 @@ test "the details show each version, and scroll" {
 test "an empty tab says why" {
   var desk = Desk()
   expect desk.press("\r").contains("lists no references")
+}
+
+test "each empty list or tab has its own reason" {
+  var desk = start_with([`@article{a, author = {Li}, cites = {10.5555/x}}`])
+  (keys, reason) = each<(Text, Text)>(
+    ("4", "Nothing in the bibliography needs mending."),
+    ("3", "No unread paper is tied to your bookmarks."),
+    ("\r{right}", "No paper in the bibliography cites this one."),
+    ("\r{right}{right}", "No paper in the bibliography cites this one along with another."),
+    ("\r{down}\r{left}", "This work has no entry, so its references aren't known."),
+    ("\r{down}\r{right}{right}", "This work has no entry, so nothing more is known of it."),
+  )
+  expect last_part(desk.press("b{keys}")) == [reason]
 }
 
 // These keys open Patel & Kowal 2014 from the reading list, on "Why suggested".

@@ -1,4 +1,4 @@
-// Accents, Greek letters and other encodings, in titles and in searches.
+// Windows-1252 and Greek letters, in titles and in searches.
 import system { FakeDisk }
 import ./desk { Desk, table_on }
 
