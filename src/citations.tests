@@ -1,11 +1,12 @@
-// Builds the citations of papers that each have one version, from their reference lists.
-fn from_lists(lists: [List<Size>]) -> Citations {
+// Builds the citations of `count` works that each have one version. The first of them have these
+// reference lists, and the rest have none.
+pub fn from_lists(count: Size, lists: [List<Size>]) -> Citations {
   var references = List<Reference>()
-  for citing, papers in lists {
-    for cited in papers { references.push(Reference { citing, cited }) }
+  for citing, works in lists {
+    for cited in works { references.push(Reference { citing, cited }) }
   }
 
-  Citations.new(lists.size, List.filled_by(lists.size, at => Size(at)), references)
+  Citations.new(count, List.filled_by(count, at => Size(at)), references)
 }
 
 test "citing two versions, or citing from two versions, is one citation" {
@@ -16,7 +17,7 @@ test "citing two versions, or citing from two versions, is one citation" {
 }
 
 test "papers that are cited together are listed, the most often first" {
-  citations = from_lists([[3, 4, 5, 6], [3, 5], [4], [], [], [], []])
+  citations = from_lists(7, [[3, 4, 5, 6], [3, 5], [4]])
   expect citations.cited_beside(3).map(each => (each.paper, each.times)) == [(5, 2), (6, 1), (4, 1)]
   expect citations.cited_beside(0).is_empty()
 }
@@ -24,8 +25,10 @@ test "papers that are cited together are listed, the most often first" {
 type Paper = Int where 0 <= it < 6
 
 test "being cited beside matches a slow count" (pairs: List<(Paper, Paper)>, paper: Paper) {
-  citations =
-    from_lists(List.filled_by(6, a => pairs.filter(pair => pair.0 == a).map(pair => Size(pair.1))))
+  citations = from_lists(
+    6,
+    List.filled_by(6, a => pairs.filter(pair => pair.0 == a).map(pair => Size(pair.1))),
+  )
   companions = citations.cited_beside(paper)
   for other in 0..6 {
     var times = 0

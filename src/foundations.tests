@@ -1,14 +1,8 @@
-import ./citations { Reference }
+import ./citations { from_lists }
 
 // Each list has the references of one paper. Returns each work in Foundations with its score.
 fn scores(lists: [List<Size>], bookmarks: [Size], read: [Size] = []) -> List<(Size, Int)> {
-  var references = List<Reference>()
-  for citing, works in lists {
-    for cited in works { references.push(Reference { citing, cited }) }
-  }
-
-  citations = Citations.new(100, List.filled_by(100, at => Size(at)), references)
-  rank(citations, Set.of(bookmarks), Set.of(read)).map(each => (each.work, each.score))
+  rank(from_lists(100, lists), Set.of(bookmarks), Set.of(read)).map(each => (each.work, each.score))
 }
 
 test "three bookmarks among five citing papers earn 400 each" {

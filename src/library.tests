@@ -64,24 +64,29 @@ test "one collaboration's preprint isn't folded into another's paper" {
   expect library.papers.map(paper => paper.byline) == ["ATLAS Collaboration", "CMS Collaboration"]
 }
 
-// Returns how many papers are cited by one that cites an article and a preprint with these titles.
-fn citations_of(article: Str, preprint: Str) -> Size {
+// Returns how many papers are cited by one that cites a published article and another entry by its
+// author. That has these fields, and both have the same title unless they're given their own.
+pub fn citations_with(fields: Str, titles: (Str, Str) = ("Bees", "Bees")) -> Size {
   library = read(
     [
       `@book{fan, cites = {a, b}}`,
-      "@article\{a, title = \{{article}}, author = \{Li}, doi = \{10.5555/a}}",
-      "@article\{b, title = \{{preprint}}, author = \{Li}, journal = \{bioRxiv}}",
+      "@article\{a, title = \{{titles.0}}, author = \{Li}, doi = \{10.5555/a}}",
+      "@article\{b, title = \{{titles.1}}, author = \{Li}, {fields}}",
     ].join("\n")
   )
   library.citations.cites[0].size
 }
 
-expect citations_of("The “waggle” dance", `The {\textquotedblleft}waggle{\textquotedblright} dance`)
-  == 1
-
-expect citations_of("Sleep in <i>Apis mellifera</i>", "Sleep in Apis mellifera") == 1
-expect citations_of("CO₂ and bees", "CO$_2$ and bees") == 1
-expect citations_of("A hive of 10² bees", "A hive of 10³ bees") == 2
+test "a preprint folds by what its title shows, however that's written" {
+  preprint = `journal = {bioRxiv}`
+  titles = each(
+    ("The “waggle” dance", `The {\textquotedblleft}waggle{\textquotedblright} dance`),
+    ("Sleep in <i>Apis mellifera</i>", "Sleep in Apis mellifera"),
+    ("CO₂ and bees", "CO$_2$ and bees"),
+  )
+  expect citations_with(preprint, titles) == 1
+  expect citations_with(preprint, ("A hive of 10² bees", "A hive of 10³ bees")) == 2
+}
 
 test "a paper isn't folded into one that arXiv says it overlaps with" {
   library = read(
@@ -199,20 +204,6 @@ table Server      | names: Str                                 | dois: Str {
 }
 
 type Serial = Int where 10_000 <= it <= 99_999
-
-// Returns how many papers are cited by one that cites an article, and an entry with its title and
-// author and these fields.
-fn citations_with(fields: Str) -> Size {
-  same = `title = {Bees}, author = {Li}`
-  library = read(
-    [
-      `@book{fan, cites = {a, b}}`,
-      "@article\{a, {same}, doi = \{10.5555/a}}",
-      "@article\{b, {same}, {fields}}",
-    ].join("\n")
-  )
-  library.citations.cites[0].size
-}
 
 test "a known server's preprint counts once, by any of its names, any of its DOIs or both" (
   serial: Serial,

@@ -1,14 +1,8 @@
-import ./citations { Reference }
+import ./citations { from_lists }
 
 // Paper 0 is the bookmark. Works past the end of `lists` have no entries.
 fn suggestions(lists: [List<Size>], read: [Size] = []) -> List<Suggestion> {
-  var references = List<Reference>()
-  for citing, works in lists {
-    for cited in works { references.push(Reference { citing, cited }) }
-  }
-
-  citations = Citations.new(100, List.filled_by(100, at => Size(at)), references)
-  suggest(citations, lists.size, Set.of([0]), Set.of(read))
+  suggest(from_lists(100, lists), lists.size, Set.of([0]), Set.of(read))
 }
 
 fn order(lists: [List<Size>], read: [Size] = []) -> List<Size> {
