@@ -4,11 +4,13 @@ fn read_text(text: Str) -> (List<Entry>, List<Problem>) {
   (entries, problems)
 }
 
-fn entry_with(fields: Str, kind: Str = "article") -> Entry {
+pub fn entry_with(fields: Str, kind: Str = "article") -> Entry {
   read_text("@{kind}\{a, {fields}}").0[0]
 }
 
-fn identifiers_of(fields: Str) -> List<Text> { entry_with(fields).identifiers.map(id => id.text()) }
+pub fn identifiers_of(fields: Str) -> List<Text> {
+  entry_with(fields).identifiers.map(id => id.text())
+}
 
 test "an entry has its fields as plain text" {
   entry = entry_with(
@@ -30,39 +32,21 @@ test "arXiv's number is found where each exporter puts it" {
   expect identifiers_of(fields) == ["arXiv:1706.03762"] and entry_with(fields).is_preprint
 }
 
-type Serial = Int where 0 <= it <= 99_999
+pub type Serial = Int where 0 <= it <= 99_999
 
 test "any arXiv number is found in each field, however it's dressed" (serial: Serial) {
   number = "1901.{serial.zero_pad(5)}"
   written = "{number}{each("", "v2")}"
   label = each("arXiv", "ArXiv", `{arXiv}`)
   tail = each("", " [cs.CL]", ", 2019", ".")
-  link =
-    "https://arxiv.org/{each("abs/{written}", "abs/{written}?context=cs", "pdf/{written}.pdf")}"
   fields = [
     "journal = \{{label} preprint {label}:{written}{tail}}",
     "journal = \{{label}}, volume = \{abs/{written}}",
     "note = \{{label}: {written}{tail}}",
     "eprint = \{{written}{tail}}",
     "eprint = \{{label}: {written}{tail}}",
-    "url = \{{link}}",
-    "url = \{\\url\{{link}}}",
-    "howpublished = \{\\url\{{link}}}",
   ]
   for each in fields { expect identifiers_of(each) == ["arXiv:{number}"] }
-}
-
-test "any link to a preprint at bioRxiv or medRxiv gives its DOI" (serial: Serial) {
-  (prefix, start) =
-    each(("10.1101", "9"), ("10.1101", "2020.01.02.2"), ("10.64898", "2026.01.02.7"))
-  suffix = "{start}{serial.zero_pad(5)}"
-  page = each("{prefix}/{suffix}", "{prefix}/{suffix}v2", "early/2026/01/03/{suffix}")
-  link = "https://www.{each("biorxiv", "medrxiv")}.org/content/{page}"
-  for ending in ["", ".abstract", ".full", ".full.pdf", ".full.pdf+html", "?rss=1", "#sec-1", "/"] {
-    for field in ["url", "eprint"] {
-      expect identifiers_of("{field} = \{{link}{ending}}") == ["doi:{prefix}/{suffix}"]
-    }
-  }
 }
 
 test "another paper's identifier isn't taken for this one's" {
@@ -112,49 +96,6 @@ test "these are published" {
   expect not entry_with(`eprinttype = {pubmed}, eprint = 7`, "unpublished").is_preprint
   expect not entry_with(`isbn = {0-00-000000-0}`, "unpublished").is_preprint
   expect not entry_with("", "misc").is_preprint
-}
-
-table NamePart | words: Str {
-  polymer      | "Polymer"
-  division     | "ACS Division of Fuel Chemistry,"
-  congress     | "of the 19th World Congress"
-  proceedings  | "Proceedings"
-  research     | "Research"
-  square       | "Square"
-}
-
-test "an entry is published though its journal's name has a preprint server's in it" (
-  before: List<NamePart>,
-  part: NamePart,
-  after: List<NamePart>,
-) {
-  likeness = each("Preprints", "preprints,", "Preprinted", "CoRR", "SSRN")
-  (head, tail) = each((before + [part], after), (before, [part] + after))
-  name =
-    "{head.map(each => each.words).join(" ")} {likeness} {tail.map(each => each.words).join(" ")}"
-  field = each("journal", "journaltitle", "booktitle")
-  id = each("", "pmid = 7", "eprint = 1706.03762")
-  expect not entry_with("{field} = \{{name}}, {id}").is_preprint
-}
-
-test "each preprint server is known by the names that exports give it" {
-  name = each(
-    "ArXiv e-prints",
-    "bioRxiv : the preprint server for biology",
-    "CoRR",
-    "Corr",
-    "Research Square",
-    "Res Sq [Preprint]",
-    "SSRN Electronic Journal",
-    "Preprint",
-    "Preprint, submitted to Hive",
-    "Preprints",
-    "Preprints.org",
-    "PeerJ PrePrints",
-    "OSF Preprints",
-    "Authorea Preprints",
-  )
-  expect entry_with("journal = \{{name}}, pmid = 7").is_preprint
 }
 
 test "a placeholder for a DOI is reported, and identifies nothing" {

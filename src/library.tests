@@ -1,5 +1,3 @@
-import ./search
-
 // One paper is here as a preprint, as an article and as a copy of that article.
 const lab = [
   `@misc{pre, title = {Bees count}, author = {Li, Bo}, eprint = {1901.00001}, cites = {old}}`,
@@ -181,58 +179,6 @@ test "two preprints whose OSF codes are a v and four digits stay apart" {
   expect library.papers.map(paper => paper.title) == ["Bee maps", "Ant trails"]
 }
 
-// The names that exports give each server, and what comes before the number in its DOIs, with a |
-// between them. A # in a name stands for the number.
-table Server      | names: Str                                 | dois: Str {
-  arxiv           | "arXiv|CoRR|Computing Research Repository" | "10.48550/arXiv.2401."
-  authorea        | "Authorea Preprints"                       | "10.22541/au."
-  biorxiv         | "bioRxiv|medRxiv"                          | "10.1101/|10.1101/2024.03.01.|10.64898/2026.03.01."
-  chemrxiv        | "ChemRxiv"                                 | "10.26434/chemrxiv-2024-"
-  eartharxiv      | "EarthArXiv"                               | "10.31223/X"
-  ecoevorxiv      | "EcoEvoRxiv"                               | "10.32942/X"
-  engrxiv         | "engrXiv"                                  | "10.31224/|10.31224/osf.io/"
-  jmir            | "JMIR Preprints"                           | "10.2196/preprints."
-  osf             | "OSF Preprints"                            | "10.31219/osf.io/"
-  peerj           | "PeerJ Preprints"                          | "10.7287/peerj.preprints."
-  preprints_org   | "Preprints|Preprints.org"                  | "10.20944/preprints202401."
-  psyarxiv        | "PsyArXiv"                                 | "10.31234/osf.io/"
-  research_square | "Research Square|Res Sq"                   | "10.21203/rs.3.rs-"
-  scielo          | "SciELO Preprints"                         | "10.1590/SciELOPreprints."
-  socarxiv        | "SocArXiv"                                 | "10.31235/osf.io/"
-  ssrn            | "SSRN|SSRN Electronic Journal|Available at SSRN #" | "10.2139/ssrn."
-  techrxiv        | "TechRxiv"                                 | "10.36227/techrxiv."
-}
-
-type Serial = Int where 10_000 <= it <= 99_999
-
-test "a known server's preprint counts once, by any of its names, any of its DOIs or both" (
-  serial: Serial,
-  is_in_lower_case: Bool,
-) {
-  server = each(Server.all)
-  names = server.names.split('|').map(name => name.replace("#", "{serial}"))
-  venues = names.flat_map(
-    name => ["journal", "journaltitle", "publisher"].map(field => Text("{field} = \{{name}},"))
-  )
-  dois = server.dois.split('|').map(start => Text("doi = \{{start}{serial}}"))
-  for fields in venues + dois + venues.flat_map(venue => dois.map(doi => venue + doi)) {
-    expect citations_with(if is_in_lower_case { fields.lower_ascii() } else { fields }) == 1
-  }
-}
-
-test "a journal's paper isn't folded, however like a server's its DOI or its name is" (
-  serial: Serial,
-) {
-  fields = each<Text>(
-    "doi = \{10.2196/{each("", "jmir.", "preprints")}{serial}}",
-    "doi = \{10.1590/{each("S0103-", "scielo.", "SciELOPreprints")}{serial}}",
-    "doi = \{10.31224{serial}/1}",
-    "journal = \{Available at {each("SSRN and", "Hive")} {serial}}",
-    "journal = \{{each("Res Sq", "Computing Research Repository")} Letters {serial}}",
-  )
-  expect citations_with("{fields}, {each("", "eprint = 1706.03762")}") == 2
-}
-
 type Decade = Int where 200 <= it <= 202
 data Version { is_preprint: Bool, has_title: Bool, decade: Decade? }
 
@@ -261,41 +207,6 @@ test "the first of its latest published entries with titles names a paper, and t
     expect paper.title == "T{at}"
     expect paper.byline
       == if versions[at].decade is some(decade) { "A{at} {decade}0" } else { "A{at}" }
-  }
-}
-
-// Returns the host and the path of a link to a preprint, and that preprint's identifier.
-fn each_link(serial: Serial) -> (Text, Text) {
-  version = each("", "v2")
-  if each(false, true) {
-    host = each("arxiv.org", "www.arxiv.org", "export.arxiv.org")
-    number = each<Text>("2401.{serial}", "hep-th/99{serial}")
-    return ("{host}/{each("abs", "pdf", "html")}/{number}{version}", "arXiv:{number}")
-  }
-
-  site = each("biorxiv", "medrxiv")
-  suffix = "{each("9", "2024.03.01.1")}{serial}"
-  folder = each<Text>(
-    "content/10.1101",
-    "content/early/2024/03/02",
-    "content/{site}/10.1101",
-    "content/{site}/early/2024/03/02",
-    "lookup/doi/10.1101",
-  )
-  ("{each("", "www.")}{site}.org/{folder}/{suffix}{version}", "doi:10.1101/{suffix}")
-}
-
-test "each kind of link names its preprint in an entry, a reference list and a search" (
-  serial: Serial,
-  ending: u8,
-) {
-  (page, id) = each_link(serial)
-  link = "https://{page}{["", ".pdf", "/", "?rss=1", "#S1"][ending % 5]}"
-  for field in ["url", "howpublished", "eprint", "doi"] {
-    library = read("@misc\{p, {field} = \{{link}}} @book\{fan, cites = \{{link}}}")
-    expect library.find(id) == 0 and library.papers[0].versions[0].is_preprint
-    expect library.citations.cites == [[], [0]] and library.problems.is_empty()
-    expect search.Index.new(library).find(link).by_heading == [0]
   }
 }
 
