@@ -3,6 +3,7 @@ import unicode
 import ./authors { Authors }
 import ./bibtex { Problem, Record }
 import ./identifier { Identifier }
+import ./servers
 import ./tex
 
 pub data Entry {
@@ -22,23 +23,6 @@ pub data Entry {
 
 const journal_fields: List<Text> = ["journal", "journaltitle", "booktitle"]
 const publisher_fields: List<Text> = ["school", "institution", "publisher", "howpublished"]
-
-// The servers whose names have neither "rxiv" nor the word "preprint".
-const preprint_servers: List<Text> = [
-  "authorea preprints",
-  "computing research repository",
-  "corr",
-  "jmir preprints",
-  "osf preprints",
-  "peerj preprints",
-  "preprints",
-  "preprints.org",
-  "res sq",
-  "research square",
-  "scielo preprints",
-  "ssrn",
-  "ssrn electronic journal",
-]
 
 const arxiv_labels: List<Text> = [
   "", "arxiv", "arxiv.org", "preprint", "e-print", "e-prints", "eprint", "version", "id", "no",
@@ -193,24 +177,14 @@ fn is_preprint(record: Record, identifiers: [Identifier], journal: Str, venue: S
 
   if identifiers.any(id => id.is_published_doi()) { return false }
   if not record.field("isbn").is_blank() { return false }
-  if not journal.is_empty() { return is_preprint_venue(journal) }
+  if not journal.is_empty() { return servers.is_server_name(journal) }
   if is_published_kind(record.kind) { return false }
 
   // PubMed numbers some preprints too, so its number decides only if there's no other.
   if not identifiers.is_empty() { return identifiers.any(id => id.is_preprint()) }
   record.kind == "unpublished"
-    or is_preprint_venue(venue)
+    or servers.is_server_name(venue)
     or venue.lower_ascii().contains("preprint")  // An institute's own series has no identifiers.
-}
-
-// The plural isn't enough, since Polymer Preprints is a journal and many conferences publish their
-// "Preprints". CORR in capitals is Clinical Orthopaedics and Related Research.
-fn is_preprint_venue(venue: Str) -> Bool {
-  name = venue.lower_ascii()
-  name.contains("rxiv")
-    or unicode.split_where(name, c => not unicode.is_letter(c)).has("preprint")
-    or (preprint_servers.has(name) and venue != "CORR")
-    or name.strip_prefix("available at ssrn")?.trim_chars(punctuation).trim().to_u64() is not none
 }
 
 table is_published_kind(kind: Str) -> Bool {

@@ -112,10 +112,6 @@ test "the first entry keeps a key that's used twice" {
     == [Problem { line: 2, message: "This entry is left out: line 1 already has the key A." }]
 }
 
-const readme: Str = embed "../README.md"
-
-expect preprint_servers.all(name => readme.lower_ascii().contains(name))
-
 test "any DOI in eprint identifies its entry, whatever else it has, and makes it no preprint" (
   registrant: Serial,
   serial: Serial,

@@ -1,5 +1,6 @@
 // DOIs, arXiv numbers and PubMed numbers, each reduced to one spelling so that they can be
 // compared.
+import ./servers
 
 pub table Scheme | prefix: Str {
   doi            | "doi:"
@@ -9,32 +10,13 @@ pub table Scheme | prefix: Str {
 
 pub data Identifier { scheme: Scheme, value: Text }
 
-// The DOIs of preprint servers other than bioRxiv and medRxiv begin with these.
-const preprint_prefixes: List<Text> = [
-  "10.21203/rs.",  // Research Square
-  "10.26434/",     // ChemRxiv
-  "10.2139/ssrn.",
-  "10.20944/preprints",
-  "10.31219/",  // OSF
-  "10.31223/",  // EarthArXiv
-  "10.31224/",  // engrXiv
-  "10.31234/",  // PsyArXiv
-  "10.31235/",  // SocArXiv
-  "10.32942/",  // EcoEvoRxiv
-  "10.36227/",  // TechRxiv
-  "10.22541/",  // Authorea
-  "10.7287/peerj.preprints",
-  "10.2196/preprints.",  // JMIR
-  "10.1590/scielopreprints.",
-]
-
 pub fn Identifier.text(self) -> Text { "{@scheme.prefix}{@value}" }
 
 pub fn Identifier.is_preprint(self) -> Bool {
   match @scheme {
     :arxiv => true
     :pubmed => false
-    :doi => is_biorxiv(@value) or preprint_prefixes.any(prefix => @value.starts_with(prefix))
+    :doi => servers.is_server_doi(@value)
   }
 }
 
@@ -45,12 +27,6 @@ pub fn Identifier.preprint_server(self) -> Text? {
 }
 
 pub fn Identifier.is_published_doi(self) -> Bool { @scheme == :doi and not @is_preprint() }
-
-// This covers medRxiv too. Their older prefix is shared with journals, whose DOIs go on with a
-// letter, as in 10.1101/gr.1234.
-fn is_biorxiv(doi: Str) -> Bool {
-  doi.starts_with("10.64898/") or doi.strip_prefix("10.1101/")?.get(0) is some('0'..='9')
-}
 
 // Reads an identifier in any of its usual forms: bare, with a label such as "doi:", or as a link.
 pub fn parse(written: Str) -> Identifier? {
@@ -83,13 +59,11 @@ pub fn parse(written: Str) -> Identifier? {
 
 // Reads a bare DOI that's in lower case and has no markup.
 pub fn doi(text: Str) -> Identifier? {
-  // arXiv gives each paper a DOI that's made from its number.
-  if text.strip_prefix("10.48550/arxiv.") is some(number) { return arxiv(number) }
+  if text.strip_prefix(servers.arxiv_doi_prefix) is some(number) { return arxiv(number) }
   (registrant, some(suffix)) = (try text.strip_prefix("10.")).cut('/') else return none
   if not registrant.split('.').all(is_number) or suffix.is_empty() { return none }
   if suffix.bytes.any(byte => byte.is_space()) { return none }
-  found = Identifier { scheme: :doi, value: text }
-  if found.is_preprint() { Identifier { ..found, value: without_revision(text) } } else { found }
+  Identifier { scheme: :doi, value: servers.without_revisions(text) }
 }
 
 // The path is like 10.1101/123456v2.full, or like early/2020/01/03/2020.01.02.123456.full.pdf.
@@ -103,24 +77,6 @@ fn biorxiv_page(path: Str) -> Identifier? {
 
   // This kind of link leaves out the DOI's prefix, which changed in December 2025.
   doi("{if is_dated and suffix >= "2025.12" { "10.64898" } else { "10.1101" }}/{suffix}")
-}
-
-// A preprint's revisions end in v2 at bioRxiv, and in /v2, .v2, -v2 or _v2 elsewhere.
-fn without_revision(doi: Str) -> Str {
-  var rest = doi
-  loop {
-    base = without_version(rest)
-    trimmed = if base.bytes.last() is some('/' | '.' | '-' | '_') {
-      base[..base.size - 1]
-    } else {
-      base
-    }
-
-    is_revision = base != rest and (trimmed != base or is_biorxiv(doi))
-    is_osf_code = base.ends_with("/osf.io/")  // as in osf.io/v2345
-    if not is_revision or is_osf_code { return rest }
-    rest = trimmed
-  }
 }
 
 // The number is either like 1706.03762, or like hep-th/9901001 from before 2007.
@@ -145,7 +101,8 @@ fn pubmed(text: Str) -> Identifier? {
   if number == 0 { none } else { Identifier { scheme: :pubmed, value: "{number}" } }
 }
 
-fn without_version(text: Str) -> Str {
+// Removes an ending such as v2.
+pub fn without_version(text: Str) -> Str {
   if text.cut_last('v') is (number, some(version)) and is_number(version) { number } else { text }
 }
 

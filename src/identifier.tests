@@ -68,7 +68,3 @@ test "a DOI keeps all of its OSF code, and loses just the revision after it" (
   base = "{each("10.31219", "10.31234", "10.31235")}/osf.io/{code}"
   expect spelling("{base}{each("", "_v1", "_v12")}") == "doi:{base}"
 }
-
-const readme: Str = embed "../README.md"
-
-expect preprint_prefixes.all(prefix => readme.lower_ascii().contains("`{prefix}`"))

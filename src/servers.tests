@@ -88,3 +88,14 @@ test "an entry is published though its journal's name has a preprint server's in
   id = each("", "pmid = 7", "eprint = 1706.03762")
   expect not entry_with("{field} = \{{name}}, {id}").is_preprint
 }
+
+const readme: Str = embed "../README.md"
+
+test "README.md has a row with each server's names and DOIs" {
+  server = each(known)
+  row = try readme.lines().first_where(line => line.starts_with("| {server.names.join(", ")}"))
+  expect server.names_before_number.all(name => row.contains(name))
+  for prefix in server.doi_prefixes + server.doi_prefixes_before_digit {
+    expect row.lower_ascii().contains("`{prefix}`")
+  }
+}
