@@ -30,25 +30,39 @@ pub fn Identifier.is_published_doi(self) -> Bool { @scheme == :doi and not @is_p
 
 // Reads an identifier in any of its usual forms: bare, with a label such as "doi:", or as a link.
 pub fn parse(written: Str) -> Identifier? {
-  lower = written.trim().lower_ascii()
-  bare = lower.trim_prefix(`\url`).replace(`\`, "").replace(`{`, "").replace(`}`, "")
-  text = bare.trim().trim_prefix("https://").trim_prefix("http://").trim_prefix("www.")
-  if text.trim_prefix("dx.").strip_prefix("doi.org/") is some(path) {
-    return doi(path.percent_decode()?.utf8() else path)
+  plain = without_markup(written.trim().lower_ascii())
+  text = plain.trim().trim_prefix("https://").trim_prefix("http://").trim_prefix("www.")
+  match link_in(text) {
+    some(:doi_org(path)) => doi(path.percent_decode()?.utf8() else path)
+    some(:arxiv(path)) => arxiv_page(path)
+    some(:biorxiv(path)) => biorxiv_page(path)
+    none => bare_or_labeled(text)
   }
+}
 
-  page = text.cut('?').0.cut('#').0.trim_suffix("/")
-  if page.trim_prefix("export.").strip_prefix("arxiv.org/") is some(path) {
-    number = path.trim_prefix("abs/").trim_prefix("pdf/").trim_prefix("html/")
-    return arxiv(number.trim_suffix(".pdf"))
-  }
+fn without_markup(text: Str) -> Text {
+  text.trim_prefix(`\url`).replace(`\`, "").replace(`{`, "").replace(`}`, "")
+}
 
-  if (page.strip_prefix("biorxiv.org/") else page.strip_prefix("medrxiv.org/")) is some(path) {
-    for folder in ["content/biorxiv/", "content/medrxiv/", "content/", "lookup/doi/"] {
-      if path.strip_prefix(folder) is some(rest) { return biorxiv_page(rest) }
-    }
-  }
+// A link to a site whose paths name works, with the part of its path that does. medRxiv's are like
+// bioRxiv's.
+type Link = doi_org(Str) | arxiv(Str) | biorxiv(Str)
 
+const biorxiv_folders: List<Text> = [
+  "content/biorxiv/", "content/medrxiv/", "content/", "lookup/doi/",
+]
+
+// The address begins with its host.
+fn link_in(address: Str) -> Link? {
+  if address.trim_prefix("dx.").strip_prefix("doi.org/") is some(path) { return :doi_org(path) }
+  page = address.cut('?').0.cut('#').0.trim_suffix("/")
+  if page.trim_prefix("export.").strip_prefix("arxiv.org/") is some(path) { return :arxiv(path) }
+  path = try (page.strip_prefix("biorxiv.org/") else page.strip_prefix("medrxiv.org/"))
+  folder = try biorxiv_folders.first_where(folder => path.starts_with(folder))
+  :biorxiv(path.trim_prefix(folder))
+}
+
+fn bare_or_labeled(text: Str) -> Identifier? {
   match text.cut(':') {
     ("doi", some(value)) => doi(value.trim())
     ("arxiv", some(value)) => arxiv(value.trim())
@@ -64,6 +78,10 @@ pub fn doi(text: Str) -> Identifier? {
   if not registrant.split('.').all(is_number) or suffix.is_empty() { return none }
   if suffix.bytes.any(byte => byte.is_space()) { return none }
   Identifier { scheme: :doi, value: servers.without_revisions(text) }
+}
+
+fn arxiv_page(path: Str) -> Identifier? {
+  arxiv(path.trim_prefix("abs/").trim_prefix("pdf/").trim_prefix("html/").trim_suffix(".pdf"))
 }
 
 // The path is like 10.1101/123456v2.full, or like early/2020/01/03/2020.01.02.123456.full.pdf.
