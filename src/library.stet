@@ -3,10 +3,10 @@ import unicode
 import ./bibtex { Problem }
 import ./citations { Citations, Reference, is_listed }
 import ./entry { Entry, have_distinct_keys, is_published_if_it_has_doi, normal_key }
-import ./folding { belong_together, is_clean_split }
+import ./folding { Folding, belong_together, is_clean_split }
 import ./identifier { Identifier }
 
-part references, proofs/library
+part references, problems, proofs/library
 
 // What a reference calls a work, in the spelling by which names are compared. Only an entry has a
 // `key`, and only a work with no entry is cited by `other_text`.
@@ -269,10 +269,8 @@ pub fn read(contents: [u8]) -> Library {
   claim has_every_cited_work(result.papers, in_file) and are_named_apart(result.papers)
 
   (entries, unread) = read_entries(contents)
-  var problems = unread
   folded = folding.fold(folding.clues_of(entries))
-  problems.append(folded.undecided.map(at => undecided_fold(entries[at])))
-  problems.append(folded.too_late.map(((at, home)) => late_preprint(entries[at], entries[home])))
+  problems = unread + missed_folds(entries, folded)
   assemble(entries, folded.labels, problems)
 }
 
@@ -295,7 +293,8 @@ fn assemble(take entries: List<Entry>, labels: [Size], take problems: List<Probl
   claim cites_what_is_listed(result.papers, result.citations, old entries)
   claim has_every_cited_work(result.papers, old entries) and are_named_apart(result.papers)
 
-  (references, missing) = resolve_references(entries, edit problems)
+  Resolved { references, missing, unmatched } = resolve_references(entries)
+  problems.append(reference_problems(entries, missing, unmatched))
   var paper_of = numbered_in_order(labels)
   var papers = gather_versions(entries, paper_of)
   problems.append(papers.filter_map(paper => doubtful_fold(paper)))
@@ -443,26 +442,4 @@ fn paper_from(take versions: List<Entry>) -> Paper {
 fn right_to_name(version: Entry) -> (Int, Int) {
   if version.is_preprint or version.title.is_empty() { return (0, 0) }
   if version.year is some(year) { (2, year) } else { (1, 0) }
-}
-
-fn undecided_fold(preprint: Entry) -> Problem {
-  message = "The preprint {preprint.key} isn't folded, since several papers have its title and "
-    + "first author. If it was published, give both entries the same eprint or doi."
-  Problem { line: preprint.line, message }
-}
-
-fn late_preprint(preprint: Entry, published: Entry) -> Problem {
-  message = "The preprint {preprint.key} isn't folded into {published.key}, since it's more than "
-    + "two years newer. If they're one paper, give both entries the same eprint or doi."
-  Problem { line: preprint.line, message }
-}
-
-// An identifier may have been pasted into the wrong entry, or a book's into each of its chapters.
-fn doubtful_fold(paper: Paper) -> Problem? {
-  [main, ..] = paper.versions else return none
-  other = try paper.versions[1..].first_where(
-    version => not version.is_preprint and folding.titles_differ(main, version)
-  )
-  message = "{other.key} is folded into {main.key} by an identifier, though their titles differ."
-  Problem { line: other.line, message }
 }

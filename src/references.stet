@@ -88,19 +88,23 @@ fn entries_by_name(entries: [Entry]) -> Map<Name, Size> {
   by_name
 }
 
-// Also returns the works that are cited but have no entry. The references number those after the
+// An item that names no entry, by its `position` in the list of the entry `citing`. `work` is the
+// position among the missing works of the one that it names, or none if it's ignored.
+data Unmatched { citing: Size, position: Size, work: Size? }
+
+// `missing` has the works that are cited but have no entry. The references number those after the
 // entries, so that two papers that cite the same one still share a reference.
-fn resolve_references(
-  entries: [Entry],
-  edit problems: List<Problem>,
-) -> (List<Reference>, List<Paper>) {
-  claim are_missing(entries, result.1) and are_real(entries, result.1, result.0)
+data Resolved { references: List<Reference>, missing: List<Paper>, unmatched: List<Unmatched> }
+
+fn resolve_references(entries: [Entry]) -> Resolved {
+  claim are_missing(entries, result.missing)
+    and are_real(entries, result.missing, result.references)
   claim every citing, each in entries {
-    has_all(entries, result.1, result.0, citing, each.references)
+    has_all(entries, result.missing, result.references, citing, each.references)
   }
 
   var by_name = entries_by_name(entries)
-  var references = List<Reference>(), missing = List<Paper>()
+  var references = List<Reference>(), missing = List<Paper>(), unmatched = List<Unmatched>()
   for citing, each in entries {
     invariant is_directory(entries, missing, by_name) and are_missing(entries, missing)
     invariant are_real(entries, missing, references)
@@ -108,82 +112,54 @@ fn resolve_references(
       has_all(entries, missing, references, at, entries[at].references)
     }
 
-    var ignored = Set<Name>(), stopped = Set<Text>()
-    for done, written in each.references {
+    for position, written in each.references {
       invariant is_directory(entries, missing, by_name) and are_missing(entries, missing)
       invariant are_real(entries, missing, references)
       invariant every at in 0..citing {
         has_all(entries, missing, references, at, entries[at].references)
       }
 
-      invariant has_all(entries, missing, references, citing, each.references[..done])
+      invariant has_all(entries, missing, references, citing, each.references[..position])
 
-      key = normal_key(written)
-      name = if by_name.has(:key(key)) {
-        Name.key(key)
-      } else if identifier.parse(written) is some(id) {
-        Name.identifier(id)
-      } else {
-        Name.other_text(key)
-      }
-
+      name = name_cited(written, by_name)
       prove name == name_meant(entries, written)
       is_ignored = name is :other_text(_) and not has_letter_and_digit(written)
       prove is_ignored != is_reference(entries, written)
       if is_ignored {
-        if not ignored.has(name) { problems.push(ignored_item(each, written)) }
-        ignored.add(name)
+        unmatched.push(Unmatched { citing, position, work: none })
         continue
       }
 
-      doi = doi_with_stop(name)
       if not by_name.has(name) {
         by_name[name] = entries.size + missing.size
         title = if name is :identifier(id) { id.text() } else { written }
         missing.push(Paper { title, cited_as: name })
-        if name is :other_text(_) and doi is none {
-          message = "{each.key} cites {written}, which is neither a key nor an identifier."
-          problems.push(Problem { line: each.line, message })
-        }
       }
 
-      if doi is some(text) and by_name[name] >= entries.size and not stopped.has(text) {
-        stopped.add(text)
-        problems.push(stopped_doi(each, written))
+      cited = by_name[name]
+      prove is_named(entries, missing, cited, name)
+      references.push(Reference { citing, cited })
+      if cited >= entries.size {
+        unmatched.push(Unmatched { citing, position, work: cited - entries.size })
       }
-
-      prove is_named(entries, missing, by_name[name], name)
-      references.push(Reference { citing, cited: by_name[name] })
     }
   }
 
-  (references, missing)
+  Resolved { references, missing, unmatched }
+}
+
+fn name_cited(written: Text, by_name: Map<Name, Size>) -> Name {
+  key = normal_key(written)
+  if by_name.has(:key(key)) {
+    :key(key)
+  } else if identifier.parse(written) is some(id) {
+    :identifier(id)
+  } else {
+    :other_text(key)
+  }
 }
 
 // That's enough to tell "Tanaka 1975" from a placeholder, or from half of "Smith, 2004".
 fn has_letter_and_digit(item: Str) -> Bool {
   item.chars.any(char => unicode.is_letter(char)) and item.chars.any(char => unicode.is_digit(char))
-}
-
-fn ignored_item(citing: Entry, item: Str) -> Problem {
-  message = "{citing.key} cites {item}, which is ignored: it isn't a key or an identifier, and "
-    + "doesn't have both a letter and a digit."
-  Problem { line: citing.line, message }
-}
-
-// Returns the DOI that this name is, if that ends in a full stop.
-fn doi_with_stop(name: Name) -> Text? {
-  match name {
-    :identifier(id) if id.scheme == :doi and id.value.ends_with(".") => id.value
-
-    // One of arXiv's DOIs is read as its number, and so is no identifier with a stop after it.
-    :other_text(text) if text.ends_with(".") and text.contains("10.48550/") =>
-      identifier.parse(text.trim_suffix("."))?.text()
-    else => none
-  }
-}
-
-fn stopped_doi(citing: Entry, item: Str) -> Problem {
-  message = "{citing.key} cites a DOI that ends in a full stop, and that no entry has: {item}"
-  Problem { line: citing.line, message }
 }
