@@ -427,9 +427,9 @@ fn paper_from(take versions: List<Entry>) -> Paper {
     and result.cited_as is none
   claim is_named_by_latest(result)
 
+  latest = latest_published(versions).map(at => versions.remove(at))
   versions.sort_by(version => (version.is_preprint, version.title.is_empty()))
-  latest = versions.find_max_by(right_to_name) else panic("a paper has a version")
-  versions.insert(0, versions.remove(latest))
+  if take latest is some(version) { versions.insert(0, version) }
   main = versions[0]
   title = if main.title.is_empty() { main.key } else { main.title }
   names = main.authors.short()
@@ -437,9 +437,39 @@ fn paper_from(take versions: List<Entry>) -> Paper {
   Paper { title, byline, versions }
 }
 
-// A preprint that was folded by hand may count as published, and then only its year tells it from
-// the article. Versions that aren't published or have no title are all level.
-fn right_to_name(version: Entry) -> (Int, Int) {
-  if version.is_preprint or version.title.is_empty() { return (0, 0) }
-  if version.year is some(year) { (2, year) } else { (1, 0) }
+spec fn is_latest_published(versions: [Entry], position: Size?) -> Bool {
+  match position {
+    none => every version in versions { not can_name_paper(version) }
+    some(at) => versions.get(at) is some(main)
+      and can_name_paper(main)
+      and every version in versions {
+        if can_name_paper(version) and version.year is some(year) {
+          main.year is some(latest) and latest >= year
+        }
+      }
+  }
+}
+
+// Returns the position of the version that names a paper: the first of the latest published ones
+// that have titles. A preprint that was folded by hand may count as published, and then only its
+// year tells it from the article.
+fn latest_published(versions: [Entry]) -> Size? {
+  claim is_latest_published(versions, result)
+
+  var latest: Size? = none
+  for at, version in versions {
+    invariant is_latest_published(versions[..at], latest)
+
+    if version.is_preprint or version.title.is_empty() { continue }
+    if latest is some(best) and not is_later(version.year, versions[best].year) { continue }
+    latest = at
+  }
+
+  latest
+}
+
+// No year counts as earliest.
+fn is_later(year: Int?, other: Int?) -> Bool {
+  own = year else return false
+  if other is some(theirs) { own > theirs } else { true }
 }
