@@ -243,17 +243,17 @@ pub fn fold(entries: [Clues]) -> Folding {
   }
 
   groups = group_by_identifier(entries)
-  fits = settle_preprints(entries, groups)
-  is_late = late_groups(entries, groups, fits)
+  leads = settle_preprints(entries, groups)
+  is_late = late_groups(entries, groups, leads)
   positions = List.filled_by(entries.size, at => Size(at))
   Folding {
-    labels: groups.map(group => if fits[group] is :one(home) and not is_late[group] {
+    labels: groups.map(group => if leads[group] is :to(home) and not is_late[group] {
       home
     } else {
       group
     }),
-    undecided: positions.filter(at => fits[at] is :several),
-    too_late: positions.filter_map(at => if fits[at] is :one(home) and is_late[at] {
+    undecided: positions.filter(at => leads[at] is :undecided),
+    too_late: positions.filter_map(at => if leads[at] is :to(home) and is_late[at] {
       some((at, home))
     } else {
       none
@@ -331,10 +331,11 @@ fn holder_of_each(entries: [Clues]) -> Map<Identifier, Size> {
   holders
 }
 
-// Which published groups have a title and a first author.
-type Fit = nothing | one(Size) | several
+// The groups that pass some test, such as having a title or a number from a server. If there are
+// several, it doesn't matter which.
+type Found = nothing | one(Size) | several
 
-fn Fit.with_also(self, other: Fit) -> Fit {
+fn Found.with_also(self, other: Found) -> Found {
   if self is :nothing {
     other
   } else if other is :nothing or other == self {
@@ -344,8 +345,8 @@ fn Fit.with_also(self, other: Fit) -> Fit {
   }
 }
 
-// Whether the fit tells of just the groups that `is_found` is true of.
-spec fn Fit.tells_of(self, is_found: fn(Size) -> Bool) -> Bool {
+// Whether it tells of just the groups that `is_found` is true of.
+spec fn Found.tells_of(self, is_found: fn(Size) -> Bool) -> Bool {
   match self {
     :nothing => every group: Size { not is_found(group) }
     :one(only) => is_found(only) and every group: Size {
@@ -357,25 +358,28 @@ spec fn Fit.tells_of(self, is_found: fn(Size) -> Bool) -> Bool {
   }
 }
 
-// Returns the published group that each group's title leads to, or :several if it's undecided.
-fn settle_preprints(entries: [Clues], groups: [Size]) -> List<Fit> {
+// Where a group's title leads. It's `undecided` if several published groups fit, or if one does and
+// the group has a rival there.
+type Lead = nowhere | to(home: Size) | undecided
+
+fn settle_preprints(entries: [Clues], groups: [Size]) -> List<Lead> {
   proved require groups.size == entries.size
   proved require every group in groups { group < entries.size }
 
   claim result.size == entries.size
   claim every group in 0..result.size {
     every home: Size {
-      (result[group] == :one(home)) == title_leads(entries, groups, group, home)
+      (result[group] == :to(home)) == title_leads(entries, groups, group, home)
     }
   }
 
   claim every group in 0..result.size {
-    (result[group] is :nothing) == every home: Size { not title_fits(entries, groups, group, home) }
+    (result[group] is :nowhere) == every home: Size { not title_fits(entries, groups, group, home) }
   }
 
-  var fits = fit_preprints(entries, groups)
+  fits = fit_preprints(entries, groups)
 
-  // What `refuse_rivals` looks for is just what the rule calls a rival.
+  // What `contested_groups` looks for is just what the rule calls a rival.
   prove every group in 0..fits.size {
     if fits[group] is :one(home) {
       is_contested(entries, groups, fits, entries.size, group)
@@ -383,12 +387,16 @@ fn settle_preprints(entries: [Clues], groups: [Size]) -> List<Fit> {
     }
   }
 
-  refuse_rivals(entries, groups, edit fits)
-  fits
+  contested = contested_groups(entries, groups, fits)
+  List.filled_by(fits.size, group => match fits[group] {
+    :nothing => Lead.nowhere
+    :one(home) if not contested[group] => :to(home)
+    :one(_) | :several => :undecided
+  })
 }
 
 // Returns what fits each group that has only preprints. For any other group, nothing does.
-fn fit_preprints(entries: [Clues], groups: [Size]) -> List<Fit> {
+fn fit_preprints(entries: [Clues], groups: [Size]) -> List<Found> {
   require groups.size == entries.size
   proved require every group in groups { group < entries.size }
 
@@ -399,7 +407,7 @@ fn fit_preprints(entries: [Clues], groups: [Size]) -> List<Fit> {
 
   has_published = published_groups(entries, groups)
   by_signature = fits_by_signature(entries, groups, has_published)
-  var fits = List.filled(entries.size, Fit.nothing)
+  var fits = List.filled(entries.size, Found.nothing)
   for at, entry in entries {
     invariant every group in 0..fits.size {
       fits[group].tells_of(home => title_fits_among(entries, groups, at, group, home))
@@ -448,7 +456,7 @@ fn published_groups(entries: [Clues], groups: [Size]) -> List<Bool> {
   has_published
 }
 
-fn fits_by_signature(entries: [Clues], groups: [Size], has_published: [Bool]) -> Map<Text, Fit> {
+fn fits_by_signature(entries: [Clues], groups: [Size], has_published: [Bool]) -> Map<Text, Found> {
   require groups.size == entries.size
 
   claim every text: Text {
@@ -457,7 +465,7 @@ fn fits_by_signature(entries: [Clues], groups: [Size], has_published: [Bool]) ->
     )
   }
 
-  var by_signature = Map<Text, Fit>()
+  var by_signature = Map<Text, Found>()
   for at, entry in entries {
     invariant every text: Text {
       (by_signature.get(text) else :nothing).tells_of(
@@ -476,37 +484,29 @@ fn fits_by_signature(entries: [Clues], groups: [Size], has_published: [Bool]) ->
 
 // Some authors post a new paper under the same title each year. So if a title would bring together
 // two numbers from one preprint server, it can't be trusted for either.
-fn refuse_rivals(entries: [Clues], groups: [Size], edit fits: List<Fit>) {
+fn contested_groups(entries: [Clues], groups: [Size], fits: [Found]) -> List<Bool> {
   proved require groups.size == entries.size and fits.size == entries.size
   proved require every group in groups { group < entries.size }
 
-  claim fits.size == old fits.size
+  claim result.size == fits.size
   claim every group in 0..fits.size {
-    fits[group]
-      == if is_contested(entries, groups, old fits, entries.size, group) {
-        :several
-      } else {
-        (old fits)[group]
-      }
+    result[group] == is_contested(entries, groups, fits, entries.size, group)
   }
 
   claimants = claimants_of(entries, groups, fits)
+  var contested = List.filled(fits.size, false)
   for at, entry in entries {
-    invariant fits.size == entries.size
     invariant every group in 0..fits.size {
-      fits[group]
-        == if is_contested(entries, groups, old fits, at, group) {
-          :several
-        } else {
-          (old fits)[group]
-        }
+      contested[group] == is_contested(entries, groups, fits, at, group)
     }
 
     :one(home) = fits[groups[at]] else continue
     if servers(entry).any(server => claimants[(home, server)] is :several) {
-      fits[groups[at]] = :several
+      contested[groups[at]] = true
     }
   }
+
+  contested
 }
 
 // Whether another group would bring `home` a number from the same server as this group would, going
@@ -514,7 +514,7 @@ fn refuse_rivals(entries: [Clues], groups: [Size], edit fits: List<Fit>) {
 spec fn is_contested(
   entries: [Clues],
   groups: [Size],
-  fits: [Fit],
+  fits: [Found],
   count: Int,
   group: Int,
 ) -> Bool {
@@ -531,7 +531,7 @@ spec fn is_contested(
 spec fn brings(
   entries: [Clues],
   groups: [Size],
-  fits: [Fit],
+  fits: [Found],
   group: Size,
   home: Size,
   server: Text,
@@ -542,7 +542,7 @@ spec fn brings(
 }
 
 // Returns the groups that would bring each paper a number from each server.
-fn claimants_of(entries: [Clues], groups: [Size], fits: [Fit]) -> Map<(Size, Text), Fit> {
+fn claimants_of(entries: [Clues], groups: [Size], fits: [Found]) -> Map<(Size, Text), Found> {
   claim every home: Size {
     every server: Text {
       (result.get((home, server)) else :nothing).tells_of(
@@ -551,7 +551,7 @@ fn claimants_of(entries: [Clues], groups: [Size], fits: [Fit]) -> Map<(Size, Tex
     }
   }
 
-  var claimants = Map<(Size, Text), Fit>()
+  var claimants = Map<(Size, Text), Found>()
   for at, entry in entries {
     invariant every home: Size {
       every server: Text {
@@ -587,17 +587,17 @@ fn servers(entry: Clues) -> List<Text> {
   entry.identifiers.filter_map(id => id.preprint_server())
 }
 
-// Returns whether each group is too late for the one that fits it.
-fn late_groups(entries: [Clues], groups: [Size], fits: [Fit]) -> List<Bool> {
-  claim result.size == fits.size
-  claim every group, fit in fits {
-    result[group] == (fit is :one(home) and is_too_late(entries, groups, group, home))
+// Returns whether each group is too late for the one that its title leads to.
+fn late_groups(entries: [Clues], groups: [Size], leads: [Lead]) -> List<Bool> {
+  claim result.size == leads.size
+  claim every group, lead in leads {
+    result[group] == (lead is :to(home) and is_too_late(entries, groups, group, home))
   }
 
   spans = spans_of(entries, groups)
   List.filled_by(
-    fits.size,
-    group => fits[group] is :one(home)
+    leads.size,
+    group => leads[group] is :to(home)
       and spans.get(group) is some(own)
       and spans.get(home) is some(published)
       and own.earliest - most_years_late > published.latest,
