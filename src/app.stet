@@ -69,7 +69,7 @@ pub type App {
 }
   // The reading list is never out of date.
   claim @suggestions
-    == ranking.suggest(@library.citations, @library.entry_count(), @bookmarked, @read)
+    == ranking.suggest(@library.citations, @library.count_with_entries(), @bookmarked, @read)
   // It never offers a paper that's marked, or that has no entry.
   claim every each in @suggestions {
     not @bookmarked.has(each.paper)
@@ -293,8 +293,9 @@ fn App.adopt(edit self, saved: Marks) {
 
   @bookmarked = Frozen.of(saved.papers_with(:bookmarked, @library))
   @read = Frozen.of(saved.papers_with(:read, @library))
-  @suggestions =
-    Frozen.of(ranking.suggest(@library.citations, @library.entry_count(), @bookmarked, @read))
+  @suggestions = Frozen.of(
+    ranking.suggest(@library.citations, @library.count_with_entries(), @bookmarked, @read)
+  )
   @foundations = Frozen.of(foundations.rank(@library.citations, @bookmarked, @read))
 
   before = @rows.map(row => row.paper)

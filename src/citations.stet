@@ -100,8 +100,6 @@ fn mirrored(cites: [List<Size>]) -> List<List<Size>> {
   cited_by
 }
 
-pub fn Citations.paper_count(self) -> Size { @cites.size }
-
 // `times` is the number of papers that cite both this one and the one that was asked about.
 pub data Companion { paper: Size, times: Size }
 

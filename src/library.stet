@@ -336,8 +336,8 @@ pub fn Library.find(self, name: Text) -> Size? {
   @papers_by_name.get(name)
 }
 
-// Returns how many of the papers have an entry.
-pub fn Library.entry_count(self) -> Size {
+// Returns how many of the papers have entries. A folded paper counts once.
+pub fn Library.count_with_entries(self) -> Size {
   claim result <= @papers.size
   claim every number, paper in @papers { (number < result) == paper.has_entry() }
 

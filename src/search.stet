@@ -16,7 +16,7 @@ pub type Index { haystacks: List<Haystack> }
 pub data Found { by_heading: List<Size> = [], by_abstract: List<Size> = [] }
 
 pub fn Index.new(library: Library) -> Index {
-  haystacks = library.papers[..library.entry_count()].map(paper => Haystack {
+  haystacks = library.papers[..library.count_with_entries()].map(paper => Haystack {
     heading: fold(paper.versions.map(version => heading(version)).join("\n")),
     abstract: fold(paper.versions.map(version => version.abstract).join("\n")),
   })

@@ -7,7 +7,7 @@ import ./foundations
 import ./library { Paper }
 import ./marks { Mark }
 
-part paper_page, reading_list
+part paper_page, ranked_lists
 
 // A list shows its selection only while it has the focus, so one thing is highlighted at a time.
 pub const theme = ui.Theme { inactive_selection: Style {} }
@@ -93,7 +93,7 @@ fn section_lines(app: App, columns: Size) -> List<List<Section>> {
 
 fn section_label(app: App, section: Section) -> Text {
   count = match section {
-    :papers => app.library.entry_count()
+    :papers => app.library.count_with_entries()
     :bookmarks => app.bookmarked.size
     :reading_list => app.suggestions.size
     :problems => app.problems.size

@@ -97,7 +97,7 @@ pub fn Desk.has_bookmark(self) -> Bool { not @app.bookmarked.is_empty() }
 
 // Returns the number of papers, and the top row of the reading list.
 pub fn Desk.count_and_top(edit self) -> (Size, Text) {
-  (@app.library.entry_count(), table_on(@press("3"))[0])
+  (@app.library.count_with_entries(), table_on(@press("3"))[0])
 }
 
 // Reads a table of papers off the screen, with each row like "★ Rossi et al. 2022 (0)".

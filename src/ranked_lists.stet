@@ -84,7 +84,7 @@ fn link_list(edit app: App, work: Size) {
   is_on_both = not built_on.is_empty() and not tied.is_empty()
   if is_on_both {
     ui.label(
-      "On two lists: Foundations with {score(built_on)}, and the reading list with {score(tied)}."
+      "On two lists: Foundations with {score_text(built_on)}, and the reading list with {score_text(tied)}."
     )
   } else if tied.is_empty() {
     foundations_heading(app, work, built_on)
@@ -105,16 +105,16 @@ fn link_list(edit app: App, work: Size) {
   }))
 }
 
-fn score(links: [Row]) -> Text { links.sum(link => link.figure).with_commas() }
+fn score_text(links: [Row]) -> Text { links.sum(link => link.figure).with_commas() }
 
 fn foundations_heading(app: App, work: Size, links: [Row]) {
-  list_heading(:foundations, "Score {score(links)}. {citing_papers(app, work, links.size)}")
+  list_heading(:foundations, "Score {score_text(links)}. {citing_papers(app, work, links.size)}")
 }
 
 fn reading_list_heading(links: [Row]) {
   list_heading(
     :reading_list,
-    "Score {score(links)}. The fewer papers cite a shared reference, the more it counts.",
+    "Score {score_text(links)}. The fewer papers cite a shared reference, the more it counts.",
   )
 }
 
