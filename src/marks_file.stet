@@ -1,0 +1,46 @@
+// Reads and changes the file that keeps the marks, which several copies of the program may share.
+part of marks
+
+// The screen is frozen while a save waits for another copy of the program.
+const longest_wait = 3s
+
+pub fn load(path: Path) -> Marks {
+  contents = io.read(path) catch io.Error { reason: :missing, .. } { return Marks {} }
+  decode(contents)
+}
+
+fn decode(contents: [u8]) -> Marks {
+  var marks = json.decode_saved<Marks>(contents)
+  marks.update_identifiers()
+  marks
+}
+
+pub fn save_change(path: Path, change: Change, library: Library, edit made: Revision) -> Marks {
+  require change.paper < library.papers.size
+
+  claim if succeeds {
+    io.update returned _ and result.has(change.mark, library.papers[change.paper]) == change.is_set
+  }
+
+  revise(path, edit made, (edit marks) => marks.apply(change, library))
+}
+
+pub fn save_undo(path: Path, undone: Revision, edit made: Revision) -> Marks {
+  claim if succeeds { io.update returned _ }
+
+  revise(path, edit made, (edit marks) => marks.take_back(undone))
+}
+
+// Alters what the file holds now, which another copy of the program may have changed, and returns
+// the result. A file that can't be understood is left as it is. `made` is set even if writing then
+// fails, since the file may have it all the same.
+inline fn revise(path: Path, edit made: Revision, alter: readonly fn(edit Marks)) -> Marks {
+  io.update(path, wait: longest_wait, contents => {
+    before = if contents is some(saved) { decode(saved) } else { Marks {} }
+    made = Revision { before, after: before }
+    alter(edit made.after)
+    concat([json.pretty(json.encode(made.after)), "\n"])
+  })
+
+  made.after
+}

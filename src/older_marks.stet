@@ -1,0 +1,45 @@
+// Reads the marks that earlier versions saved. The first saved no titles, and later ones knew fewer
+// servers and links than this one does.
+part of marks
+
+data MarksV1 { bookmarked: Set<Text> = Set(), read: Set<Text> = Set() }
+
+pub MarksV1 is Json
+
+// Nothing says which of the old names were one paper's, so each is a mark of its own.
+fn MarksV1.with_no_titles(self) -> Marks {
+  Marks {
+    marks: @bookmarked.map(name => untitled(:bookmarked, name))
+      + @read.map(name => untitled(:read, name)),
+  }
+}
+
+fn untitled(mark: Mark, name: Text) -> SavedMark {
+  var names: List<SavedName> = [SavedName { name }]
+  if as_windows_1252(name) is some(other) { names.push_unique(SavedName { name: other }) }
+  SavedMark { mark, names }
+}
+
+// The versions that saved no titles read a line that isn't UTF-8 as Latin-1. If this name may have
+// come from such a line, returns how it's read now.
+fn as_windows_1252(name: Str) -> Text? {
+  var bytes = List<u8>()
+  for char in name.chars { bytes.push(try u8.of(Int(char))) }
+
+  text = windows_1252.decode(bytes)
+  if text.starts_with("key:") { normal_key(text) } else { text }
+}
+
+// A version that knew fewer servers and links may have saved a name that's read another way now.
+fn Marks.update_identifiers(edit self) {
+  for edit saved in @marks {
+    for edit each in saved.names {
+      if identifier_now(each.name) is some(id) { each.name = id.text() }
+    }
+  }
+}
+
+fn identifier_now(name: Str) -> Identifier? {
+  if name.strip_prefix("text:") is some(text) { return identifier.parse(text) }
+  identifier.doi(try name.strip_prefix("doi:"))
+}
