@@ -105,7 +105,7 @@ spec fn App.shows(self, saved: Marks) -> Bool {
   every mark: Mark {
     every number: Size {
       @has_mark(number, mark)
-        == (@library.papers.get(number) is some(paper) and saved.has(mark, paper))
+        == (@library.papers.get(number) is some(paper) and saved.has_on_paper(mark, paper))
     }
   }
 }

@@ -51,7 +51,7 @@ spec fn SavedMark.belongs_to(self, paper: Paper) -> Bool {
   any name in @names { fits(name, paper) }
 }
 
-pub spec fn Marks.has(self, mark: Mark, paper: Paper) -> Bool {
+pub spec fn Marks.has_on_paper(self, mark: Mark, paper: Paper) -> Bool {
   any saved in @marks { saved.mark == mark and saved.belongs_to(paper) }
 }
 
@@ -76,7 +76,7 @@ fn SavedMark.papers_in(self, library: Library) -> List<Size> {
 
 pub fn Marks.papers_with(self, mark: Mark, library: Library) -> Set<Size> {
   claim every number: Size {
-    result.has(number) == (library.papers.get(number) is some(paper) and @has(mark, paper))
+    result.has(number) == (library.papers.get(number) is some(paper) and @has_on_paper(mark, paper))
   }
 
   var papers = Set<Size>()
@@ -118,13 +118,13 @@ pub proof fn marks_cross_only_by_identifier(marked: Paper, later: Paper) {
 fn Marks.apply(edit self, change: Change, library: Library) {
   require change.paper < library.papers.size
 
-  claim @has(change.mark, library.papers[change.paper]) == change.is_set
+  claim @has_on_paper(change.mark, library.papers[change.paper]) == change.is_set
 
   // No other paper's marks change, and nor does this paper's other one.
   claim every mark: Mark {
     every number, paper in library.papers {
       (mark == change.mark and number == change.paper)
-        or @has(mark, paper) == (old self).has(mark, paper)
+        or @has_on_paper(mark, paper) == (old self).has_on_paper(mark, paper)
     }
   }
 

@@ -19,7 +19,8 @@ pub fn save_change(path: Path, change: Change, library: Library, edit made: Revi
   require change.paper < library.papers.size
 
   claim if succeeds {
-    io.update returned _ and result.has(change.mark, library.papers[change.paper]) == change.is_set
+    io.update returned _
+      and result.has_on_paper(change.mark, library.papers[change.paper]) == change.is_set
   }
 
   revise(path, edit made, (edit marks) => marks.apply(change, library))
@@ -28,7 +29,7 @@ pub fn save_change(path: Path, change: Change, library: Library, edit made: Revi
 pub fn save_undo(path: Path, undone: Revision, edit made: Revision) -> Marks {
   claim if succeeds { io.update returned _ }
 
-  revise(path, edit made, (edit marks) => marks.take_back(undone))
+  revise(path, edit made, (edit marks) => marks.revert(undone))
 }
 
 // Alters what the file holds now, which another copy of the program may have changed, and returns

@@ -5,31 +5,35 @@ part of marks
 // since a change can reach names that the open bibliography doesn't have.
 pub data Revision { before: Marks = Marks {}, after: Marks = Marks {} }
 
-spec fn Marks.holds(self, mark: Mark, name: SavedName) -> Bool {
+// Whether the mark is saved with this name, whichever paper that fits.
+spec fn Marks.has_under_name(self, mark: Mark, name: SavedName) -> Bool {
   any saved in @marks { saved.mark == mark and saved.names.has(name) }
 }
 
-fn Marks.has_name(self, mark: Mark, name: SavedName) -> Bool {
-  claim result == @holds(mark, name)
+fn Marks.scan_for_name(self, mark: Mark, name: SavedName) -> Bool {
+  claim result == @has_under_name(mark, name)
 
   @marks.any(saved => saved.mark == mark and saved.names.has(name))
 }
 
 // Undoes a revision, to which other copies of the program may have added their own changes.
-fn Marks.take_back(edit self, revision: Revision) {
+fn Marks.revert(edit self, revision: Revision) {
   // If they haven't, any paper of any bibliography has the marks that it had before.
   claim if old self == revision.after {
     every mark: Mark {
-      every paper: Paper { @has(mark, paper) == revision.before.has(mark, paper) }
+      every paper: Paper {
+        @has_on_paper(mark, paper) == revision.before.has_on_paper(mark, paper)
+      }
     }
   }
 
   // Every name that the revision took is back, and no other is, whoever removed it.
   claim every mark: Mark {
     every name: SavedName {
-      if not (old self).holds(mark, name) {
-        @holds(mark, name)
-          == (revision.before.holds(mark, name) and not revision.after.holds(mark, name))
+      if not (old self).has_under_name(mark, name) {
+        @has_under_name(mark, name)
+          == (revision.before.has_under_name(mark, name)
+            and not revision.after.has_under_name(mark, name))
       }
     }
   }
@@ -47,7 +51,9 @@ fn Marks.take_back(edit self, revision: Revision) {
   // A paper's marks go by the names alone, however those are grouped.
   prove if old self == revision.after {
     every mark: Mark {
-      every name: SavedName { @holds(mark, name) == revision.before.holds(mark, name) }
+      every name: SavedName {
+        @has_under_name(mark, name) == revision.before.has_under_name(mark, name)
+      }
     }
   }
 }
@@ -74,15 +80,16 @@ fn Marks.add_all(edit self, other: Marks) {
 fn Marks.to_restore(self, left: Marks, now: Marks) -> Marks {
   claim every mark: Mark {
     every name: SavedName {
-      result.holds(mark, name)
-        == (@holds(mark, name) and (not left.holds(mark, name) or now.holds(mark, name)))
+      result.has_under_name(mark, name)
+        == (@has_under_name(mark, name)
+          and (not left.has_under_name(mark, name) or now.has_under_name(mark, name)))
     }
   }
 
   marks = @marks.map(saved => SavedMark {
     ..saved,
     names: saved.names.filter(
-      name => not left.has_name(saved.mark, name) or now.has_name(saved.mark, name)
+      name => not left.scan_for_name(saved.mark, name) or now.scan_for_name(saved.mark, name)
     ),
   })
 
@@ -92,6 +99,6 @@ fn Marks.to_restore(self, left: Marks, now: Marks) -> Marks {
 // Whether undoing the revision would leave these marks as they are.
 pub fn Marks.has_undone(self, revision: Revision) -> Bool {
   var undone = copy self
-  undone.take_back(revision)
+  undone.revert(revision)
   undone == self
 }
