@@ -5,31 +5,9 @@ import ./citations { Citations, Reference, is_listed }
 import ./entry { Entry, have_distinct_keys, is_published_if_it_has_doi, normal_key }
 import ./folding { Folding, belong_together, is_clean_split }
 import ./identifier { Identifier }
+import ./name { Name }
 
 part references, problems, proofs/library
-
-// What a reference calls a work, in the spelling by which names are compared. Only an entry has a
-// `key`, and only a work with no entry is cited by `other_text`.
-pub type Name = key(Text) | identifier(Identifier) | other_text(Text)
-
-// How a name is written in the file of marks.
-spec fn Name.spelling(self) -> [u8] {
-  match self {
-    :key(key) => "key:".bytes + key.bytes
-    :identifier(id) => id.scheme.prefix.bytes + id.value.bytes
-    :other_text(text) => "text:".bytes + text.bytes
-  }
-}
-
-fn Name.text(self) -> Text {
-  claim result.bytes == @spelling()
-
-  match self {
-    :key(key) => "key:{key}"
-    :identifier(id) => id.text()
-    :other_text(text) => "text:{text}"
-  }
-}
 
 // `versions` has the one that names the paper first, and then the other published ones. It's empty
 // for a work that's cited but has no entry, whose `title` is then the reference as it was written.
@@ -60,9 +38,10 @@ spec fn is_named_by_latest(paper: Paper) -> Bool {
   }
 }
 
-// Whether the work has either entries, or else a name that isn't a key.
+// Whether the work has either entries, or else an identifier or other text that it's cited by.
 pub spec fn is_entry_or_cited(paper: Paper) -> Bool {
-  paper.has_entry() == (paper.cited_as is none) and paper.cited_as is not some(:key(_))
+  paper.has_entry() == (paper.cited_as is none)
+    and paper.cited_as is not some(:key(_) | :unknown(_))
 }
 
 pub fn Paper.has_entry(self) -> Bool { not @versions.is_empty() }
@@ -71,47 +50,31 @@ pub fn Paper.short_name(self) -> Text {
   if @has_entry() { @byline } else { @title }
 }
 
-// Returns the key and the identifiers of each version, or else the name by which the work is cited,
-// in the spelling by which they're compared.
-pub fn Paper.names(self) -> List<Text> {
-  claim every text: Text { result.has(text) == is_called(self, text) }
-  claim every name: Name {
-    if answers_to(self, name) {
-      any text in result { text.bytes == name.spelling() }
-    }
-  }
-
+// Returns the key and the identifiers of each version, or else the name by which the work is cited.
+pub fn Paper.names(self) -> List<Name> {
+  claim every name: Name { result.has(name) == answers_to(self, name) }
   claim result.is_empty() == (not @has_entry() and @cited_as is none)
 
   var names = @versions.flat_map(version => names_of(version))
   if @cited_as is some(name) { names.push(name) }
-  prove every name: Name { names.has(name) == answers_to(self, name) }
-  names.map(name => name.text())
+  names
 }
 
 // Returns the version whose key is this one of the paper's `names`, or none if it's an identifier.
-pub fn Paper.entry_under(self, name: Text) -> read Entry? {
+pub fn Paper.entry_under(self, name: Name) -> read Entry? {
   claim if result is some(entry) { @versions.has(entry) and is_key_of(entry, name) }
   claim (result is none) == every version in @versions { not is_key_of(version, name) }
 
-  @versions.first_where(version => Name.key(normal_key(version.key)).text() == name)
+  @versions.first_where(version => Name.of_key(version.key) == name)
 }
 
-spec fn is_key_of(version: Entry, name: Text) -> Bool {
-  name.bytes == "key:".bytes + normal_key(version.key).bytes
-}
-
-// Whether this is how one of the paper's names is written.
-pub spec fn is_called(paper: Paper, text: Text) -> Bool {
-  opaque
-  any name: Name { answers_to(paper, name) and name.spelling() == text.bytes }
-}
+spec fn is_key_of(version: Entry, name: Name) -> Bool { name == :key(normal_key(version.key)) }
 
 spec fn has_name(version: Entry, name: Name) -> Bool {
   match name {
     :key(key) => normal_key(version.key) == key
     :identifier(id) => version.identifiers.has(id)
-    :other_text(_) => false
+    :other_text(_) | :unknown(_) => false
   }
 }
 
@@ -119,7 +82,7 @@ fn names_of(version: Entry) -> List<Name> {
   claim every name: Name { result.has(name) == has_name(version, name) }
   claim result.size > 0
 
-  [Name.key(normal_key(version.key))] + version.identifiers.map(id => Name.identifier(id))
+  [Name.of_key(version.key)] + version.identifiers.map(id => Name.identifier(id))
 }
 
 // A paper's number is its position in `papers`, where those that have entries come first.
@@ -127,7 +90,7 @@ pub type Library {
   pub readonly papers: List<Paper>,
   pub readonly citations: Citations,
   pub readonly problems: List<Problem>,
-  papers_by_name: Map<Text, Size>,
+  papers_by_name: Map<Name, Size>,
 }
   claim @citations.cites.size == @papers.size
   claim @papers.is_partitioned(paper => paper.has_entry())
@@ -135,12 +98,12 @@ pub type Library {
   claim is_index(@papers_by_name, @papers)
 
 // Whether the map leads from each paper's names to that paper, and from no other name.
-spec fn is_index(by_name: Map<Text, Size>, papers: [Paper]) -> Bool {
+spec fn is_index(by_name: Map<Name, Size>, papers: [Paper]) -> Bool {
   opaque
-  (every name, number in by_name { number < papers.size and is_called(papers[number], name) })
+  (every name, number in by_name { number < papers.size and answers_to(papers[number], name) })
     and every number, paper in papers {
-      every name: Text {
-        if is_called(paper, name) { by_name.get(name) == number }
+      every name: Name {
+        if answers_to(paper, name) { by_name.get(name) == number }
       }
     }
 }
@@ -182,7 +145,8 @@ spec fn name_meant(entries: [Entry], written: Text) -> Name {
   }
 }
 
-spec fn answers_to(paper: Paper, name: Name) -> Bool {
+pub spec fn answers_to(paper: Paper, name: Name) -> Bool {
+  opaque
   paper.cited_as == name or any version in paper.versions { has_name(version, name) }
 }
 
@@ -329,9 +293,9 @@ fn read_entries(contents: [u8]) -> (List<Entry>, List<Problem>) {
 }
 
 // Returns the paper that has this among its `names`.
-pub fn Library.find(self, name: Text) -> Size? {
+pub fn Library.find(self, name: Name) -> Size? {
   claim if result is some(number) { number < @papers.size }
-  claim every number, paper in @papers { (result == number) == is_called(paper, name) }
+  claim every number, paper in @papers { (result == number) == answers_to(paper, name) }
 
   @papers_by_name.get(name)
 }
@@ -403,16 +367,15 @@ fn gather_versions(take entries: List<Entry>, paper_of: [Size]) -> List<Paper> {
   papers
 }
 
-fn index_by_name(papers: [Paper]) -> Map<Text, Size> {
+fn index_by_name(papers: [Paper]) -> Map<Name, Size> {
   proved require are_named_apart(papers)
 
   claim is_index(result, papers)
 
-  proof texts_are_apart(papers)
-  var by_name = Map<Text, Size>()
+  var by_name = Map<Name, Size>()
   for number, paper in papers {
     invariant every name, holder in by_name {
-      holder < papers.size and is_called(papers[holder], name)
+      holder < papers.size and answers_to(papers[holder], name)
     }
 
     for name in paper.names() { by_name[name] = number }

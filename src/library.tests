@@ -23,7 +23,8 @@ test "citing a preprint and its published version is one citation" {
 }
 
 test "a paper is found by any name of any version" {
-  expect read(lab).find(each("key:pre", "key:copy", "doi:10.5555/a", "arXiv:1901.00001")) == 0
+  name = Name.from_text(each("key:pre", "key:copy", "doi:10.5555/a", "arXiv:1901.00001"))
+  expect read(lab).find(name) == 0
 }
 
 test "papers with one title and different published identifiers stay apart" {

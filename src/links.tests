@@ -1,6 +1,7 @@
 // Links to preprints, in each place that takes one.
 import ./entry { Serial, identifiers_of }
 import ./library
+import ./name { Name }
 import ./search
 
 // Returns the links to one preprint that differ only in their endings, and its identifier.
@@ -53,7 +54,7 @@ test "each kind of link names its preprint in an entry, a reference list and a s
   link = links[ending % links.size]
   for field in ["url", "howpublished", "eprint", "doi"] {
     found = library.read("@misc\{p, {field} = \{{link}}} @book\{fan, cites = \{{link}}}")
-    expect found.find(id) == 0 and found.papers[0].versions[0].is_preprint
+    expect found.find(Name.from_text(id)) == 0 and found.papers[0].versions[0].is_preprint
     expect found.citations.cites == [[], [0]] and found.problems.is_empty()
     expect search.Index.new(found).find(link).by_heading == [0]
   }

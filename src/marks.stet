@@ -7,10 +7,10 @@
 import io
 import json { Json }
 import ./bibtex { Problem }
-import ./entry { normal_key }
 import ./folding { is_same_title }
 import ./identifier { Identifier }
-import ./library { Library, Paper, has_identifier, is_called, is_entry_or_cited }
+import ./library { Library, Paper, answers_to, has_identifier, is_entry_or_cited }
+import ./name { Name }
 import ./windows_1252
 
 part marks_file, older_marks, stray_marks, undo
@@ -20,9 +20,9 @@ pub table Mark | participle: Str {
   read         | "marked as read"
 }
 
-// A key, an identifier or other text, as `Paper.names` writes it. A key has the title that its
-// entry had when the mark was made, unless that was before titles were saved.
-pub data SavedName { name: Text, title: Text? = none }
+// A key has the title that its entry had when the mark was made, unless that was before titles were
+// saved.
+pub data SavedName { name: Name, title: Text? = none }
 
 // It belongs to each paper that one of its names fits.
 pub data SavedMark { mark: Mark, names: List<SavedName> }
@@ -40,7 +40,7 @@ pub Marks is Json {
 pub data Change { paper: Size, mark: Mark, is_set: Bool }
 
 spec fn fits(saved: SavedName, paper: Paper) -> Bool {
-  is_called(paper, saved.name) and match saved.title {
+  answers_to(paper, saved.name) and match saved.title {
     none => true
     some(title) =>
       paper.entry_under(saved.name) is some(entry) and is_same_title(entry.title, title)
@@ -92,8 +92,8 @@ fn names_to_save(paper: Paper) -> List<SavedName> {
   claim every each in result { fits(each, paper) }
 
   // Each of the paper's names is saved, and no key without its title.
-  claim every name: Text {
-    if is_called(paper, name) {
+  claim every name: Name {
+    if answers_to(paper, name) {
       any each in result { each.name == name }
     }
   }

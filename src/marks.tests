@@ -74,6 +74,14 @@ test "a file that isn't understood is never overwritten" {
   expect Fs.files["marks.json"] == contents
 }
 
+test "a name that no version would write stays in the file as it is, and marks nothing" {
+  name = each("", "a", "KEY:a", "isbn:7", "doi:", "doi:Nonsense", "arXiv:x", "pmid:007")
+  Fs.write_file("marks.json", "\{\"read\": [\"{name}\"]}")
+  marks = save(bookmark(1))
+  expect marks.papers() == ([1], []) and marks.problems(lab()).is_empty()
+  expect Fs.files["marks.json"].contains("\"name\": \"{name}\"")
+}
+
 // Returns what the file would hold after each of nine power cuts, which keep different parts of
 // what wasn't synced. The first keeps none. They strike at the disk's snapshot, or now if it has
 // none.
@@ -126,11 +134,11 @@ test "a save that succeeded outlasts others at the same time, disk faults and a 
 // Returns a change, and the marks before and after it, with those before already saved.
 fn each_change() -> (Change, Marks, Marks) {
   both = Change { paper: 3, mark: :read, is_set: true }
-  doi = SavedName { name: "doi:10.5555/d" }
+  doi = SavedName { name: Name.from_text("doi:10.5555/d") }
   names = [
-    SavedName { name: "key:d", title: "D" },
+    SavedName { name: Name.from_text("key:d"), title: "D" },
     doi,
-    SavedName { name: "key:e", title: "" },
+    SavedName { name: Name.from_text("key:e"), title: "" },
     doi,
   ]
   if each(false, true) {
@@ -197,7 +205,8 @@ test "a key keeps its mark from a work with no entry, whatever it looks like and
 
 // Saves a bookmark with this one name, as it is.
 fn write_bookmark(name: Str) {
-  marks = Marks { marks: [SavedMark { mark: :bookmarked, names: [SavedName { name }] }] }
+  names = [SavedName { name: Name.from_text(name) }]
+  marks = Marks { marks: [SavedMark { mark: :bookmarked, names }] }
   Fs.write_file("marks.json", json.encode(marks))
 }
 

@@ -14,32 +14,35 @@ fn MarksV1.with_no_titles(self) -> Marks {
   }
 }
 
-fn untitled(mark: Mark, name: Text) -> SavedMark {
-  var names: List<SavedName> = [SavedName { name }]
-  if as_windows_1252(name) is some(other) { names.push_unique(SavedName { name: other }) }
+fn untitled(mark: Mark, text: Text) -> SavedMark {
+  var names: List<SavedName> = [SavedName { name: Name.from_text(text) }]
+  if as_windows_1252(text) is some(name) { names.push_unique(SavedName { name }) }
   SavedMark { mark, names }
 }
 
 // The versions that saved no titles read a line that isn't UTF-8 as Latin-1. If this name may have
 // come from such a line, returns how it's read now.
-fn as_windows_1252(name: Str) -> Text? {
+fn as_windows_1252(text: Str) -> Name? {
   var bytes = List<u8>()
-  for char in name.chars { bytes.push(try u8.of(Int(char))) }
+  for char in text.chars { bytes.push(try u8.of(Int(char))) }
 
-  text = windows_1252.decode(bytes)
-  if text.starts_with("key:") { normal_key(text) } else { text }
+  name = Name.from_text(windows_1252.decode(bytes))
+  if name is :key(key) { Name.of_key(key) } else { name }
 }
 
 // A version that knew fewer servers and links may have saved a name that's read another way now.
 fn Marks.update_identifiers(edit self) {
   for edit saved in @marks {
     for edit each in saved.names {
-      if identifier_now(each.name) is some(id) { each.name = id.text() }
+      if identifier_now(each.name) is some(id) { each.name = :identifier(id) }
     }
   }
 }
 
-fn identifier_now(name: Str) -> Identifier? {
-  if name.strip_prefix("text:") is some(text) { return identifier.parse(text) }
-  identifier.doi(try name.strip_prefix("doi:"))
+fn identifier_now(name: Name) -> Identifier? {
+  match name {
+    :other_text(text) => identifier.parse(text)
+    :identifier(id) if id.scheme == :doi => identifier.doi(id.value)
+    else => none
+  }
 }

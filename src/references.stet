@@ -7,13 +7,13 @@ spec fn is_named(entries: [Entry], missing: [Paper], at: Int, name: Name) -> Boo
     or (missing.get(at - entries.size) is some(work) and work.cited_as == name)
 }
 
-// Whether each work has no versions, and a name that isn't a key, and that no entry or other work
+// Whether each work has no versions, and an identifier or other text that no entry or other work
 // has.
 spec fn are_missing(entries: [Entry], missing: [Paper]) -> Bool {
   every at, work in missing {
     work.versions.is_empty()
       and work.cited_as is some(name)
-      and name is not :key(_)
+      and name is (:identifier(_) | :other_text(_))
       and (every version in entries { not has_name(version, name) })
       and every earlier in 0..at { missing[earlier].cited_as != name }
   }

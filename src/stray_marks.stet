@@ -22,13 +22,13 @@ pub fn Marks.problems(self, library: Library) -> List<Problem> {
   problems
 }
 
-// Returns the keys that read as each identifier, with both written as `Paper.names` writes them.
-fn keys_by_identifier(library: Library) -> Map<Text, List<Text>> {
-  var keys = Map<Text, List<Text>>()
+// Returns the keys that read as each identifier.
+fn keys_by_identifier(library: Library) -> Map<Identifier, List<Name>> {
+  var keys = Map<Identifier, List<Name>>()
   for paper in library.papers {
     for version in paper.versions {
       id = identifier.parse(version.key) else continue
-      keys.get_or_insert(id.text(), []).push("key:{normal_key(version.key)}")
+      keys.get_or_insert(id, []).push(Name.of_key(version.key))
     }
   }
 
@@ -36,13 +36,16 @@ fn keys_by_identifier(library: Library) -> Map<Text, List<Text>> {
 }
 
 // Returns the keys by which another paper can take this name's place.
-fn SavedName.as_keys(self, by_identifier: Map<Text, List<Text>>) -> List<Text> {
-  if @name.strip_prefix("text:") is some(text) { return ["key:{text}"] }
-  by_identifier.get(@name) else [@name]
+fn SavedName.as_keys(self, by_identifier: Map<Identifier, List<Name>>) -> List<Name> {
+  match @name {
+    :key(key) | :other_text(key) => [:key(key)]
+    :identifier(id) => by_identifier.get(id) else []
+    :unknown(_) => []
+  }
 }
 
 // Returns the title that the key had, or else that of an entry that passed on its identifier.
-fn SavedMark.stood_for(self, key: Text) -> Text {
+fn SavedMark.stood_for(self, key: Name) -> Text {
   titled = @names.first_where(each => each.name == key)
     else @names.first_where(each => each.title is not none)
   if titled?.title is some(title) { "\"{title}\"" } else { "a work with no entry" }

@@ -111,15 +111,3 @@ proof fn references_lead_to_papers(
     }
   }
 }
-
-proof fn texts_are_apart(papers: [Paper]) {
-  require are_named_apart(papers)
-
-  claim every a, first in papers {
-    every b, second in papers {
-      every text: Text {
-        if is_called(first, text) and is_called(second, text) { a == b }
-      }
-    }
-  }
-}
