@@ -3,7 +3,7 @@ import ./bibtex { Problem }
 import ./foundations { Foundation }
 import ./library { Library }
 import ./lineup { Lineup, nearest_row }
-import ./marks { Change, Mark, Marks, Revision }
+import ./marks { Change, Mark, Marks, Request, Revision }
 import ./ranking { Link, Suggestion, Tie }
 import ./search { Index }
 
@@ -42,7 +42,7 @@ pub data Place { page: Page, selected: Size = 0, focus: Control = :rows }
 pub type Notice = marked(Size, Mark, Bool) | not_saved(Text) | in_doubt(Text)
 
 // What `u` would undo, and the paper and the mark that it was for.
-data LastChange { paper: Size, mark: Mark, revision: Revision }
+data LastChange { paper: Size, mark: Mark, revision: Frozen<Revision> }
 
 // The state is copied for each key, so what's large is shared.
 pub type App {
@@ -55,7 +55,7 @@ pub type App {
   pub readonly read: Frozen<Set<Size>> = Frozen.of(Set()),
   pub readonly suggestions: Frozen<List<Suggestion>> = Frozen.of([]),
   pub readonly foundations: Frozen<List<Foundation>> = Frozen.of([]),
-  last_change: Frozen<LastChange>? = none,
+  last_change: LastChange? = none,
   pub readonly notice: Notice? = none,
   pub readonly query: Text = "",
   pub readonly place: Place = Place { page: :section(:papers) },
@@ -198,16 +198,16 @@ pub fn App.has_mark(self, paper: Size, mark: Mark) -> Bool {
 
 // The mark changes on the screen only once the file has the change.
 pub fn App.toggle(edit self, paper: Size, mark: Mark) {
-  claim marks.save_change called
-  claim every marks.save_change(_, _, _, _) returned saved { @shows(saved) }
-  claim if marks.save_change returned _ {
+  claim marks.save called
+  claim every marks.save(_, _, _, _) returned saved { @shows(saved) }
+  claim if marks.save returned _ {
     @has_mark(paper, mark) != (old self).has_mark(paper, mark)
   } else if not (marks.load returned _) {
     identical(@bookmarked, old @bookmarked) and identical(@read, old @read)
   }
 
   // A save that fails may have changed the file, so the screen then goes by what the file holds.
-  claim (marks.load called) == not (marks.save_change returned _)
+  claim (marks.load called) == not (marks.save returned _)
   claim every marks.load(_) returned held { @shows(held) }
 
   // It only says that nothing was saved if it has read the file, and the change isn't there.
@@ -216,75 +216,77 @@ pub fn App.toggle(edit self, paper: Size, mark: Mark) {
   }
 
   // It asks to change just this mark of just this paper.
-  claim before marks.save_change(_, asked, _, _) { asked.paper == paper and asked.mark == mark }
-
-  change = Change { paper, mark, is_set: not @has_mark(paper, mark) }
-  var made = LastChange { paper, mark, revision: Revision {} }
-  saved = marks.save_change(@marks_path, change, @library, edit made.revision) catch e {
-    if @reload("{e}") is not none { @settle(made, @shows_change(change), "{e}") }
-    return
+  claim before marks.save(_, asked, _, _) {
+    asked is :change(change) and change.paper == paper and change.mark == mark
   }
 
-  @adopt(saved)
-  prove @shows_change(change)
-  @confirm(made)
-}
-
-fn App.shows_change(self, change: Change) -> Bool {
-  @has_mark(change.paper, change.mark) == change.is_set
+  @save(paper, mark, :change(Change { paper, mark, is_set: not @has_mark(paper, mark) }))
 }
 
 // A marked paper may vanish from its list, so this is the way to mend a slip of the finger.
 pub fn App.undo(edit self) {
+  claim (marks.save called) == (old @last_change is not none)
+  claim before marks.save(_, asked, _, _) { asked is :undo(_) }
+
   last = copy @last_change else return
   had_mark = @has_mark(last.paper, last.mark)
-  @take_back(last)
+  @save(last.paper, last.mark, :undo(last.revision))
   if @place.page.is_ranked() and had_mark { @select_paper(last.paper) }
 }
 
-fn App.take_back(edit self, last: LastChange) {
-  claim marks.save_undo called
-  claim every marks.save_undo(_, _, _) returned saved { @shows(saved) }
+// Saves a change to this mark of this paper, shows the marks that the file then has, and tells the
+// user how it went.
+fn App.save(edit self, paper: Size, mark: Mark, request: Request) {
+  claim marks.save called
+  claim every marks.save(_, _, _, _) returned saved { @shows(saved) }
 
-  // As for any other change, the screen goes by what the file holds after a save that fails.
-  claim (marks.load called) == not (marks.save_undo returned _)
+  // A save that fails may have changed the file, so the screen then goes by what the file holds.
+  claim (marks.load called) == not (marks.save returned _)
   claim every marks.load(_) returned held { @shows(held) }
-  claim if not (marks.save_undo returned _) and not (marks.load returned _) {
+  claim if not (marks.save returned _) and not (marks.load returned _) {
     identical(@bookmarked, old @bookmarked) and identical(@read, old @read)
   }
 
+  // It only says that nothing was saved if it has read the file, and the change isn't there.
   claim if @notice is some(:not_saved(_)) {
-    marks.load returned _
-      and every marks.load(_) returned held { not held.has_undone(last.revision) }
+    marks.load returned _ and match request {
+      :change(change) => @has_mark(change.paper, change.mark) != change.is_set
+      :undo(revision) => every marks.load(_) returned held { not held.has_undone(revision) }
+    }
   }
 
-  var made = LastChange { paper: last.paper, mark: last.mark, revision: Revision {} }
-  saved = marks.save_undo(@marks_path, last.revision, edit made.revision) catch e {
-    if @reload("{e}") is some(held) { @settle(made, held.has_undone(last.revision), "{e}") }
+  var made = Revision {}
+  saved = marks.save(@marks_path, request, @library, edit made) catch failure {
+    held = marks.load(@marks_path) catch _ {
+      @notice = :in_doubt("{failure}")
+      return
+    }
+
+    @adopt(held)
+    if @is_carried_out(request, held) {
+      // A power cut may still lose it.
+      @notice = :in_doubt("{failure}")
+      @last_change = LastChange { paper, mark, revision: Frozen.of(made) }
+    } else {
+      @notice = :not_saved("{failure}")
+    }
+
     return
   }
 
   @adopt(saved)
-  @confirm(made)
+
+  // The notice goes by the screen, since another copy's mark may stay after an undo.
+  @notice = :marked(paper, mark, @has_mark(paper, mark))
+  @last_change = LastChange { paper, mark, revision: Frozen.of(made) }
 }
 
-// The notice goes by the screen, since another copy's mark may stay after an undo.
-fn App.confirm(edit self, take made: LastChange) {
-  @notice = :marked(made.paper, made.mark, @has_mark(made.paper, made.mark))
-  @last_change = Frozen.of(made)
-}
-
-// Shows what a failed save has left in the file, and returns that if it can be read.
-fn App.reload(edit self, reason: Str) -> Marks? {
-  @notice = :in_doubt(reason)
-  held = marks.load(@marks_path) catch _ { return none }
-  @adopt(held)
-  held
-}
-
-// A change that a failed save has left in the file stays in doubt, since a power cut may lose it.
-fn App.settle(edit self, take made: LastChange, is_in_file: Bool, reason: Str) {
-  if is_in_file { @last_change = Frozen.of(made) } else { @notice = :not_saved(reason) }
+// Whether the marks that are on the screen, which are `shown`, have what was asked for.
+fn App.is_carried_out(self, request: Request, shown: Marks) -> Bool {
+  match request {
+    :change(change) => @has_mark(change.paper, change.mark) == change.is_set
+    :undo(revision) => shown.has_undone(revision)
+  }
 }
 
 fn App.adopt(edit self, saved: Marks) {

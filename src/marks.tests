@@ -13,10 +13,10 @@ fn lab() -> Library {
 
 fn save_in(change: Change, found: Library) -> Marks {
   var made = Revision {}
-  save_change("marks.json", change, found, edit made)
+  save("marks.json", :change(change), found, edit made)
 }
 
-fn save(change: Change) -> Marks { save_in(change, lab()) }
+fn save_in_lab(change: Change) -> Marks { save_in(change, lab()) }
 
 fn bookmark(paper: Size) -> Change { Change { paper, mark: :bookmarked, is_set: true } }
 
@@ -27,9 +27,9 @@ fn Marks.papers(self) -> (List<Size>, List<Size>) {
 
 test "marks are saved, and one is cleared without the others" {
   expect load("marks.json") == Marks {}
-  for paper in [0, 1] { _ = save(Change { paper, mark: :read, is_set: true }) }
-  _ = save(bookmark(0))
-  marks = save(Change { paper: 0, mark: :read, is_set: false })
+  for paper in [0, 1] { _ = save_in_lab(Change { paper, mark: :read, is_set: true }) }
+  _ = save_in_lab(bookmark(0))
+  marks = save_in_lab(Change { paper: 0, mark: :read, is_set: false })
   expect marks.papers() == ([0], [1]) and marks.marks.size == 2
   expect load("marks.json") == marks
 }
@@ -48,19 +48,19 @@ fn remove_first_bookmark(bibliography: Str) {
 }
 
 test "each key is saved with the title of its own entry" {
-  _ = save(bookmark(3))
+  _ = save_in_lab(bookmark(3))
   expect bookmarks_in(only_d) == [0] and bookmarks_in(only_e) == [0]
   expect bookmarks_in(`@book{e, title = {D}} @book{d}`).is_empty()
 }
 
 test "a version that comes back doesn't bring back a mark that was removed" {
-  _ = save(bookmark(3))
+  _ = save_in_lab(bookmark(3))
   remove_first_bookmark(only_d)
   expect load("marks.json") == Marks {}
 }
 
 test "each part of a paper that was split has its mark until it's removed there" {
-  _ = save(bookmark(3))
+  _ = save_in_lab(bookmark(3))
   expect bookmarks_in(split) == [0, 1]
   remove_first_bookmark(split)
   expect bookmarks_in(split) == [1]
@@ -70,14 +70,14 @@ test "a file that isn't understood is never overwritten" {
   contents = each(`{"bookmarked": ["a"`, `{"from_a_later_version": 1}`)
   Fs.write_file("marks.json", contents)
   expect load("marks.json") fails json.Error { .. }
-  expect save(bookmark(1)) fails json.Error { .. }
+  expect save_in_lab(bookmark(1)) fails json.Error { .. }
   expect Fs.files["marks.json"] == contents
 }
 
 test "a name that no version would write stays in the file as it is, and marks nothing" {
   name = each("", "a", "KEY:a", "isbn:7", "doi:", "doi:Nonsense", "arXiv:x", "pmid:007")
   Fs.write_file("marks.json", "\{\"read\": [\"{name}\"]}")
-  marks = save(bookmark(1))
+  marks = save_in_lab(bookmark(1))
   expect marks.papers() == ([1], []) and marks.problems(lab()).is_empty()
   expect Fs.files["marks.json"].contains("\"name\": \"{name}\"")
 }
@@ -98,7 +98,7 @@ const savers: List<Size> = [0, 1, 2]
 // Saves three bookmarks at once, and returns those whose saves succeeded.
 fn save_at_once() -> List<Size> {
   outcomes = tasks.map(savers, paper => {
-    _ = save(bookmark(paper)) catch _ { return none }
+    _ = save_in_lab(bookmark(paper)) catch _ { return none }
     some(paper)
   })
 
@@ -122,7 +122,7 @@ const disk_faults: List<sim.FaultKind> = [
 ]
 
 test "a save that succeeded outlasts others at the same time, disk faults and a power cut" {
-  earlier = save(bookmark(3)).marks[0]
+  earlier = save_in_lab(bookmark(3)).marks[0]
   confirmed = simulate(only: [each(disk_faults)], () => save_at_once())
   for marks in after_power_cuts() {
     (bookmarked, read) = marks.papers()
@@ -145,17 +145,17 @@ fn each_change() -> (Change, Marks, Marks) {
     return (both, Marks {}, Marks { marks: [SavedMark { mark: :read, names }] })
   }
 
-  _ = save(bookmark(3))
+  _ = save_in_lab(bookmark(3))
   (
     Change { ..both, is_set: false },
-    save(both),
+    save_in_lab(both),
     Marks { marks: [SavedMark { mark: :bookmarked, names }] },
   )
 }
 
 test "whatever fails, a first save or a removal happens whole or not at all" {
   (change, before, after) = each_change()
-  saved = simulate(() => some(save(change)) catch _ { none })
+  saved = simulate(() => some(save_in_lab(change)) catch _ { none })
   expect saved is none or saved == after
   for marks in after_power_cuts() { expect marks == after or (saved is none and marks == before) }
 }
@@ -165,7 +165,7 @@ test "a power cut at any point of a save leaves the old marks or the new" {
   most_steps = 20
   steps = each(0..=most_steps)
   Disk.snapshot_at = steps
-  _ = save(change)
+  _ = save_in_lab(change)
   if steps == 0 { expect Disk.has_snapshot() }
   if steps == most_steps { expect not Disk.has_snapshot() }
   for marks in after_power_cuts() {

@@ -15,31 +15,28 @@ fn decode(contents: [u8]) -> Marks {
   marks
 }
 
-pub fn save_change(path: Path, change: Change, library: Library, edit made: Revision) -> Marks {
-  require change.paper < library.papers.size
-
-  claim if succeeds {
-    io.update returned _
-      and result.has_on_paper(change.mark, library.papers[change.paper]) == change.is_set
-  }
-
-  revise(path, edit made, (edit marks) => marks.apply(change, library))
-}
-
-pub fn save_undo(path: Path, undone: Revision, edit made: Revision) -> Marks {
-  claim if succeeds { io.update returned _ }
-
-  revise(path, edit made, (edit marks) => marks.revert(undone))
-}
+// What a save is asked to do.
+pub type Request = change(Change) | undo(Frozen<Revision>)
 
 // Alters what the file holds now, which another copy of the program may have changed, and returns
 // the result. A file that can't be understood is left as it is. `made` is set even if writing then
 // fails, since the file may have it all the same.
-inline fn revise(path: Path, edit made: Revision, alter: readonly fn(edit Marks)) -> Marks {
+pub fn save(path: Path, request: Request, library: Library, edit made: Revision) -> Marks {
+  require if request is :change(change) { change.paper < library.papers.size }
+
+  claim if succeeds { io.update returned _ }
+  claim if succeeds and request is :change(change) {
+    result.has_on_paper(change.mark, library.papers[change.paper]) == change.is_set
+  }
+
   io.update(path, wait: longest_wait, contents => {
     before = if contents is some(saved) { decode(saved) } else { Marks {} }
     made = Revision { before, after: before }
-    alter(edit made.after)
+    match request {
+      :change(change) => made.after.apply(change, library)
+      :undo(revision) => made.after.revert(revision)
+    }
+
     concat([json.pretty(json.encode(made.after)), "\n"])
   })
 
