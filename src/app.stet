@@ -348,13 +348,14 @@ pub fn App.is_out_of_order(self) -> Bool {
     == (@place.page is :section(:reading_list | :foundations)
       and @rows.map(row => row.paper) != @fresh_rows().map(row => row.paper))
 
-  ranked = match @place.page {
-    :section(:reading_list) => @suggestions.map(each => each.paper)
-    :section(:foundations) => @foundations.map(each => each.work)
-    else => return false
+  if not @place.page.is_ranked() { return false }
+  ranked = @rows_of(@place.page)
+  if ranked.size != @rows.size { return true }
+  for at, row in ranked {
+    if row.paper != @rows[at].paper { return true }
   }
 
-  @rows.map(row => row.paper) != ranked
+  false
 }
 
 // Returns a row for each link that has put this paper on the reading list.
