@@ -130,14 +130,15 @@ fn resolve_references(entries: [Entry]) -> Resolved {
         continue
       }
 
-      if not by_name.has(name) {
-        by_name[name] = entries.size + missing.size
+      next = entries.size + missing.size
+      cited = by_name.get(name) else next
+      if cited == next {
+        by_name[name] = cited
         title = if name is :identifier(id) { id.text() } else { written }
         missing.push(Paper { title, cited_as: name })
       }
 
-      cited = by_name[name]
-      prove is_named(entries, missing, cited, name)
+      prove is_named(entries, missing, cited, name_meant(entries, written))
       references.push(Reference { citing, cited })
       if cited >= entries.size {
         unmatched.push(Unmatched { citing, position, work: cited - entries.size })

@@ -82,7 +82,24 @@ fn is_name_and_number(venue: Str, name: Str) -> Bool {
 
 pub fn is_server_doi(doi: Str) -> Bool { issuer_of(doi) is not none }
 
-fn issuer_of(doi: Str) -> read Server? { known.first_where(server => server.has_issued(doi)) }
+// Every DOI in every reference list is looked up, so the servers are found by what comes before its
+// slash.
+const by_registrant: Map<Text, List<Server>> = index_by_registrant()
+
+fn index_by_registrant() -> Map<Text, List<Server>> {
+  var servers = Map<Text, List<Server>>()
+  for server in known {
+    for prefix in server.doi_prefixes + server.doi_prefixes_before_digit {
+      servers.get_or_insert(prefix.cut('/').0, []).push(server)
+    }
+  }
+
+  servers
+}
+
+fn issuer_of(doi: Str) -> read Server? {
+  (try by_registrant.get(doi.cut('/').0)).first_where(server => server.has_issued(doi))
+}
 
 fn Server.has_issued(self, doi: Str) -> Bool {
   @doi_prefixes.any(prefix => doi.starts_with(prefix))
@@ -91,6 +108,7 @@ fn Server.has_issued(self, doi: Str) -> Bool {
 
 // Returns the DOI that all of a preprint's revisions share. Any other DOI stays as it is.
 pub fn without_revisions(doi: Str) -> Str {
+  if without_version(doi) == doi { return doi }
   server = issuer_of(doi) else return doi
   var rest = doi
   while server.before_revision(rest) is some(base) { rest = base }
