@@ -1,5 +1,5 @@
 # Notes
-The rules here are for entries as the program reads them. README.md's "Known limits" says where an entry is misread, and those limits are exceptions to every rule below.
+The rules for folding and citations apply to entries and references as the program reads them. README.md's "Known limits" says where it misreads them, and where else it falls short.
 
 ## Rules that must always hold
 1. Two papers that count as published are never merged because their titles match.
@@ -34,7 +34,7 @@ The rules here are for entries as the program reads them. README.md's "Known lim
 
 ### Folding
 - **What's published.** An entry with a publisher's DOI, an ISBN, or a journal that isn't a preprint server is published. So is one that shows no sign of being a preprint. A PubMed number doesn't make an entry published if its journal or another identifier is a preprint server's. A journal or a conference with "Preprints" in its name isn't a server, unless README.md's table has it. The number in "Available at SSRN 3456789" may have a colon before it, and with no number, that name is a journal's.
-- **Folding by title.** A title never joins two published entries or two preprints, even if they're duplicates. A preprint stays by itself, and is listed under Problems, if several published papers fit it, if the fold would bring together two numbers from one preprint server, or if its earliest year is more than two after the published paper's latest. Those are the years of the entries that identifiers connect, so another preprint that folds by title doesn't count, and if either has no year, it folds. Years never settle a choice between several papers or several preprints, and never part entries that share an identifier.
+- **Folding by title.** A title never joins two published entries, or two preprints with no published paper to fold into, even if they're duplicates. A preprint whose title fits is listed under Problems if several papers, a server's numbers or its year keep it apart. It's too new if its earliest year is more than two after the published paper's latest. Those are the years of the entries that identifiers connect, so another preprint that folds by title doesn't count, and if either has no year, it folds. Years never settle a choice between several papers or several preprints, and never part entries that share an identifier.
 - **What counts as the same title and first author.** Titles are compared by their letters and digits, and by + and #, without case or accents. The TeX, HTML entities and style tags that the program knows, and raised or lowered digits, count as what they show. A Greek letter counts as its English name, and a TeX symbol that isn't known as the name of its command. Authors are compared by the last word of the surname. One whose name has a word such as Collaboration, Consortium or Group is compared by all of its words, apart from "the".
 - A folded paper has the references of all its versions, and never cites itself. Its place in the file is that of its first entry. If a published version's title differs from the paper's, Problems lists the first such version.
 
@@ -54,7 +54,7 @@ The rules here are for entries as the program reads them. README.md's "Known lim
 - A search needs all of its words, and lists the papers that needed their abstracts last. A Greek letter counts as its English name even inside a word, so "η" also finds "beta". A word of the query that has a backslash is read as TeX.
 
 ### Marks
-- **What a mark belongs to.** It keeps just the names that its work had when I marked it, each key with its own entry's title. So if an entry gains a PubMed number after that and is then deleted, a work that's cited by that number alone lacks the mark. A missing title matches only another missing title, or one that's all punctuation. A key never passes its mark to a work with no entry, even a key that looks like an identifier.
+- **What a mark belongs to.** Each of a folded paper's keys is saved with its own entry's title, and a missing title matches only another missing title, or one that's all punctuation. A key that looks like an identifier is still just a key, so it never passes its mark to a work with no entry.
 - **Removing a mark** removes it under all of its names, even those that the bibliography no longer has. But if a marked paper has been split, each part has the mark until I remove it there. A part may have no entry, as when a deleted entry is still cited by two of its identifiers, or an entry's DOI is changed and the old one is still cited.
 - **Marks that fit no paper** are listed under Problems as they were at the start, if an entry now has the mark's key, or has taken its text or any spelling of its identifier as a key, unless that entry has the same mark. The row is at that entry's line, and gives the title that the mark was saved with, if it came from an entry. A bookmark and a read mark are listed apart.
 - **Older marks files.** A mark that was saved on a key with no title is one mark for every paper that has that key, whatever its title, in any bibliography that shares the marks file. Removing it from one removes it from all, and it's never listed under Problems. A mark on a link that an earlier version didn't understand, or on a revision's DOI from a server that it didn't know, is a mark on the identifier that this is read as now. Once this version has saved a change, the versions that saved no titles can't open the file.
