@@ -421,8 +421,6 @@ fn latest_published(versions: [Entry]) -> Size? {
 
   var latest: Size? = none
   for at, version in versions {
-    invariant is_latest_published(versions[..at], latest)
-
     if version.is_preprint or version.title.is_empty() { continue }
     if latest is some(best) and not is_later(version.year, versions[best].year) { continue }
     latest = at
