@@ -9,9 +9,20 @@ pub type Name = key(Text) | identifier(Identifier) | other_text(Text) | unknown(
 
 pub fn Name.of_key(written: Str) -> Name { :key(normal_key(written)) }
 
-// The marks file has each name as its text.
+// How a name is written in the marks file.
+spec fn Name.spelling(self) -> [u8] {
+  match self {
+    :key(key) => "key:".bytes + key.bytes
+    :identifier(id) => id.scheme.prefix.bytes + id.value.bytes
+    :other_text(text) => "text:".bytes + text.bytes
+    :unknown(text) => text.bytes
+  }
+}
+
 pub Name is Shown, FromText {
   fn text(self) -> Text {
+    claim result.bytes == @spelling()
+
     match self {
       :key(key) => "key:{key}"
       :identifier(id) => id.text()
