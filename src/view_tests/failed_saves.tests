@@ -34,11 +34,12 @@ test "when the disk fails before the file is replaced, the bookmark stays" {
   expect start_with([two_papers]).press("").contains("Bookmarks (1)")
 }
 
-// Returns a desk where b will set or clear a bookmark, after another copy has made a mark.
+// Returns a desk where b will set or clear a bookmark, after another copy has made a mark. Its
+// screen is small, since a simulation tries more faults if each run is cheap.
 fn before_a_save() -> Desk {
-  var desk = start_with([two_papers])
+  var desk = Desk(bibliography: two_papers)
   _ = desk.press(each("", "b"))
-  _ = start_with([two_papers]).press("{down}r")
+  _ = Desk(bibliography: two_papers).press("{down}r")
   desk
 }
 
